@@ -1,0 +1,91 @@
+// Handles one connection: it sends what's in the guest's outbox, and carries out each line.
+import net
+import shared_state { Tx }
+import tasks
+import server/listener
+import ./command { Command }
+import ./mail { GuestId, Refused }
+import ./park { Park, Shared }
+
+const max_line_size = 256
+const max_silence = 10m  // This doesn't apply at a table, where a player may wait for friends.
+
+const welcome: Text = """
+  Welcome to There and Back Story!
+  Type join TABLE NAME to sit down with your friends, or help for more.
+  """
+
+pub const options: listener.Options = listener.Options {
+  idle_timeout: max_silence,
+  shutdown_timeout: 4s,
+  files_per_connection: 0,
+  limits: tasks.Limits { cpu: :per_slice(10s), memory: 4 << 20 },
+}
+
+// However the connection ends, even in a panic, its Visit is dropped, and that runs the cleanup.
+unique type Visit { guest: GuestId } cleanup see_out(guest)
+
+fn see_out(guest: GuestId) {
+  shared_state.change(Shared, (state, tx) => state.see_out(edit tx, guest))
+}
+
+pub fn handle_connection(edit connection: listener.Connection) {
+  visit = Visit { guest: shared_state.change(Shared, (state, _) => state.admit()) }
+  tell(visit.guest, welcome)
+  loop {
+    outbox = shared_state.change(Shared, (state, _) => state.take_outbox(visit.guest))
+    connection.send(outbox.text)
+    if outbox.is_last { return }
+
+    line = next_line(edit connection, visit.guest) else continue
+    {
+      request = command.parse(line)
+      if request is :quit { return connection.send("Goodbye!\n") }
+      shared_state.change(
+        Shared,
+        (state, tx) => carry_out(edit state, edit tx, visit.guest, request),
+      )
+    } catch Refused(refused) {
+      tell(visit.guest, "Refused: {refused.why}")
+    }
+  }
+}
+
+// Waits for a line. Returns none if there's something to send first.
+fn next_line(edit connection: listener.Connection, guest: GuestId) -> List<u8>? {
+  is_seated = shared_state.read(Shared, state => state.is_seated(guest))
+  connection.idle_timeout = if is_seated { forever } else { max_silence }
+  connection.mark_idle()
+  connection.read_line_or(
+    max_line_size,
+    park.mail_for(guest),
+    () => shared_state.read(Shared, state => state.has_mail(guest)),
+  ) catch :too_long {
+    connection.skip_line()
+    tell(guest, "Refused: That line is too long.")
+    none
+  }
+}
+
+fn carry_out(edit state: Park, edit tx: Tx, guest: GuestId, request: Command) {
+  match request {
+    :blank | :quit => {}
+    :help => state.tell(edit tx, guest, command.help)
+    :join(table_name, name) => state.join(edit tx, guest, table_name, name)
+    :leave => state.leave(edit tx, guest)
+  }
+}
+
+fn tell(guest: GuestId, text: Str) {
+  shared_state.change(Shared, (state, tx) => state.tell(edit tx, guest, text))
+}
+
+// The listener calls this whenever a connection ends, unless handle_connection returned normally.
+pub fn send_goodbye(socket: net.Conn, reason: listener.EndReason) {
+  match reason {
+    :full => _ = Net.write(socket, "The park is full. Try again later.\n")
+    :draining => _ = Net.write(socket, "The park is closing. Goodbye!\n")
+    :idle => _ = Net.write(socket, "You've been quiet for a while. Goodbye!\n")
+    :too_long | :stopped(_) | :closed | :aborted => {}
+  }
+}
