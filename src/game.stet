@@ -1,0 +1,159 @@
+// One game: the hands, the turns and the verdict. Seats, cards and positions all count from 0.
+import ./endings { Ending }
+import ./ride { Break, Ride, Scene, is_first_break, is_true_before, makes_sense }
+
+pub const min_players = 3
+pub const max_players = 6
+pub const hand_size = 5
+const min_turns = 12  // The last round is finished, so that everyone has as many turns.
+
+// What only its player may see until the game is over.
+pub data Secrets { hand: List<Scene>, ending: Ending }
+
+pub type Game {
+  pub readonly names: List<Text>,
+  secrets: List<Secrets>,
+  pile: List<Scene>,
+  pub readonly ride: Ride = Ride(),
+  pub readonly turns_taken: Int = 0,
+}
+  claim min_players <= @names.size <= max_players and @secrets.size == @names.size
+  claim @turns_taken >= 0
+
+pub type Foul = game_over | not_your_turn | no_such_card | no_such_position
+
+// Deals from the front of `cards` and `endings`, so the caller has to shuffle them.
+pub fn Game.deal(take names: List<Text>, cards: [Scene], endings: [Ending]) -> Game {
+  require min_players <= names.size <= max_players
+  require cards.size >= names.size * hand_size and endings.size >= names.size
+
+  secrets = List.filled_by(names.size, seat => Secrets {
+    hand: copy cards[seat * hand_size..(seat + 1) * hand_size],
+    ending: endings[seat],
+  })
+
+  pile = copy cards[names.size * hand_size..]
+  Game { names, secrets, pile }
+}
+
+pub fn Game.rounds(self) -> Int { min_turns.ceil_div(@names.size) }
+
+// The round that's being played, counting from 1.
+pub fn Game.round(self) -> Int { @turns_taken / @names.size + 1 }
+
+pub fn Game.is_over(self) -> Bool {
+  // The game ends with the first whole round that brings it to 12 turns.
+  claim result == (@turns_taken >= if @names.size == 5 { 15 } else { 12 })
+
+  @turns_taken >= @rounds() * @names.size
+}
+
+pub fn Game.whose_turn(self) -> Int? {
+  claim if result is some(seat) { 0 <= seat < @names.size }
+
+  if @is_over() { none } else { @turns_taken % @names.size }
+}
+
+pub fn Game.secrets_of(self, seat: Int) -> read Secrets { @secrets[seat] }
+
+// The ride as it would be if this card were played. Anyone may ask, on any turn.
+pub fn Game.preview(self, seat: Int, card: Int, position: Int) -> Ride fails Foul | Break {
+  require 0 <= seat < @names.size
+
+  scene = @secrets[seat].hand.get(card) else fail Foul.no_such_card
+  if not (0 <= position <= @ride.scenes.size) { fail Foul.no_such_position }
+  var ride = @ride
+  ride.insert(position, scene)
+  ride
+}
+
+// Moves a card from the player's hand into the ride, and draws another if there are any.
+pub fn Game.play(edit self, seat: Int, card: Int, position: Int) fails Foul | Break {
+  require 0 <= seat < @names.size
+  spec hand = (old @secrets)[seat].hand
+  spec row = (old @ride).scenes
+  spec may_try =
+    (old self).whose_turn() == seat and 0 <= card < hand.size and 0 <= position <= row.size
+  claim succeeds == (may_try and makes_sense(with_scene(row, position, hand[card])))
+  claim if fails { identical(self, old self) }
+  claim if fails Foul(_) { not may_try }
+  claim if fails Break(broken) {
+    may_try and is_first_break(with_scene(row, position, hand[card]), broken)
+  }
+
+  claim if succeeds {
+    @ride.scenes == with_scene(row, position, hand[card]) and @turns_taken == old @turns_taken + 1
+  }
+
+  claim @keeps_secrets(old self, seat)
+
+  @check_turn(seat)
+  @ride = @preview(seat, card, position)
+  edit held = @secrets[seat].hand
+  _ = held.remove(card)
+  if not @pile.is_empty() { held.push(@pile.remove(0)) }
+  @turns_taken += 1
+}
+
+// Spends the turn on a new hand. The old one goes under the pile.
+pub fn Game.pass(edit self, seat: Int) fails Foul {
+  claim succeeds == ((old self).whose_turn() == seat)
+  claim if fails { identical(self, old self) } else { @turns_taken == old @turns_taken + 1 }
+  claim @ride.scenes == (old @ride).scenes
+  claim @keeps_secrets(old self, seat)
+
+  @check_turn(seat)
+  hand = @secrets[seat].hand
+  cards = @pile + hand
+  @pile = copy cards[hand.size..]
+  @secrets[seat].hand = copy cards[..hand.size]
+  @turns_taken += 1
+}
+
+fn Game.check_turn(self, seat: Int) fails Foul {
+  turn = @whose_turn() else fail Foul.game_over
+  if seat != turn { fail Foul.not_your_turn }
+}
+
+pub data Verdict { name: Text, ending: Ending, came_true: Bool }
+
+// Everyone's ending, in the order of their seats, once the game is over.
+pub fn Game.verdicts(self) -> List<Verdict>? {
+  claim (result is not none) == @is_over()
+  claim if result is some(verdicts) {
+    verdicts.size == @names.size and every seat, verdict in verdicts {
+      verdict.name == @names[seat]
+        and verdict.ending == @secrets[seat].ending
+        and verdict.came_true == ends_with(@ride.scenes, verdict.ending)
+    }
+  }
+
+  if not @is_over() { return none }
+  List.filled_by(@names.size, seat => {
+    ending = @secrets[seat].ending
+    Verdict { name: @names[seat], ending, came_true: comes_true(ending, @ride) }
+  })
+}
+
+pub fn comes_true(ending: Ending, ride: Ride) -> Bool {
+  claim result == ends_with(ride.scenes, ending)
+
+  castle = ride.castle_at_end()
+  ending.facts.all(fact => castle.has(fact))
+}
+
+spec fn ends_with(scenes: [Scene], ending: Ending) -> Bool {
+  every fact in ending.facts { is_true_before(scenes, 2 * scenes.size, fact) }
+}
+
+spec fn with_scene(row: [Scene], position: Int, scene: Scene) -> [Scene] {
+  if 0 <= position <= row.size { row[..position] + [scene] + row[position..] } else { row }
+}
+
+// A player's move changes nobody's seat or ending, and nobody else's hand.
+spec fn Game.keeps_secrets(self, before: Game, mover: Int) -> Bool {
+  @names == before.names and every seat in 0..@names.size {
+    @secrets[seat].ending == before.secrets[seat].ending
+      and (seat == mover or @secrets[seat].hand == before.secrets[seat].hand)
+  }
+}
