@@ -3,20 +3,22 @@
 pub type Thing = dragon | gate | torches | crown | prince | moat
 
 // Each thing has two facts, and exactly one of them is true at any moment.
-pub table Fact  | thing: Thing | label: Str {
-  dragon_asleep | :dragon      | "dragon asleep"
-  dragon_awake  | :dragon      | "dragon awake"
-  gate_shut     | :gate        | "gate shut"
-  gate_open     | :gate        | "gate open"
-  torches_lit   | :torches     | "torches lit"
-  torches_out   | :torches     | "torches out"
-  crown_safe    | :crown       | "crown safe"
-  crown_stolen  | :crown       | "crown stolen"
-  prince_human  | :prince      | "prince human"
-  prince_frog   | :prince      | "prince a frog"
-  moat_full     | :moat        | "moat full"
-  moat_dry      | :moat        | "moat dry"
+pub table Fact  | thing: Thing | state: Str {
+  dragon_asleep | :dragon      | "asleep"
+  dragon_awake  | :dragon      | "awake"
+  gate_shut     | :gate        | "shut"
+  gate_open     | :gate        | "open"
+  torches_lit   | :torches     | "lit"
+  torches_out   | :torches     | "out"
+  crown_safe    | :crown       | "safe"
+  crown_stolen  | :crown       | "stolen"
+  prince_human  | :prince      | "human"
+  prince_frog   | :prince      | "frog"
+  moat_full     | :moat        | "full"
+  moat_dry      | :moat        | "dry"
 }
+
+pub fn Fact.label(self) -> Text { "{@thing.name} {@state}" }
 
 // What's true at one moment of the ride, with a fact for each Thing, in that type's order.
 pub type Castle { pub readonly facts: [Fact; 6] }

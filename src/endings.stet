@@ -1,5 +1,5 @@
 // The secret endings.
-import ./castle { Fact }
+import ./castle { Castle, Fact }
 
 // An ending comes true if all of its facts are true when the car is back at the station.
 pub data Ending { title: Text, facts: List<Fact>, epilogue: Text }
@@ -78,6 +78,6 @@ test "the endings differ, and none is true before the ride begins" {
   expect Set.of(all.map(each => each.facts)).size == all.size
   for each in all {
     expect each.facts.size == 2 and each.facts[0].thing != each.facts[1].thing
-    expect not each.facts.all(fact => castle.Castle.opening().has(fact))
+    expect not each.facts.all(fact => Castle.opening().has(fact))
   }
 }

@@ -37,6 +37,16 @@ pub fn Ride.insert(edit self, position: Int, scene: Scene) fails Break {
   @scenes = scenes
 }
 
+// Whether `insert` would take the scene.
+pub fn Ride.has_room_for(self, position: Int, scene: Scene) -> Bool {
+  require 0 <= position <= @scenes.size
+  claim result == makes_sense(@scenes[..position] + [scene] + @scenes[position..])
+
+  var trial = self
+  trial.insert(position, scene) catch _ { return false }
+  true
+}
+
 fn first_break(scenes: [Scene]) -> Break? {
   claim (result is none) == makes_sense(scenes)
   claim if result is some(broken) { is_first_break(scenes, broken) }

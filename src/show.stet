@@ -1,0 +1,103 @@
+// Lays out the ride and a player's cards as text. Players count places in the ride from 1, and call
+// their cards by letter.
+import ./castle { Castle, Fact, Thing }
+import ./endings { Ending }
+import ./game { Game, comes_true }
+import ./ride { Ride, Scene }
+
+pub const card_letters = "abcde"
+
+// Everything about a ride that the whole table may see.
+pub fn board(ride: Ride) -> Text {
+  var lines = List<Text>()
+  if ride.scenes.is_empty() {
+    lines.push("The ride has no scenes yet.")
+  } else {
+    lines.push(scene_heading("The ride", ""))
+    for position, scene in ride.scenes { lines.append(scene_rows("{position + 1}", scene, "")) }
+  }
+
+  lines.push("")
+  lines.push(castle_row("", Thing.all.map(thing => thing.name)))
+  lines.push(castle_row("At first", states(Castle.opening())))
+  lines.push(castle_row("At the stall", states(ride.castle_at_stall())))
+  lines.push(castle_row("At the end", states(ride.castle_at_end())))
+  lines.join("\n")
+}
+
+// One player's cards and ending, for that player alone.
+pub fn hand(game: Game, seat: Int) -> Text {
+  secrets = game.secrets_of(seat)
+  var lines: List<Text> = [scene_heading("Your hand", "Fits at")]
+  for card, scene in secrets.hand {
+    places = ranges(places_for(game.ride, scene))
+    lines.append(scene_rows(card_letters[card..card + 1], scene, places))
+  }
+
+  lines.push("")
+  lines.push(progress(secrets.ending, game.ride))
+  lines.join("\n")
+}
+
+// Says how a player's own ending stands on this ride.
+pub fn progress(ending: Ending, ride: Ride) -> Text {
+  castle = ride.castle_at_end()
+  outlook = if comes_true(ending, ride) {
+    "On this ride, it comes true!"
+  } else {
+    "On this ride, it lacks {labels(ending.facts.filter(fact => not castle.has(fact)))}."
+  }
+
+  "Your secret ending: {ending.title} ({labels(ending.facts)}).\n{outlook}"
+}
+
+fn labels(facts: [Fact]) -> Text { facts.map(fact => fact.label()).join(" and ") }
+
+fn places_for(ride: Ride, scene: Scene) -> List<Int> {
+  var places = List<Int>()
+  for position in 0..=ride.scenes.size {
+    if ride.has_room_for(position, scene) { places.push(position + 1) }
+  }
+
+  places
+}
+
+// Shortens each run in a list of rising numbers.
+fn ranges(numbers: [Int]) -> Text {
+  if numbers.is_empty() { return "none" }
+  firsts = numbers.filter(number => not numbers.has(number - 1))
+  lasts = numbers.filter(number => not numbers.has(number + 1))
+  List
+    .filled_by(firsts.size, run => {
+      if firsts[run] == lasts[run] { "{firsts[run]}" } else { "{firsts[run]}-{lasts[run]}" }
+    })
+    .join(",")
+}
+
+fn scene_heading(title: Str, note: Str) -> Text {
+  row(title, ["Needs", "Going out", "Rolling back"], note)
+}
+
+// A scene takes a second row if it has two facts in one column.
+fn scene_rows(marker: Str, scene: Scene, note: Str) -> List<Text> {
+  columns = [scene.needs, scene.out.changes, scene.back.changes]
+  height = max(scene.needs.size, max(scene.out.changes.size, scene.back.changes.size))
+  List.filled_by(height, index => {
+    cells = columns.map(facts => facts.get(index)?.label() else "")
+    if index == 0 {
+      row("{marker.pad_start(2)}  {scene.title}", cells, note)
+    } else {
+      row("", cells, "")
+    }
+  })
+}
+
+fn row(title: Str, cells: [Text], note: Str) -> Text {
+  "{title.pad_end(25)}{cells.map(cell => cell.pad_end(15)).join("")}{note}".trim_end()
+}
+
+fn states(castle: Castle) -> List<Str> { castle.facts.map(fact => fact.state) }
+
+fn castle_row(title: Str, cells: [Str]) -> Text {
+  "{title.pad_end(14)}{cells.map(cell => cell.pad_end(9)).join("")}".trim_end()
+}
