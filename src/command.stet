@@ -11,11 +11,17 @@ fn is_name(word: Str) -> Bool {
     and word.bytes.all(byte => byte.is_letter() or byte.is_digit() or byte is '-' | '_')
 }
 
-pub type Command = blank | help | quit | join(table_name: Name, name: Name) | leave
+pub type Command = blank | help | quit | join(table_name: Name, name: Name) | leave | act(Action)
+
+// What a player can do at a table.
+pub type Action = start | ride | hand
 
 pub const help: Text = """
   Commands:
     join TABLE NAME   sit at a table, which is set up if it's new
+    start             deal a game, once 3 to 6 players are at the table
+    ride              show the ride so far
+    hand              show your cards and your secret ending
     leave             get up from the table
     help              show this list
     quit              disconnect
@@ -29,6 +35,9 @@ pub fn parse(line: [u8]) -> Command fails Refused {
     ("help", []) => :help
     ("quit", []) => :quit
     ("leave", []) => :leave
+    ("start", []) => :act(:start)
+    ("ride", []) => :act(:ride)
+    ("hand", []) => :act(:hand)
     ("join", [table_name, name]) => :join(parse_name(table_name.lower_ascii()), parse_name(name))
     ("join", _) => fail Refused { why: "Type join TABLE NAME, as in: join castle Ann" }
     else => fail Refused { why: "That isn't a command. Type help for the list." }

@@ -14,6 +14,18 @@ fn receive(player: Str) -> Text { write_bytes(player, "", 1s).bytes().utf8_lossy
 
 fn join(player: Str) -> Text { send(player, "join castle {player}") }
 
+// Seats Ann, Bob and Cy and starts a game. Returns their names in the order of play.
+fn start_game() -> List<Text> {
+  for player in ["Ann", "Bob", "Cy"] { _ = join(player) }
+  order = between(send("Ann", "start"), "The order of play is ", ".")
+  for player in ["Bob", "Cy"] { _ = receive(player) }
+  order.split(',').map(name => "{name.trim()}")
+}
+
+fn between(text: Str, before: Str, after: Str) -> Text {
+  (text.cut_text(before).1 else panic("no {before} in {text}")).cut_text(after).0
+}
+
 test "players see who comes and goes at their own table" with scenarios {
   with_server(() => {
     expect receive("Ann").starts_with("Welcome to There and Back Story!\n")
@@ -47,6 +59,46 @@ test "of seven who join at once, six get a seat" with scenarios {
     replies = simulate(only: [], () => tasks.map_index(7, i => join("p{i}")))
     expect replies.count(reply => reply.contains("sits down")) == 6
     expect replies.count(reply => reply.ends_with("Refused: That table is full.\n")) == 1
+  })
+}
+
+test "a game needs three players, and closes the table to others" with scenarios {
+  with_server(() => {
+    _ = join("Ann")
+    _ = join("Bob")
+    expect send("Bob", "start")
+      == "Refused: A game needs 3 to 6 players. At table castle: Ann, Bob.\n"
+    expect send("Bob", "hand") == "Refused: No game is being played. Type start to deal one.\n"
+    expect join("Cy").ends_with("Type start when everyone is here.\n")
+    expect send("Cy", "start").contains("Cy deals.")
+    expect send("Cy", "start") == "Refused: The game has already started.\n"
+    expect join("Di").ends_with("Refused: That table is in the middle of a game.\n")
+  })
+}
+
+test "everyone sees the same ride, and has a different ending" with scenarios {
+  with_server(() => {
+    players = start_game()
+    expect players.sorted() == ["Ann", "Bob", "Cy"]
+    for player in players {
+      expect send(player, "ride").ends_with("Round 1 of 4: {players[0]} to play.\n")
+    }
+
+    titles = players.map(player => between(send(player, "hand"), "Your secret ending: ", " ("))
+    expect Set.of(titles).size == 3
+  })
+}
+
+test "when everyone starts at once, one game is dealt" with scenarios {
+  with_server(() => {
+    players = ["Ann", "Bob", "Cy"]
+    for player in players { _ = join(player) }
+    replies = simulate(
+      only: [],
+      () => tasks.map(players, player => send(player, "start") + receive(player)),
+    )
+    expect replies.all(reply => reply.count(" deals.") == 1 and reply.count("Your hand") == 1)
+    expect replies.count(reply => reply.contains("The game has already started.")) == 2
   })
 }
 

@@ -2,7 +2,7 @@
 // a draft, so a command that's refused leaves everything as it was.
 import shared_state { SharedState, Table, Tx, Visitor }
 import tasks
-import ./command { Name }
+import ./command { Action, Name }
 import ./mail { GuestId, Letter, Refused }
 import ./party { Party }
 
@@ -58,6 +58,13 @@ pub fn Park.leave(edit self, edit tx: Tx, guest: GuestId) {
   table_name = @table_of(guest)
   @unseat(edit tx, guest)
   @tell(edit tx, guest, "You leave table {table_name}.")
+}
+
+pub fn Park.act(edit self, edit tx: Tx, guest: GuestId, action: Action) {
+  table_name = @table_of(guest)
+  var mail = List<Letter>()
+  @parties.at_to_edit(table_name).act(edit mail, guest, action)
+  @deliver(edit tx, mail)
 }
 
 fn Park.table_of(self, guest: GuestId) -> Name {

@@ -1,19 +1,28 @@
-// The players at one table, and what each of them is told.
-import ./command { Name }
+// The players at one table, their game, and what each of them is told.
+import ./command { Action, Name }
+import ./deck
+import ./endings
+import ./game { Game, max_players, min_players }
 import ./mail { GuestId, Letter, Refused }
+import ./show
 
-const max_players = 6
+// A member who leaves during a game has no guest, but keeps the seat until the game ends.
+data Member { name: Name, guest: GuestId? }
 
-data Member { name: Name, guest: GuestId }
-
-pub type Party { table_name: Name, members: List<Member> = [] }
+pub type Party { table_name: Name, members: List<Member> = [], game: Game? = none }
   claim @members.size <= max_players
 
 pub fn Party.new(take table_name: Name) -> Party { Party { table_name } }
 
-pub fn Party.is_empty(self) -> Bool { @members.is_empty() }
+pub fn Party.is_empty(self) -> Bool { @members.all(member => member.guest is none) }
+
+fn Party.is_playing(self) -> Bool { @game is some(game) and not game.is_over() }
 
 pub fn Party.join(edit self, edit mail: List<Letter>, guest: GuestId, name: Name) {
+  if @is_playing() {
+    fail Refused { why: "That table is in the middle of a game." }
+  }
+
   if @members.size >= max_players { fail Refused { why: "That table is full." } }
   if @members.any(member => member.name.equals_no_case_ascii(name)) {
     fail Refused { why: "Someone at that table is already called {name}." }
@@ -21,11 +30,79 @@ pub fn Party.join(edit self, edit mail: List<Letter>, guest: GuestId, name: Name
 
   @members.push(Member { name, guest })
   @tell_all(edit mail, "{name} sits down. {@roll_call()}")
+  if @members.size >= min_players { @tell_all(edit mail, "Type start when everyone is here.") }
 }
 
 pub fn Party.leave(edit self, edit mail: List<Letter>, guest: GuestId) {
-  member = @members.remove(@position_of(guest))
-  @tell_all(edit mail, "{member.name} leaves. {@roll_call()}")
+  position = @position_of(guest)
+  name = @members[position].name
+  if @is_playing() {
+    @members[position].guest = none
+    @tell_all(edit mail, "{name} is away.")
+  } else {
+    _ = @members.remove(position)
+    @tell_all(edit mail, "{name} leaves. {@roll_call()}")
+  }
+}
+
+pub fn Party.act(edit self, edit mail: List<Letter>, guest: GuestId, action: Action) {
+  name = @members[@position_of(guest)].name
+  match action {
+    :start => @start(edit mail, name)
+    :ride => @tell(edit mail, name, @overview())
+    :hand => {
+      game = @running_game()
+      @tell(edit mail, name, show.hand(game, seat_of(game, name)))
+    }
+  }
+}
+
+fn Party.start(edit self, edit mail: List<Letter>, dealer: Str) {
+  if @is_playing() { fail Refused { why: "The game has already started." } }
+  if @members.size < min_players {
+    fail Refused { why: "A game needs {min_players} to {max_players} players. {@roll_call()}" }
+  }
+
+  names: List<Text> = shuffled(@members).map(member => member.name)
+  game = Game.deal(names, shuffled(deck.scenes), shuffled(endings.all))
+  @game = game
+  @tell_all(edit mail, "\n{dealer} deals. The order of play is {game.names.join(", ")}.")
+
+  // The first player's cards come with the turn.
+  @announce_turn(edit mail)
+  for seat in 1..game.names.size {
+    @tell(edit mail, game.names[seat], "\n{show.hand(game, seat)}")
+  }
+}
+
+fn shuffled<T: Copy>(items: [T]) -> List<T> {
+  var mixed = List<T>()
+  for item in items { mixed.insert(Random.below(mixed.size + 1), item) }
+  mixed
+}
+
+fn Party.announce_turn(self, edit mail: List<Letter>) {
+  game = @game else panic("a game was dealt")
+  seat = game.whose_turn() else panic("the game isn't over")
+  name = game.names[seat]
+  @tell_all(edit mail, "\n{@overview()}")
+  @tell(edit mail, name, "\n{show.hand(game, seat)}\n\nYour turn, {name}.")
+}
+
+// What anyone at the table may know of the game.
+fn Party.overview(self) -> Text {
+  game = @running_game()
+  seat = game.whose_turn() else panic("the game isn't over")
+  "{show.board(game.ride)}\n\nRound {game.round()} of {game.rounds()}: {game.names[seat]} to play."
+}
+
+fn Party.running_game(self) -> read Game {
+  if @game is some(game) and not game.is_over() { return game }
+  fail Refused { why: "No game is being played. Type start to deal one." }
+}
+
+fn seat_of(game: Game, name: Str) -> Int {
+  game.names.find_where(each => each == name) else panic("nobody joins during a game")
 }
 
 fn Party.position_of(self, guest: GuestId) -> Int {
@@ -36,6 +113,11 @@ fn Party.roll_call(self) -> Text {
   "At table {@table_name}: {@members.map(member => member.name).join(", ")}."
 }
 
+fn Party.tell(self, edit mail: List<Letter>, name: Str, text: Str) {
+  member = @members.first_where(each => each.name == name) else panic("players keep their seats")
+  if member.guest is some(guest) { mail.push(Letter { to: guest, text }) }
+}
+
 fn Party.tell_all(self, edit mail: List<Letter>, text: Str) {
-  for member in @members { mail.push(Letter { to: member.guest, text }) }
+  for member in @members { @tell(edit mail, member.name, text) }
 }
