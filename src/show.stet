@@ -48,8 +48,10 @@ pub fn progress(ending: Ending, ride: Ride) -> Text {
     "On this ride, it lacks {labels(ending.facts.filter(fact => not castle.has(fact)))}."
   }
 
-  "Your secret ending: {ending.title} ({labels(ending.facts)}).\n{outlook}"
+  "Your secret ending: {ending_card(ending)}.\n{outlook}"
 }
+
+pub fn ending_card(ending: Ending) -> Text { "{ending.title} ({labels(ending.facts)})" }
 
 fn labels(facts: [Fact]) -> Text { facts.map(fact => fact.label()).join(" and ") }
 

@@ -1,0 +1,63 @@
+import ./deck
+import ./endings
+
+test "the story goes out and back, and knows what was true already" {
+  var ride = Ride()
+  ride.insert(0, deck.scenes[0])
+  ride.insert(1, deck.scenes[1])
+  expect narrate(ride) == """
+    Hold tight! The car clanks out of the station. All around you, the dragon is
+    asleep, the gate is shut, the torches are lit, the crown is safe, the prince
+    is human and the moat is full.
+
+     1  The Tiptoeing Thief
+        A thief tiptoes past the sleeping dragon, toward the royal cushion. The
+        crown is stolen!
+
+     2  The Mighty Snore
+        The dragon lets out a snore like a gale. Every torch goes out!
+
+    The car climbs the last hill... slows... stalls... and rolls BACKWARD!
+
+     2  The Mighty Snore
+        The dragon snores in again, tugging at doors and snorting sparks. The
+        gate, shut already, only rattles. The torches blaze up!
+
+     1  The Tiptoeing Thief
+        The thief tiptoes backward to the gate and picks the lock. The gate swings
+        open!
+
+    The car bumps back into the station. All around you, the dragon is asleep, the
+    gate is open, the torches are lit, the crown is stolen, the prince is human
+    and the moat is full.
+    """
+}
+
+expect narrate(Ride()).contains("rolls BACKWARD!\n\nThe car bumps back")
+
+fn revealed(came_true: [Bool]) -> Text {
+  names = ["Ann", "Bob", "Cy"]
+  reveal_endings(List.filled_by(3, seat => Verdict {
+    name: names[seat],
+    ending: endings.all[seat],
+    came_true: came_true[seat],
+  }))
+}
+
+test "every ending is revealed, and only one that came true has its epilogue" {
+  expect revealed([false, true, false]) == """
+    The secret endings:
+    Ann wanted The Royal Watchdog (dragon awake and crown safe).
+        It was not to be.
+    Bob wanted Frogs' Legs for Supper (dragon awake and prince frog).
+        It came true! The dragon ties on a napkin. The prince has never hopped so
+        fast.
+    Cy wanted The Grand Barbecue (dragon awake and torches lit).
+        It was not to be.
+
+    Bob wins!
+    """
+}
+
+expect revealed([true, true, true]).ends_with("\nAnn, Bob and Cy win!")
+expect revealed([false, false, false]).contains("\nNobody's ending came true.")
