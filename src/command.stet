@@ -1,5 +1,6 @@
 // Reads the lines that players type.
 import ./mail { Refused }
+import ./show { card_letters }
 
 const max_name_size = 16
 
@@ -11,10 +12,20 @@ fn is_name(word: Str) -> Bool {
     and word.bytes.all(byte => byte.is_letter() or byte.is_digit() or byte is '-' | '_')
 }
 
-pub type Command = blank | help | quit | join(table_name: Name, name: Name) | leave | act(Action)
+pub type Command =
+  | blank
+  | help
+  | rules
+  | quit
+  | join(table_name: Name, name: Name)
+  | leave
+  | act(Action)
 
 // What a player can do at a table.
-pub type Action = start | ride | hand
+pub type Action = start | ride | hand | preview(Move) | play(Move) | pass
+
+// Players type a letter and a number from 1, but both of these count from 0.
+pub data Move { card: Int, position: Int }
 
 pub const help: Text = """
   Commands:
@@ -22,9 +33,31 @@ pub const help: Text = """
     start             deal a game, once 3 to 6 players are at the table
     ride              show the ride so far
     hand              show your cards and your secret ending
+    try CARD PLACE    see what a card would do, without playing it
+    play CARD PLACE   insert a card: play b 2 makes your card b scene 2
+    pass              spend your turn on a new hand
     leave             get up from the table
+    rules             explain the game
     help              show this list
     quit              disconnect
+  """
+
+pub const rules: Text = """
+  You're building a roller coaster through a castle. The car goes out past a row
+  of scenes, stalls, and rolls back through the same scenes in reverse.
+
+  Each scene needs certain facts, such as the dragon being asleep, both times
+  that the car passes it. It changes other facts: one way going out, and another
+  way rolling back.
+
+  On your turn, insert a scene anywhere in the row, or pass for a new hand. Every
+  scene must still have what it needs, in both directions. If one wouldn't, you
+  are told which, and may try something else. Scenes never move or come out.
+
+  After the last round, the ride runs. You win if both facts of your secret
+  ending are true when the car is back at the station. Several players may win.
+
+  A tip: scene 1 has the last word, and its needs are hard for others to undo.
   """
 
 pub fn parse(line: [u8]) -> Command fails Refused {
@@ -33,15 +66,31 @@ pub fn parse(line: [u8]) -> Command fails Refused {
   verb = (words.first() else return :blank).lower_ascii()
   match (verb[..], words[1..]) {
     ("help", []) => :help
+    ("rules", []) => :rules
     ("quit", []) => :quit
     ("leave", []) => :leave
     ("start", []) => :act(:start)
     ("ride", []) => :act(:ride)
     ("hand", []) => :act(:hand)
+    ("pass", []) => :act(:pass)
+    ("try", rest) => :act(:preview(parse_move(verb, rest)))
+    ("play", rest) => :act(:play(parse_move(verb, rest)))
     ("join", [table_name, name]) => :join(parse_name(table_name.lower_ascii()), parse_name(name))
     ("join", _) => fail Refused { why: "Type join TABLE NAME, as in: join castle Ann" }
     else => fail Refused { why: "That isn't a command. Type help for the list." }
   }
+}
+
+fn parse_move(verb: Str, words: [Str]) -> Move {
+  if words is [letter, number]
+      and letter.size == 1
+      and card_letters.find(letter[0].lower_ascii()) is some(card)
+      and number.to_int() is some(place)
+      and place >= 1 {
+    return Move { card, position: place - 1 }
+  }
+
+  fail Refused { why: "Give a card from a to e and a place in the ride, as in: {verb} b 1" }
 }
 
 fn parse_name(word: Str) -> Name {
@@ -55,3 +104,10 @@ expect parse("join castle seventeen-letters") fails Refused { .. }
 expect parse("join castle \u{1b}[2J") fails Refused { .. }
 expect parse("join castle") fails Refused { .. }
 expect parse([0xff]) fails Refused { .. }
+expect parse("play B 12") == :act(:play(Move { card: 1, position: 11 }))
+expect parse("try e 1") == :act(:preview(Move { card: 4, position: 0 }))
+
+test "a move needs one card and one place" {
+  rest = each("", "a", "f 1", "ab 1", "é 1", "1 a", "a 0", "a -9223372036854775808", "a 1 2")
+  expect parse("play {rest}") fails Refused { .. }
+}

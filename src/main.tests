@@ -22,6 +22,22 @@ fn start_game() -> List<Text> {
   order.split(',').map(name => "{name.trim()}")
 }
 
+// Returns the first move that a hand says will fit, or "pass".
+fn first_move(hand: Str) -> Text {
+  for row in hand.lines() {
+    if row.starts_with(" ") and row[1] != ' ' and row[70..] != "none" {
+      return "play {row[1..2]} {row[70..].cut(',').0.cut('-').0}"
+    }
+  }
+
+  "pass"
+}
+
+fn take_turn(player: Str) -> Text {
+  _ = receive(player)
+  send(player, first_move(send(player, "hand")))
+}
+
 fn between(text: Str, before: Str, after: Str) -> Text {
   (text.cut_text(before).1 else panic("no {before} in {text}")).cut_text(after).0
 }
@@ -99,6 +115,38 @@ test "when everyone starts at once, one game is dealt" with scenarios {
     )
     expect replies.all(reply => reply.count(" deals.") == 1 and reply.count("Your hand") == 1)
     expect replies.count(reply => reply.contains("The game has already started.")) == 2
+  })
+}
+
+test "a game runs to its story, and the table can play again" with scenarios {
+  with_server(() => {
+    players = start_game()
+    titles = players.map(player => between(send(player, "hand"), "Your secret ending: ", " ("))
+    var last = ""
+    for turn in 0..12 {
+      last = take_turn(players[turn % 3])
+      expect not last.contains("Refused")
+    }
+
+    story = between(last, "Hold tight!", "Type start to play again.")
+    for seat, player in players { expect story.contains("{player} wanted {titles[seat]} (") }
+    expect receive(players[0]).contains(story) and receive(players[1]).contains(story)
+    expect send("Ann", "pass") == "Refused: No game is being played. Type start to deal one.\n"
+
+    _ = join("Di")
+    expect send("Di", "ride").contains(story.trim())
+    expect send("Di", "start").contains("Round 1 of 3:")
+  })
+}
+
+test "a turn that's sent twice, while others push in, is taken once" with scenarios {
+  with_server(() => {
+    players = start_game()
+    lines = ["pass\npass", "play a 9", "pass"]
+    replies = simulate(only: [], () => tasks.map_index(3, seat => send(players[seat], lines[seat])))
+    expect replies[0].count("passes") == 1
+    expect replies[0].ends_with("Refused: It isn't your turn.\n")
+    expect send(players[0], "ride").ends_with("Round 1 of 4: {players[1]} to play.\n")
   })
 }
 

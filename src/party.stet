@@ -1,10 +1,12 @@
 // The players at one table, their game, and what each of them is told.
-import ./command { Action, Name }
+import ./command { Action, Move, Name }
 import ./deck
 import ./endings
-import ./game { Game, max_players, min_players }
+import ./game { Foul, Game, max_players, min_players }
 import ./mail { GuestId, Letter, Refused }
+import ./ride { Break }
 import ./show
+import ./story
 
 // A member who leaves during a game has no guest, but keeps the seat until the game ends.
 data Member { name: Name, guest: GuestId? }
@@ -47,14 +49,29 @@ pub fn Party.leave(edit self, edit mail: List<Letter>, guest: GuestId) {
 
 pub fn Party.act(edit self, edit mail: List<Letter>, guest: GuestId, action: Action) {
   name = @members[@position_of(guest)].name
-  match action {
-    :start => @start(edit mail, name)
-    :ride => @tell(edit mail, name, @overview())
-    :hand => {
-      game = @running_game()
-      @tell(edit mail, name, show.hand(game, seat_of(game, name)))
+  {
+    match action {
+      :start => @start(edit mail, name)
+      :ride => @tell(edit mail, name, overview(@game else fail no_game()))
+      :hand => @tell(edit mail, name, show.hand(@running_game(), @seat_of(name)))
+      :preview(move) => @tell(edit mail, name, @preview(name, move))
+      :play(move) => @play(edit mail, name, move)
+      :pass => @pass(edit mail, name)
+    }
+  } catch e {
+    fail match e {
+      Break(broken) => Refused { why: show.breakage(broken) }
+      Foul(foul) => Refused { why: explain(foul) }
+      Refused(refused) => refused
     }
   }
+}
+
+table explain(foul: Foul) -> Str {
+  :game_over        => "The game is over."
+  :not_your_turn    => "It isn't your turn."
+  :no_such_card     => "You don't hold that card."
+  :no_such_position => "That place is past the end of the ride."
 }
 
 fn Party.start(edit self, edit mail: List<Letter>, dealer: Str) {
@@ -81,28 +98,63 @@ fn shuffled<T: Copy>(items: [T]) -> List<T> {
   mixed
 }
 
-fn Party.announce_turn(self, edit mail: List<Letter>) {
+fn Party.preview(self, name: Str, move: Move) -> Text {
+  seat = @seat_of(name)
+  game = @running_game()
+  ride = game.preview(seat, move.card, move.position)
+  "If you played that:\n{show.board(ride)}\n\n{show.progress(game.secrets_of(seat).ending, ride)}"
+}
+
+fn Party.play(edit self, edit mail: List<Letter>, name: Str, move: Move) {
+  seat = @seat_of(name)
+  edit game = @running_game()
+  game.play(seat, move.card, move.position)
+  title = game.ride.scenes[move.position].title
+  @tell_all(edit mail, "\n{name} makes {title} scene {move.position + 1}.")
+  @announce_turn(edit mail)
+}
+
+fn Party.pass(edit self, edit mail: List<Letter>, name: Str) {
+  seat = @seat_of(name)
+  @running_game().pass(seat)
+  @tell_all(edit mail, "\n{name} passes, and takes a new hand.")
+  @announce_turn(edit mail)
+}
+
+// Prompts the next player, or runs the ride if that was the last turn.
+fn Party.announce_turn(edit self, edit mail: List<Letter>) {
   game = @game else panic("a game was dealt")
-  seat = game.whose_turn() else panic("the game isn't over")
-  name = game.names[seat]
-  @tell_all(edit mail, "\n{@overview()}")
-  @tell(edit mail, name, "\n{show.hand(game, seat)}\n\nYour turn, {name}.")
+  @tell_all(edit mail, "\n{overview(game)}")
+  if game.whose_turn() is some(seat) {
+    prompt = "Your turn, {game.names[seat]}. Type play CARD PLACE, try CARD PLACE or pass."
+    @tell(edit mail, game.names[seat], "\n{show.hand(game, seat)}\n\n{prompt}")
+  } else {
+    @members.retain(member => member.guest is not none)
+    @tell_all(edit mail, "\nType start to play again.")
+  }
 }
 
 // What anyone at the table may know of the game.
-fn Party.overview(self) -> Text {
-  game = @running_game()
-  seat = game.whose_turn() else panic("the game isn't over")
+fn overview(game: Game) -> Text {
+  if game.verdicts() is some(verdicts) {
+    return "{story.narrate(game.ride)}\n\n{story.reveal_endings(verdicts)}"
+  }
+
+  seat = game.whose_turn() else panic("a game without verdicts has a turn")
   "{show.board(game.ride)}\n\nRound {game.round()} of {game.rounds()}: {game.names[seat]} to play."
 }
 
-fn Party.running_game(self) -> read Game {
-  if @game is some(game) and not game.is_over() { return game }
-  fail Refused { why: "No game is being played. Type start to deal one." }
+fn Party.running_game(self) -> edit Game fails Refused {
+  if edit @game is some(game) and not game.is_over() { return game }
+  fail no_game()
 }
 
-fn seat_of(game: Game, name: Str) -> Int {
-  game.names.find_where(each => each == name) else panic("nobody joins during a game")
+fn no_game() -> Refused {
+  Refused { why: "No game is being played. Type start to deal one." }
+}
+
+fn Party.seat_of(self, name: Str) -> Int {
+  @running_game().names.find_where(each => each == name) else panic("nobody joins during a game")
 }
 
 fn Party.position_of(self, guest: GuestId) -> Int {

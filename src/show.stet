@@ -3,7 +3,7 @@
 import ./castle { Castle, Fact, Thing }
 import ./endings { Ending }
 import ./game { Game, comes_true }
-import ./ride { Ride, Scene }
+import ./ride { Break, Ride, Scene }
 
 pub const card_letters = "abcde"
 
@@ -52,6 +52,11 @@ pub fn progress(ending: Ending, ride: Ride) -> Text {
 }
 
 pub fn ending_card(ending: Ending) -> Text { "{ending.title} ({labels(ending.facts)})" }
+
+pub fn breakage(broken: Break) -> Text {
+  direction = if broken.is_rolling_back { "rolling back" } else { "going out" }
+  "{broken.scene.title} would break {direction}: it lacks {broken.lacks.label()}."
+}
 
 fn labels(facts: [Fact]) -> Text { facts.map(fact => fact.label()).join(" and ") }
 

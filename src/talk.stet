@@ -12,7 +12,7 @@ const max_silence = 10m  // This doesn't apply at a table, where a player may wa
 
 const welcome: Text = """
   Welcome to There and Back Story!
-  Type join TABLE NAME to sit down with your friends, or help for more.
+  Type join TABLE NAME to sit down with your friends, or rules, or help.
   """
 
 pub const options: listener.Options = listener.Options {
@@ -71,6 +71,7 @@ fn carry_out(edit state: Park, edit tx: Tx, guest: GuestId, request: Command) {
   match request {
     :blank | :quit => {}
     :help => state.tell(edit tx, guest, command.help)
+    :rules => state.tell(edit tx, guest, command.rules)
     :join(table_name, name) => state.join(edit tx, guest, table_name, name)
     :leave => state.leave(edit tx, guest)
     :act(action) => state.act(edit tx, guest, action)

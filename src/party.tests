@@ -1,0 +1,76 @@
+import random
+import ./command
+
+// Ann, Bob and Cy are guests 0, 1 and 2, and play in that order. Ann holds the thief, Bob the
+// battering ram, and Cy the shadow puppets, each as card a.
+fn rigged_party() -> Party {
+  var party = Party("castle"), mail = List<Letter>(), cards = deck.scenes
+  for guest, name in ["Ann", "Bob", "Cy"] { party.join(edit mail, guest, name) }
+  for seat, title in ["The Tiptoeing Thief", "The Battering Ram", "Shadow Puppets"] {
+    cards.swap(seat * 5, cards.find_where(card => card.title == title) else panic("no {title}"))
+  }
+
+  party.game = Game.deal(["Ann", "Bob", "Cy"], cards, endings.all)
+  party
+}
+
+fn Party.send(edit self, guest: GuestId, line: Str) -> List<Letter> {
+  :act(action) = command.parse(line) else panic("{line} isn't an action")
+  var mail = List<Letter>()
+  @act(edit mail, guest, action)
+  mail
+}
+
+fn Party.refusal(edit self, guest: GuestId, line: Str) -> Text {
+  _ = @send(guest, line) catch Refused(refused) { return refused.why }
+  "not refused"
+}
+
+test "a refusal names the scene, the direction and the fact, and keeps the turn" {
+  var party = rigged_party()
+  expect party.refusal(0, "play e 1")
+    == "Dragon Hiccups would break going out: it lacks dragon awake."
+  expect party.refusal(0, "play a 2") == "That place is past the end of the ride."
+  expect party.refusal(1, "play a 1") == "It isn't your turn."
+  expect party.send(0, "play a 1")[0].text == "\nAnn makes The Tiptoeing Thief scene 1."
+
+  verb = each("play", "try")
+  expect party.refusal(1, "{verb} a 1")
+    == "The Tiptoeing Thief would break going out: it lacks dragon asleep."
+  expect party.refusal(1, "{verb} a 2")
+    == "The Tiptoeing Thief would break rolling back: it lacks dragon asleep."
+}
+
+test "trying a card changes nothing, and only its player sees it" {
+  var party = rigged_party()
+  [letter] = party.send(2, "try a 1") else panic("one letter is sent")
+  expect letter.to == 2 and letter.text.contains(" 1  Shadow Puppets")
+  expect party == rigged_party()
+}
+
+type Players = Int where min_players <= it <= max_players
+
+// Every player tries every kind of command, in turn and out of it, until the game ends.
+test "nobody is sent another's cards or ending before the ride runs" (players: Players, seed: u32) {
+  var party = Party("castle"), mail = List<Letter>(), rng = random.new(seed)
+  for guest in 0..players { party.join(edit mail, guest, "player{guest}") }
+  mail = party.send(0, "start")
+  while party.is_playing() {
+    game = party.running_game()
+    for letter in mail {
+      for seat, name in game.names {
+        if name == "player{letter.to}" { continue }
+        secrets = game.secrets_of(seat)
+        expect not letter.text.contains(secrets.ending.title)
+        expect not secrets.hand.any(card => letter.text.contains(card.title))
+      }
+    }
+
+    guest = rng.below(players)
+    move = "{Char(show.card_letters[rng.below(5)])} {1 + rng.below(game.ride.scenes.size + 1)}"
+    lines: List<Text> = ["ride", "hand", "pass", "try {move}", "play {move}", "play {move}"]
+    mail = party.send(guest, lines[rng.below(lines.size)]) catch Refused(refused) {
+      [Letter { to: guest, text: refused.why }]
+    }
+  }
+}
