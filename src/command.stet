@@ -22,7 +22,7 @@ pub type Command =
   | act(Action)
 
 // What a player can do at a table.
-pub type Action = start | ride | hand | preview(Move) | play(Move) | pass
+pub type Action = start | ride | hand | preview(Move) | play(Move) | pass | skip
 
 // Players type a letter and a number from 1, but both of these count from 0.
 pub data Move { card: Int, position: Int }
@@ -36,6 +36,7 @@ pub const help: Text = """
     try CARD PLACE    see what a card would do, without playing it
     play CARD PLACE   insert a card: play b 2 makes your card b scene 2
     pass              spend your turn on a new hand
+    skip              pass for a player who is away, or has had two minutes
     leave             get up from the table
     rules             explain the game
     help              show this list
@@ -73,6 +74,7 @@ pub fn parse(line: [u8]) -> Command fails Refused {
     ("ride", []) => :act(:ride)
     ("hand", []) => :act(:hand)
     ("pass", []) => :act(:pass)
+    ("skip", []) => :act(:skip)
     ("try", rest) => :act(:preview(parse_move(verb, rest)))
     ("play", rest) => :act(:play(parse_move(verb, rest)))
     ("join", [table_name, name]) => :join(parse_name(table_name.lower_ascii()), parse_name(name))

@@ -150,6 +150,45 @@ test "a turn that's sent twice, while others push in, is taken once" with scenar
   })
 }
 
+test "a slow player can be skipped after two minutes of their own turn" with scenarios {
+  with_server(() => {
+    [first, second, third] = start_game() else panic("three play")
+    wait(110s)
+    expect send(third, "skip").starts_with("Refused: {first} may think for another ")
+    expect send(first, "skip") == "Refused: It's your own turn. Type pass to give it up.\n"
+    wait(10s)
+    expect send(third, "skip").contains("{third} skips {first}'s turn.")
+    expect send(third, "skip") == "Refused: {second} may think for another 120 seconds.\n"
+  })
+}
+
+test "one player can finish a game that the others have left" with scenarios {
+  with_server(() => {
+    [first, second, third] = start_game() else panic("three play")
+    close(first)
+    _ = send(third, "leave")
+    var last = ""
+    for _ in 0..4 {
+      expect send(second, "skip").contains("Your turn, {second}.")
+      expect take_turn(second).ends_with("{third} is away. Type skip, or wait for them.\n")
+      last = send(second, "skip")
+    }
+
+    expect last.count(" wanted ") == 3
+    expect join(first).contains("At table castle: {second}, {first}.\n")
+  })
+}
+
+test "two who skip an absent player at once skip only that turn" with scenarios {
+  with_server(() => {
+    [first, second, third] = start_game() else panic("three play")
+    close(first)
+    wait(1s)
+    _ = simulate(only: [], () => tasks.map([second, third], player => send(player, "skip")))
+    expect send(third, "ride").ends_with("Round 1 of 4: {second} to play.\n")
+  })
+}
+
 test "a slip of the keyboard doesn't end the connection, but quit does" with scenarios {
   with_server(() => {
     _ = join("Ann")

@@ -8,13 +8,22 @@ import ./ride { Break }
 import ./show
 import ./story
 
+const thinking_time = 2m  // After this, the others may skip a player's turn.
+
 // A member who leaves during a game has no guest, but keeps the seat until the game ends.
 data Member { name: Name, guest: GuestId? }
 
-pub type Party { table_name: Name, members: List<Member> = [], game: Game? = none }
+pub type Party {
+  table_name: Name,
+  members: List<Member> = [],
+  game: Game? = none,
+  turn_began: MonotonicTime,
+}
   claim @members.size <= max_players
 
-pub fn Party.new(take table_name: Name) -> Party { Party { table_name } }
+pub fn Party.new(take table_name: Name) -> Party {
+  Party { table_name, turn_began: Clock.monotonic() }
+}
 
 pub fn Party.is_empty(self) -> Bool { @members.all(member => member.guest is none) }
 
@@ -40,7 +49,7 @@ pub fn Party.leave(edit self, edit mail: List<Letter>, guest: GuestId) {
   name = @members[position].name
   if @is_playing() {
     @members[position].guest = none
-    @tell_all(edit mail, "{name} is away.")
+    @tell_all(edit mail, "{name} is away. Type skip to pass for them on their turn.")
   } else {
     _ = @members.remove(position)
     @tell_all(edit mail, "{name} leaves. {@roll_call()}")
@@ -57,6 +66,7 @@ pub fn Party.act(edit self, edit mail: List<Letter>, guest: GuestId, action: Act
       :preview(move) => @tell(edit mail, name, @preview(name, move))
       :play(move) => @play(edit mail, name, move)
       :pass => @pass(edit mail, name)
+      :skip => @skip(edit mail, name)
     }
   } catch e {
     fail match e {
@@ -121,13 +131,37 @@ fn Party.pass(edit self, edit mail: List<Letter>, name: Str) {
   @announce_turn(edit mail)
 }
 
+fn Party.skip(edit self, edit mail: List<Letter>, name: Str) {
+  seat = @running_game().whose_turn() else panic("a running game has a turn")
+  slow = @running_game().names[seat]
+  if slow == name {
+    fail Refused { why: "It's your own turn. Type pass to give it up." }
+  }
+
+  time_left = thinking_time - (Clock.monotonic() - @turn_began)
+  if @is_here(slow) and time_left > 0s {
+    seconds = time_left.micros().ceil_div(1_000_000)
+    fail Refused { why: "{slow} may think for another {seconds.with_noun("second", "seconds")}." }
+  }
+
+  @running_game().pass(seat)
+  @tell_all(edit mail, "\n{name} skips {slow}'s turn.")
+  @announce_turn(edit mail)
+}
+
 // Prompts the next player, or runs the ride if that was the last turn.
 fn Party.announce_turn(edit self, edit mail: List<Letter>) {
   game = @game else panic("a game was dealt")
   @tell_all(edit mail, "\n{overview(game)}")
   if game.whose_turn() is some(seat) {
-    prompt = "Your turn, {game.names[seat]}. Type play CARD PLACE, try CARD PLACE or pass."
-    @tell(edit mail, game.names[seat], "\n{show.hand(game, seat)}\n\n{prompt}")
+    name = game.names[seat]
+    @turn_began = Clock.monotonic()
+    if not @is_here(name) {
+      @tell_all(edit mail, "{name} is away. Type skip, or wait for them.")
+    }
+
+    prompt = "Your turn, {name}. Type play CARD PLACE, try CARD PLACE or pass."
+    @tell(edit mail, name, "\n{show.hand(game, seat)}\n\n{prompt}")
   } else {
     @members.retain(member => member.guest is not none)
     @tell_all(edit mail, "\nType start to play again.")
@@ -159,6 +193,10 @@ fn Party.seat_of(self, name: Str) -> Int {
 
 fn Party.position_of(self, guest: GuestId) -> Int {
   @members.find_where(member => member.guest == guest) else panic("the guest is at this table")
+}
+
+fn Party.is_here(self, name: Str) -> Bool {
+  @members.any(member => member.name == name and member.guest is not none)
 }
 
 fn Party.roll_call(self) -> Text {
