@@ -18,6 +18,7 @@ pub type Command =
   | rules
   | quit
   | join(table_name: Name, name: Name)
+  | rejoin(table_name: Name, key: Text)
   | leave
   | act(Action)
 
@@ -37,7 +38,8 @@ pub const help: Text = """
     play CARD PLACE   insert a card: play b 2 makes your card b scene 2
     pass              spend your turn on a new hand
     skip              pass for a player who is away, or has had two minutes
-    leave             get up from the table
+    leave             give up your seat for good
+    rejoin TABLE KEY  take your seat back after losing your connection
     rules             explain the game
     help              show this list
     quit              disconnect
@@ -79,6 +81,8 @@ pub fn parse(line: [u8]) -> Command fails Refused {
     ("play", rest) => :act(:play(parse_move(verb, rest)))
     ("join", [table_name, name]) => :join(parse_name(table_name.lower_ascii()), parse_name(name))
     ("join", _) => fail Refused { why: "Type join TABLE NAME, as in: join castle Ann" }
+    ("rejoin", [table_name, key]) => :rejoin(parse_name(table_name.lower_ascii()), key)
+    ("rejoin", _) => fail Refused { why: "Type rejoin TABLE KEY, with the key that join gave you." }
     else => fail Refused { why: "That isn't a command. Type help for the list." }
   }
 }

@@ -170,7 +170,7 @@ test "one player can finish a game that the others have left" with scenarios {
     var last = ""
     for _ in 0..4 {
       expect send(second, "skip").contains("Your turn, {second}.")
-      expect take_turn(second).ends_with("{third} is away. Type skip, or wait for them.\n")
+      expect take_turn(second).ends_with("{third} isn't here. Type skip to move on.\n")
       last = send(second, "skip")
     }
 
@@ -186,6 +186,75 @@ test "two who skip an absent player at once skip only that turn" with scenarios 
     wait(1s)
     _ = simulate(only: [], () => tasks.map([second, third], player => send(player, "skip")))
     expect send(third, "ride").ends_with("Round 1 of 4: {second} to play.\n")
+  })
+}
+
+// Starts a game for Ann, Bob and Cy, and returns the line that brings Ann back.
+fn start_game_with_key() -> Text {
+  key = between(join("Ann"), "rejoin castle ", "\n")
+  for player in ["Bob", "Cy"] { _ = join(player) }
+  _ = send("Ann", "start")
+  "rejoin castle {key}"
+}
+
+test "only a seat's key brings back its cards" with scenarios {
+  with_server(() => {
+    rejoin = start_game_with_key()
+    hand = send("Ann", "hand")
+    close("Ann")
+    expect join("Ann").ends_with("Refused: That table is in the middle of a game.\n")
+    for wrong in [rejoin[..rejoin.size - 1], rejoin + "0", rejoin.replace("castle", "tower")] {
+      expect send("Ann", wrong) == "Refused: No seat at that table has that key.\n"
+    }
+
+    expect send("Ann", rejoin).ends_with(hand)
+    seen = receive("Bob")
+    expect seen.contains("Ann is away.") and seen.ends_with("Ann is back.\n")
+    expect not seen.contains(rejoin)
+
+    _ = send("Ann", "leave")
+    expect send("Ann", rejoin) == "Refused: No seat at that table has that key.\n"
+  })
+}
+
+test "of several connections with one key, just one ends up in the seat" with scenarios {
+  with_server(() => {
+    rejoin = start_game_with_key()
+    _ = simulate(only: [], () => tasks.map(["phone", "laptop"], device => send(device, rejoin)))
+    expect receive("Ann") == "Your seat has moved to another connection.\n"
+    hands = ["Ann", "phone", "laptop"].map(device => {
+      _ = receive(device)
+      send(device, "hand")
+    })
+
+    expect hands.count(hand => hand.starts_with("Your hand")) == 1
+
+    _ = receive("Bob")
+    close("Ann")
+    expect receive("Bob") == ""
+  })
+}
+
+test "a game outlasts the loss of every connection, and then gives up its table" with scenarios {
+  with_server(() => {
+    rejoin = start_game_with_key()
+    for player in ["Ann", "Bob", "Cy"] { close(player) }
+    wait(29m, jumps: 5)
+    expect join("Di").ends_with("Refused: That table is in the middle of a game.\n")
+    expect send("Ann", rejoin).contains("Your hand")
+
+    wait(2m, jumps: 5)
+    expect join("Di") == "Refused: That table is in the middle of a game.\n"
+    close("Ann")
+    wait(31m, jumps: 5)
+    expect join("Ed").contains("At table castle: Ed.\n")
+  })
+}
+
+test "a table is free as soon as everyone has left its game for good" with scenarios {
+  with_server(() => {
+    for player in start_game() { _ = send(player, "leave") }
+    expect join("Di").contains("At table castle: Di.\n")
   })
 }
 

@@ -4,9 +4,11 @@ import shared_state { SharedState, Table, Tx, Visitor }
 import tasks
 import ./command { Action, Name }
 import ./mail { GuestId, Letter, Refused }
-import ./party { Party }
+import ./party { Party, no_such_seat }
 
 const max_outbox_size = 256 << 10  // A guest who falls further behind than this is disconnected.
+const max_tables = 5000
+const holding_time = 30m  // How long a game keeps its table's name with all of its players cut off.
 const mail_arrived = tasks.Notify.new()
 
 // What a guest has yet to be sent. If `is_last` is set, the connection ends after that.
@@ -16,7 +18,8 @@ data Guest { table_name: Name? = none, outbox: Outbox = Outbox {} }
 
 pub type Park {
   guests: Table<GuestId, Guest> = Table(),
-  parties: Table<Text, Party> = Table(),  // by the name of their table
+  parties: Table<Text, Party> = Table(),                 // by the name of their table
+  deserted_since: Table<Text, MonotonicTime> = Table(),  // the tables that have no guests
   next_guest: GuestId = 0,
 }
 
@@ -27,6 +30,7 @@ pub fn new() -> SharedState<Park> { shared_state.new(Park {}, Park.visit_tables)
 fn Park.visit_tables(edit self, edit visitor: Visitor) {
   @guests.visit(edit visitor)
   @parties.visit(edit visitor)
+  @deserted_since.visit(edit visitor)
 }
 
 pub fn Park.admit(edit self) -> GuestId {
@@ -37,16 +41,19 @@ pub fn Park.admit(edit self) -> GuestId {
 }
 
 pub fn Park.see_out(edit self, edit tx: Tx, guest: GuestId) {
-  @unseat(edit tx, guest)
+  @unseat(edit tx, guest, is_for_good: false)
   @guests.remove(guest)
 }
 
 pub fn Park.is_seated(self, guest: GuestId) -> Bool { @guests.at(guest).table_name is not none }
 
 pub fn Park.join(edit self, edit tx: Tx, guest: GuestId, table_name: Name, name: Name) {
-  if @is_seated(guest) {
-    fail Refused { why: "You're already at a table. Type leave first." }
+  @check_unseated(guest)
+  if @deserted_since.get(table_name) is some(since) and Clock.monotonic() - since >= holding_time {
+    @clear_table(table_name)
   }
+
+  if not @parties.has(table_name) and @parties.size() >= max_tables { @make_room() }
 
   var mail = List<Letter>()
   @parties.get_or_insert(table_name, Party(table_name)).join(edit mail, guest, name)
@@ -54,9 +61,41 @@ pub fn Park.join(edit self, edit tx: Tx, guest: GuestId, table_name: Name, name:
   @deliver(edit tx, mail)
 }
 
+// Clears the table that has been deserted for longest.
+fn Park.make_room(edit self) {
+  oldest = @deserted_since.keys().min_by(table_name => @deserted_since.at(table_name))
+    else fail Refused { why: "Every table in the park is taken. Try again later." }
+  @clear_table(oldest)
+}
+
+fn Park.clear_table(edit self, table_name: Str) {
+  @parties.remove(table_name)
+  @deserted_since.remove(table_name)
+}
+
+pub fn Park.rejoin(edit self, edit tx: Tx, guest: GuestId, table_name: Name, key: Str) {
+  @check_unseated(guest)
+  var mail = List<Letter>()
+  edit party = @parties.get_to_edit(table_name) else fail no_such_seat()
+  if party.rejoin(edit mail, guest, key) is some(ousted) {
+    @guests.at_to_edit(ousted).table_name = none
+    @tell(edit tx, ousted, "Your seat has moved to another connection.")
+  }
+
+  @deserted_since.remove(table_name)
+  @guests.at_to_edit(guest).table_name = table_name
+  @deliver(edit tx, mail)
+}
+
+fn Park.check_unseated(self, guest: GuestId) {
+  if @is_seated(guest) {
+    fail Refused { why: "You're already at a table. Type leave first." }
+  }
+}
+
 pub fn Park.leave(edit self, edit tx: Tx, guest: GuestId) {
   table_name = @table_of(guest)
-  @unseat(edit tx, guest)
+  @unseat(edit tx, guest, is_for_good: true)
   @tell(edit tx, guest, "You leave table {table_name}.")
 }
 
@@ -72,12 +111,17 @@ fn Park.table_of(self, guest: GuestId) -> Name {
     else fail Refused { why: "You aren't at a table. Type join TABLE NAME." }
 }
 
-fn Park.unseat(edit self, edit tx: Tx, guest: GuestId) {
+fn Park.unseat(edit self, edit tx: Tx, guest: GuestId, is_for_good: Bool) {
   table_name = @guests.at_to_edit(guest).table_name.take() else return
   var mail = List<Letter>()
   edit party = @parties.at_to_edit(table_name)
-  party.leave(edit mail, guest)
-  if party.is_empty() { @parties.remove(table_name) }
+  party.leave(edit mail, guest, is_for_good)
+  if party.is_abandoned() {
+    @clear_table(table_name)
+  } else if not party.has_guests() {
+    @deserted_since.put(table_name, Clock.monotonic())
+  }
+
   @deliver(edit tx, mail)
 }
 

@@ -1,4 +1,6 @@
 // The players at one table, their game, and what each of them is told.
+import codec
+import sha256
 import ./command { Action, Move, Name }
 import ./deck
 import ./endings
@@ -10,8 +12,11 @@ import ./story
 
 const thinking_time = 2m  // After this, the others may skip a player's turn.
 
-// A member who leaves during a game has no guest, but keeps the seat until the game ends.
-data Member { name: Name, guest: GuestId? }
+// During a game, a seat outlasts its guest. It's `away` if the connection was lost, and then the
+// key brings its player back. It's `gone` if the player gave it up.
+type Presence = here(GuestId) | away | gone
+
+data Member { name: Name, key: Text, presence: Presence }
 
 pub type Party {
   table_name: Name,
@@ -25,7 +30,10 @@ pub fn Party.new(take table_name: Name) -> Party {
   Party { table_name, turn_began: Clock.monotonic() }
 }
 
-pub fn Party.is_empty(self) -> Bool { @members.all(member => member.guest is none) }
+// Nobody is here, and nobody can come back.
+pub fn Party.is_abandoned(self) -> Bool { @members.all(member => member.presence is :gone) }
+
+pub fn Party.has_guests(self) -> Bool { @members.any(member => member.presence is :here(_)) }
 
 fn Party.is_playing(self) -> Bool { @game is some(game) and not game.is_over() }
 
@@ -39,17 +47,39 @@ pub fn Party.join(edit self, edit mail: List<Letter>, guest: GuestId, name: Name
     fail Refused { why: "Someone at that table is already called {name}." }
   }
 
-  @members.push(Member { name, guest })
+  key = codec.hex(Random.bytes(16))
+  @members.push(Member { name, key, presence: :here(guest) })
   @tell_all(edit mail, "{name} sits down. {@roll_call()}")
+  @tell(edit mail, name, "If you're cut off during a game, connect again and type:")
+  @tell(edit mail, name, "  rejoin {@table_name} {key}")
   if @members.size >= min_players { @tell_all(edit mail, "Type start when everyone is here.") }
 }
 
-pub fn Party.leave(edit self, edit mail: List<Letter>, guest: GuestId) {
+// Gives the guest the seat that has this key. The server may not have noticed yet that its old
+// connection is dead, so this also returns the guest who was sitting there, if there was one.
+pub fn Party.rejoin(edit self, edit mail: List<Letter>, guest: GuestId, key: Str) -> GuestId? {
+  edit member = @members.first_where(
+    each => each.presence is not :gone and sha256.constant_time_eq(each.key, key)
+  ) else fail no_such_seat()
+  previous = replace(edit member.presence, :here(guest))
+  name = member.name
+  @tell_all(edit mail, "{name} is back.")
+  if @game is some(game) and not game.is_over() {
+    @tell(edit mail, name, "\n{overview(game)}\n\n{private_view(game, @seat_of(name))}")
+  }
+
+  if previous is :here(ousted) { ousted } else { none }
+}
+
+pub fn no_such_seat() -> Refused { Refused { why: "No seat at that table has that key." } }
+
+pub fn Party.leave(edit self, edit mail: List<Letter>, guest: GuestId, is_for_good: Bool) {
   position = @position_of(guest)
   name = @members[position].name
   if @is_playing() {
-    @members[position].guest = none
-    @tell_all(edit mail, "{name} is away. Type skip to pass for them on their turn.")
+    @members[position].presence = if is_for_good { :gone } else { :away }
+    news = if is_for_good { "leaves the game" } else { "is away" }
+    @tell_all(edit mail, "{name} {news}. Type skip to pass for them on their turn.")
   } else {
     _ = @members.remove(position)
     @tell_all(edit mail, "{name} leaves. {@roll_call()}")
@@ -62,7 +92,7 @@ pub fn Party.act(edit self, edit mail: List<Letter>, guest: GuestId, action: Act
     match action {
       :start => @start(edit mail, name)
       :ride => @tell(edit mail, name, overview(@game else fail no_game()))
-      :hand => @tell(edit mail, name, show.hand(@running_game(), @seat_of(name)))
+      :hand => @tell(edit mail, name, private_view(@running_game(), @seat_of(name)))
       :preview(move) => @tell(edit mail, name, @preview(name, move))
       :play(move) => @play(edit mail, name, move)
       :pass => @pass(edit mail, name)
@@ -157,15 +187,21 @@ fn Party.announce_turn(edit self, edit mail: List<Letter>) {
     name = game.names[seat]
     @turn_began = Clock.monotonic()
     if not @is_here(name) {
-      @tell_all(edit mail, "{name} is away. Type skip, or wait for them.")
+      @tell_all(edit mail, "{name} isn't here. Type skip to move on.")
     }
 
-    prompt = "Your turn, {name}. Type play CARD PLACE, try CARD PLACE or pass."
-    @tell(edit mail, name, "\n{show.hand(game, seat)}\n\n{prompt}")
+    @tell(edit mail, name, "\n{private_view(game, seat)}")
   } else {
-    @members.retain(member => member.guest is not none)
+    @members.retain(member => member.presence is :here(_))
     @tell_all(edit mail, "\nType start to play again.")
   }
+}
+
+// What only this player may know, and a prompt if it's their turn.
+fn private_view(game: Game, seat: Int) -> Text {
+  hand = show.hand(game, seat)
+  if game.whose_turn() != seat { return hand }
+  "{hand}\n\nYour turn, {game.names[seat]}. Type play CARD PLACE, try CARD PLACE or pass."
 }
 
 // What anyone at the table may know of the game.
@@ -192,11 +228,12 @@ fn Party.seat_of(self, name: Str) -> Int {
 }
 
 fn Party.position_of(self, guest: GuestId) -> Int {
-  @members.find_where(member => member.guest == guest) else panic("the guest is at this table")
+  @members.find_where(member => member.presence == :here(guest))
+    else panic("the guest is at this table")
 }
 
 fn Party.is_here(self, name: Str) -> Bool {
-  @members.any(member => member.name == name and member.guest is not none)
+  @members.any(member => member.name == name and member.presence is :here(_))
 }
 
 fn Party.roll_call(self) -> Text {
@@ -205,7 +242,7 @@ fn Party.roll_call(self) -> Text {
 
 fn Party.tell(self, edit mail: List<Letter>, name: Str, text: Str) {
   member = @members.first_where(each => each.name == name) else panic("players keep their seats")
-  if member.guest is some(guest) { mail.push(Letter { to: guest, text }) }
+  if member.presence is :here(guest) { mail.push(Letter { to: guest, text }) }
 }
 
 fn Party.tell_all(self, edit mail: List<Letter>, text: Str) {

@@ -43,9 +43,10 @@ test "a refusal names the scene, the direction and the fact, and keeps the turn"
 
 test "trying a card changes nothing, and only its player sees it" {
   var party = rigged_party()
+  before = party
   [letter] = party.send(2, "try a 1") else panic("one letter is sent")
   expect letter.to == 2 and letter.text.contains(" 1  Shadow Puppets")
-  expect party == rigged_party()
+  expect party == before
 }
 
 type Players = Int where min_players <= it <= max_players

@@ -73,6 +73,7 @@ fn carry_out(edit state: Park, edit tx: Tx, guest: GuestId, request: Command) {
     :help => state.tell(edit tx, guest, command.help)
     :rules => state.tell(edit tx, guest, command.rules)
     :join(table_name, name) => state.join(edit tx, guest, table_name, name)
+    :rejoin(table_name, key) => state.rejoin(edit tx, guest, table_name, key)
     :leave => state.leave(edit tx, guest)
     :act(action) => state.act(edit tx, guest, action)
   }
