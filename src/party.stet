@@ -150,7 +150,7 @@ fn Party.play(edit self, edit mail: List<Letter>, name: Str, move: Move) {
   edit game = @running_game()
   game.play(seat, move.card, move.position)
   title = game.ride.scenes[move.position].title
-  @tell_all(edit mail, "\n{name} makes {title} scene {move.position + 1}.")
+  @tell_all(edit mail, "\n{name} inserts {title} as scene {move.position + 1}.")
   @announce_turn(edit mail)
 }
 

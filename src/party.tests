@@ -32,7 +32,7 @@ test "a refusal names the scene, the direction and the fact, and keeps the turn"
     == "Dragon Hiccups would break going out: it lacks dragon awake."
   expect party.refusal(0, "play a 2") == "That place is past the end of the ride."
   expect party.refusal(1, "play a 1") == "It isn't your turn."
-  expect party.send(0, "play a 1")[0].text == "\nAnn makes The Tiptoeing Thief scene 1."
+  expect party.send(0, "play a 1")[0].text == "\nAnn inserts The Tiptoeing Thief as scene 1."
 
   verb = each("play", "try")
   expect party.refusal(1, "{verb} a 1")
