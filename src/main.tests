@@ -274,7 +274,8 @@ test "a slip of the keyboard doesn't end the connection, but quit does" with sce
 test "a web page can't take a seat" with scenarios {
   with_server(() => {
     _ = join("Ann")
-    expect write_bytes("page", "POST / HTTP/1.1\r\n\r\njoin castle Eve\n", 1s).is_closed()
+    path = "x".repeat(each(0, 300, 20_000))
+    expect write_bytes("page", "POST /{path} HTTP/1.1\r\n\r\njoin castle Eve\n", 1s).is_closed()
     expect receive("Ann") == ""
   })
 }
