@@ -6,7 +6,7 @@ import ./command { Action, Name }
 import ./mail { GuestId, Letter, Refused }
 import ./party { Party, no_such_seat }
 
-const max_outbox_size = 256 << 10  // A guest who falls further behind than this is disconnected.
+pub const max_outbox_size = 64 << 10  // A guest who falls further behind than this is disconnected.
 const max_tables = 5000
 const holding_time = 30m  // How long a game keeps its table's name with all of its players cut off.
 const mail_arrived = tasks.Notify.new()
