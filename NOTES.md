@@ -15,3 +15,18 @@ SPEC.md is a short brief. These are the readings that the program takes.
 5. Nobody else sees my hand, or sees my ending before the ride is complete.
 6. My ending is said to come true exactly when the ride leaves the castle that way.
 7. One player who vanishes or stalls can't stop the rest of us from finishing.
+
+## Other rules
+- A name is 1 to 16 ASCII letters, digits, `-` or `_`. Case is ignored in commands and table names, and when two players' names are compared.
+- Anyone who knows a table's name may join it between games. Nobody may join during one.
+- The order of play is drawn at random for each game. No two players have the same ending.
+- The castle always opens with the dragon asleep, the gate shut, the torches lit, the crown safe, the prince human and the moat full.
+- Passing is always allowed, and a skipped player gets a new hand too. So a ride may have fewer scenes than turns, or none.
+- Nobody is skipped unless another player asks. A player who is cut off or has left can be skipped at once.
+- `quit` during a game counts as losing the connection, so the seat is held. Between games, it frees the seat.
+- `rejoin` takes the seat even if its old connection is still open.
+- A player who isn't there when the game ends loses the seat, but can `join` again and read the story with `ride` until the next deal.
+- If all of a game's players are cut off, it keeps its table for 30 minutes, and after that until someone else wants the name.
+- There are at most 5,000 tables. A new one past that replaces the game that has been deserted longest, and is refused if none is deserted.
+- A line that isn't a command, is over 256 bytes or has a wrong key is refused, and the connection stays open. One that begins as HTTP is closed.
+- A connection is closed after ten silent minutes without a seat, or when 64 KB of its output is waiting unsent.
