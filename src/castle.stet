@@ -39,13 +39,7 @@ pub fn Castle.apply(edit self, changes: [Fact]) {
     @has(fact) == is_true_after(changes, fact, (old self).has(fact))
   }
 
-  for at, change in changes {
-    invariant every fact: Fact {
-      @has(fact) == is_true_after(changes[..at], fact, (old self).has(fact))
-    }
-
-    @facts[Int(change.thing)] = change
-  }
+  for change in changes { @facts[Int(change.thing)] = change }
 }
 
 pub spec fn is_true_at_first(fact: Fact) -> Bool {

@@ -90,11 +90,7 @@ pub fn Ride.castle_after(self, steps: Int) -> Castle {
   claim every fact: Fact { result.has(fact) == is_true_before(@scenes, steps, fact) }
 
   var castle = Castle.opening()
-  for step in 0..steps {
-    invariant every fact: Fact { castle.has(fact) == is_true_before(@scenes, step, fact) }
-
-    castle.apply(pass_at(@scenes, step).effect.changes)
-  }
+  for step in 0..steps { castle.apply(pass_at(@scenes, step).effect.changes) }
 
   castle
 }
