@@ -49,6 +49,7 @@ pub fn Game.is_over(self) -> Bool {
 }
 
 pub fn Game.whose_turn(self) -> Int? {
+  claim (result is none) == @is_over()
   claim if result is some(seat) { 0 <= seat < @names.size }
 
   if @is_over() { none } else { @turns_taken % @names.size }
