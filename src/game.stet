@@ -26,6 +26,8 @@ pub type Foul = game_over | not_your_turn | no_such_card | no_such_position
 pub fn Game.deal(take names: List<Text>, cards: [Scene], endings: [Ending]) -> Game {
   require min_players <= names.size <= max_players
   require cards.size >= names.size * hand_size and endings.size >= names.size
+  claim result.names == old names and result.ride.scenes.is_empty()
+  claim result.turns_taken == 0 and result.whose_turn() == 0
 
   secrets = List.filled_by(names.size, seat => Secrets {
     hand: copy cards[seat * hand_size..(seat + 1) * hand_size],
@@ -51,6 +53,9 @@ pub fn Game.is_over(self) -> Bool {
 pub fn Game.whose_turn(self) -> Int? {
   claim (result is none) == @is_over()
   claim if result is some(seat) { 0 <= seat < @names.size }
+
+  // Each round gives one turn to each seat, in order.
+  claim if result is some(seat) { @turns_taken == (@round() - 1) * @names.size + seat }
 
   if @is_over() { none } else { @turns_taken % @names.size }
 }
@@ -86,6 +91,7 @@ pub fn Game.play(edit self, seat: Int, card: Int, position: Int) fails Foul | Br
     @ride.scenes == with_scene(row, position, hand[card]) and @turns_taken == old @turns_taken + 1
   }
 
+  claim if succeeds { @turn_follows(seat) }
   claim @keeps_secrets(old self, seat)
 
   @check_turn(seat)
@@ -101,6 +107,7 @@ pub fn Game.pass(edit self, seat: Int) fails Foul {
   claim succeeds == ((old self).whose_turn() == seat)
   claim if fails { identical(self, old self) } else { @turns_taken == old @turns_taken + 1 }
   claim @ride.scenes == (old @ride).scenes
+  claim if succeeds { @turn_follows(seat) }
   claim @keeps_secrets(old self, seat)
 
   @check_turn(seat)
@@ -149,6 +156,13 @@ spec fn ends_with(scenes: [Scene], ending: Ending) -> Bool {
 
 spec fn with_scene(row: [Scene], position: Int, scene: Scene) -> [Scene] {
   if 0 <= position <= row.size { row[..position] + [scene] + row[position..] } else { row }
+}
+
+// The turn goes to the next seat, and from the last back to the first. Only the last seat's move
+// can end the game, so nobody has fewer turns than another.
+spec fn Game.turn_follows(self, mover: Int) -> Bool {
+  if mover + 1 < @names.size { return @whose_turn() == mover + 1 }
+  @is_over() or @whose_turn() == 0
 }
 
 // A player's move changes nobody's seat or ending, and nobody else's hand.
