@@ -28,6 +28,13 @@ pub fn Game.deal(take names: List<Text>, cards: [Scene], endings: [Ending]) -> G
   require cards.size >= names.size * hand_size and endings.size >= names.size
   claim result.names == old names and result.ride.scenes.is_empty()
   claim result.turns_taken == 0 and result.whose_turn() == 0
+  claim every seat, secrets in result.secrets {
+    secrets.hand == cards[seat * hand_size..(seat + 1) * hand_size]
+      and secrets.ending == endings[seat]
+  }
+
+  claim result.pile == cards[names.size * hand_size..]
+  claim every scene: Scene { result.copies_of(scene) == cards.count_of(scene) }
 
   secrets = List.filled_by(names.size, seat => Secrets {
     hand: copy cards[seat * hand_size..(seat + 1) * hand_size],
@@ -65,6 +72,15 @@ pub fn Game.secrets_of(self, seat: Int) -> read Secrets { @secrets[seat] }
 // The ride as it would be if this card were played. Anyone may ask, on any turn.
 pub fn Game.preview(self, seat: Int, card: Int, position: Int) -> Ride fails Foul | Break {
   require 0 <= seat < @names.size
+  spec hand = @secrets[seat].hand
+  spec row = @ride.scenes
+  spec may_try = 0 <= card < hand.size and 0 <= position <= row.size
+  claim succeeds == (may_try and makes_sense(with_scene(row, position, hand[card])))
+  claim if succeeds { result.scenes == with_scene(row, position, hand[card]) }
+  claim if fails Foul(_) { not may_try }
+  claim if fails Break(broken) {
+    may_try and is_first_break(with_scene(row, position, hand[card]), broken)
+  }
 
   scene = @secrets[seat].hand.get(card) else fail Foul.no_such_card
   if not (0 <= position <= @ride.scenes.size) { fail Foul.no_such_position }
@@ -91,6 +107,13 @@ pub fn Game.play(edit self, seat: Int, card: Int, position: Int) fails Foul | Br
     @ride.scenes == with_scene(row, position, hand[card]) and @turns_taken == old @turns_taken + 1
   }
 
+  spec drawn = min(1, (old @pile).size)
+  claim if succeeds {
+    @secrets[seat].hand == hand.without(card) + (old @pile)[..drawn]
+      and @pile == (old @pile)[drawn..]
+  }
+
+  claim every scene: Scene { @copies_of(scene) == (old self).copies_of(scene) }
   claim if succeeds { @turn_follows(seat) }
   claim @keeps_secrets(old self, seat)
 
@@ -107,6 +130,12 @@ pub fn Game.pass(edit self, seat: Int) fails Foul {
   claim succeeds == ((old self).whose_turn() == seat)
   claim if fails { identical(self, old self) } else { @turns_taken == old @turns_taken + 1 }
   claim @ride.scenes == (old @ride).scenes
+  claim if succeeds {
+    @secrets[seat].hand.size == (old @secrets)[seat].hand.size
+      and @secrets[seat].hand + @pile == old @pile + (old @secrets)[seat].hand
+  }
+
+  claim every scene: Scene { @copies_of(scene) == (old self).copies_of(scene) }
   claim if succeeds { @turn_follows(seat) }
   claim @keeps_secrets(old self, seat)
 
@@ -156,6 +185,13 @@ spec fn ends_with(scenes: [Scene], ending: Ending) -> Bool {
 
 spec fn with_scene(row: [Scene], position: Int, scene: Scene) -> [Scene] {
   if 0 <= position <= row.size { row[..position] + [scene] + row[position..] } else { row }
+}
+
+// How many of this card there are in the hands, the pile and the ride together.
+spec fn Game.copies_of(self, scene: Scene) -> Int {
+  @secrets.sum(each => each.hand.count_of(scene))
+    + @pile.count_of(scene)
+    + @ride.scenes.count_of(scene)
 }
 
 // The turn goes to the next seat, and from the last back to the first. Only the last seat's move
