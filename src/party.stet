@@ -25,6 +25,11 @@ pub type Party {
   turn_began: MonotonicTime,
 }
   claim @members.size <= max_players
+  claim are_distinct(@members)
+  // During a game, each member has one seat, and each seat has a member.
+  claim if @game is some(game) and not game.is_over() {
+    is_permutation(game.names, @members.map(member => member.name))
+  }
 
 pub fn Party.new(take table_name: Name) -> Party {
   Party { table_name, turn_began: Clock.monotonic() }
@@ -35,9 +40,15 @@ pub fn Party.is_abandoned(self) -> Bool { @members.all(member => member.presence
 
 pub fn Party.has_guests(self) -> Bool { @members.any(member => member.presence is :here(_)) }
 
+fn Party.has_guest(self, guest: GuestId) -> Bool {
+  @members.any(member => member.presence == :here(guest))
+}
+
 fn Party.is_playing(self) -> Bool { @game is some(game) and not game.is_over() }
 
 pub fn Party.join(edit self, edit mail: List<Letter>, guest: GuestId, name: Name) {
+  require not @has_guest(guest)
+
   if @is_playing() {
     fail Refused { why: "That table is in the middle of a game." }
   }
@@ -58,6 +69,8 @@ pub fn Party.join(edit self, edit mail: List<Letter>, guest: GuestId, name: Name
 // Gives the guest the seat that has this key. The server may not have noticed yet that its old
 // connection is dead, so this also returns the guest who was sitting there, if there was one.
 pub fn Party.rejoin(edit self, edit mail: List<Letter>, guest: GuestId, key: Str) -> GuestId? {
+  require not @has_guest(guest)
+
   edit member = @members.first_where(
     each => each.presence is not :gone and sha256.constant_time_eq(each.key, key)
   ) else fail no_such_seat()
@@ -120,7 +133,7 @@ fn Party.start(edit self, edit mail: List<Letter>, dealer: Str) {
     fail Refused { why: "A game needs {min_players} to {max_players} players. {@roll_call()}" }
   }
 
-  names: List<Text> = shuffled(@members).map(member => member.name)
+  names: List<Text> = shuffled(@members.map(member => member.name))
   game = Game.deal(names, shuffled(deck.scenes), shuffled(endings.all))
   @game = game
   @tell_all(edit mail, "\n{dealer} deals. The order of play is {game.names.join(", ")}.")
@@ -133,6 +146,8 @@ fn Party.start(edit self, edit mail: List<Letter>, dealer: Str) {
 }
 
 fn shuffled<T: Copy>(items: [T]) -> List<T> {
+  claim is_permutation(result, items)
+
   var mixed = List<T>()
   for item in items { mixed.insert(Random.below(mixed.size + 1), item) }
   mixed
@@ -247,4 +262,17 @@ fn Party.tell(self, edit mail: List<Letter>, name: Str, text: Str) {
 
 fn Party.tell_all(self, edit mail: List<Letter>, text: Str) {
   for member in @members { @tell(edit mail, member.name, text) }
+}
+
+// The rules, as the claims state them. The code above calls none of these.
+
+// Seats and letters are found by name, so no two members share a name, or a connection.
+spec fn are_distinct(members: [Member]) -> Bool {
+  every i, one in members {
+    every j, other in members {
+      i == j
+        or (one.name != other.name
+          and not (one.presence is :here(_) and one.presence == other.presence))
+    }
+  }
 }
