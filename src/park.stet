@@ -102,7 +102,7 @@ pub fn Park.leave(edit self, edit tx: Tx, guest: GuestId) {
 pub fn Park.act(edit self, edit tx: Tx, guest: GuestId, action: Action) {
   table_name = @table_of(guest)
   var mail = List<Letter>()
-  @parties.at_to_edit(table_name).act(edit mail, guest, action)
+  @parties.at_to_edit(table_name).act(edit mail, guest, action, Clock.monotonic())
   @deliver(edit tx, mail)
 }
 

@@ -99,17 +99,23 @@ pub fn Party.leave(edit self, edit mail: List<Letter>, guest: GuestId, is_for_go
   }
 }
 
-pub fn Party.act(edit self, edit mail: List<Letter>, guest: GuestId, action: Action) {
+pub fn Party.act(
+  edit self,
+  edit mail: List<Letter>,
+  guest: GuestId,
+  action: Action,
+  now: MonotonicTime,
+) {
   name = @members[@position_of(guest)].name
   {
     match action {
-      :start => @start(edit mail, name)
+      :start => @start(edit mail, name, now)
       :ride => @tell(edit mail, name, overview(@game else fail no_game()))
       :hand => @tell(edit mail, name, private_view(@running_game(), @seat_of(name)))
       :preview(move) => @tell(edit mail, name, @preview(name, move))
-      :play(move) => @play(edit mail, name, move)
-      :pass => @pass(edit mail, name)
-      :skip => @skip(edit mail, name)
+      :play(move) => @play(edit mail, name, move, now)
+      :pass => @pass(edit mail, name, now)
+      :skip => @skip(edit mail, name, now)
     }
   } catch e {
     fail match e {
@@ -127,7 +133,7 @@ table explain(foul: Foul) -> Str {
   :no_such_position => "That place is past the end of the ride."
 }
 
-fn Party.start(edit self, edit mail: List<Letter>, dealer: Str) {
+fn Party.start(edit self, edit mail: List<Letter>, dealer: Str, now: MonotonicTime) {
   if @is_playing() { fail Refused { why: "The game has already started." } }
   if @members.size < min_players {
     fail Refused { why: "A game needs {min_players} to {max_players} players. {@roll_call()}" }
@@ -139,7 +145,7 @@ fn Party.start(edit self, edit mail: List<Letter>, dealer: Str) {
   @tell_all(edit mail, "\n{dealer} deals. The order of play is {game.names.join(", ")}.")
 
   // The first player's cards come with the turn.
-  @announce_turn(edit mail)
+  @announce_turn(edit mail, now)
   for seat in 1..game.names.size {
     @tell(edit mail, game.names[seat], "\n{show.hand(game, seat)}")
   }
@@ -160,30 +166,30 @@ fn Party.preview(self, name: Str, move: Move) -> Text {
   "If you played that:\n{show.board(ride)}\n\n{show.progress(game.secrets_of(seat).ending, ride)}"
 }
 
-fn Party.play(edit self, edit mail: List<Letter>, name: Str, move: Move) {
+fn Party.play(edit self, edit mail: List<Letter>, name: Str, move: Move, now: MonotonicTime) {
   seat = @seat_of(name)
   edit game = @running_game()
   game.play(seat, move.card, move.position)
   title = game.ride.scenes[move.position].title
   @tell_all(edit mail, "\n{name} inserts {title} as scene {move.position + 1}.")
-  @announce_turn(edit mail)
+  @announce_turn(edit mail, now)
 }
 
-fn Party.pass(edit self, edit mail: List<Letter>, name: Str) {
+fn Party.pass(edit self, edit mail: List<Letter>, name: Str, now: MonotonicTime) {
   seat = @seat_of(name)
   @running_game().pass(seat)
   @tell_all(edit mail, "\n{name} passes, and takes a new hand.")
-  @announce_turn(edit mail)
+  @announce_turn(edit mail, now)
 }
 
-fn Party.skip(edit self, edit mail: List<Letter>, name: Str) {
+fn Party.skip(edit self, edit mail: List<Letter>, name: Str, now: MonotonicTime) {
   seat = @running_game().whose_turn() else panic("a running game has a turn")
   slow = @running_game().names[seat]
   if slow == name {
     fail Refused { why: "It's your own turn. Type pass to give it up." }
   }
 
-  time_left = thinking_time - (Clock.monotonic() - @turn_began)
+  time_left = thinking_time - (now - @turn_began)
   if @is_here(slow) and time_left > 0s {
     seconds = time_left.micros().ceil_div(1_000_000)
     fail Refused { why: "{slow} may think for another {seconds.with_noun("second", "seconds")}." }
@@ -191,16 +197,16 @@ fn Party.skip(edit self, edit mail: List<Letter>, name: Str) {
 
   @running_game().pass(seat)
   @tell_all(edit mail, "\n{name} skips {slow}'s turn.")
-  @announce_turn(edit mail)
+  @announce_turn(edit mail, now)
 }
 
 // Prompts the next player, or runs the ride if that was the last turn.
-fn Party.announce_turn(edit self, edit mail: List<Letter>) {
+fn Party.announce_turn(edit self, edit mail: List<Letter>, now: MonotonicTime) {
   game = @game else panic("a game was dealt")
   @tell_all(edit mail, "\n{overview(game)}")
   if game.whose_turn() is some(seat) {
     name = game.names[seat]
-    @turn_began = Clock.monotonic()
+    @turn_began = now
     if not @is_here(name) {
       @tell_all(edit mail, "{name} isn't here. Type skip to move on.")
     }

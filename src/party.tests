@@ -17,7 +17,7 @@ fn rigged_party() -> Party {
 fn Party.send(edit self, guest: GuestId, line: Str) -> List<Letter> {
   :act(action) = command.parse(line) else panic("{line} isn't an action")
   var mail = List<Letter>()
-  @act(edit mail, guest, action)
+  @act(edit mail, guest, action, Clock.monotonic())
   mail
 }
 
