@@ -189,12 +189,34 @@ test "two who skip an absent player at once skip only that turn" with scenarios 
   })
 }
 
+fn rejoin_line(greeting: Str) -> Text {
+  "rejoin castle {between(greeting, "rejoin castle ", "\n")}"
+}
+
 // Starts a game for Ann, Bob and Cy, and returns the line that brings Ann back.
 fn start_game_with_key() -> Text {
-  key = between(join("Ann"), "rejoin castle ", "\n")
+  rejoin = rejoin_line(join("Ann"))
   for player in ["Bob", "Cy"] { _ = join(player) }
   _ = send("Ann", "start")
-  "rejoin castle {key}"
+  rejoin
+}
+
+test "nothing that a slow player types wins more time" with scenarios {
+  with_server(() => {
+    rejoins = Map.of(["Ann", "Bob", "Cy"], player => (player, rejoin_line(join(player))))
+    slow = between(send("Ann", "start"), "The order of play is ", ",")
+    other = if slow == "Ann" { "Bob" } else { "Ann" }
+    wait(100s)
+    for line in ["hand", "ride", "try a 1", "play a 9", "skip", "start", "help", "quit"] {
+      _ = send(slow, line)
+    }
+
+    for device in ["phone", "laptop"] { expect send(device, rejoins[slow]).contains("Your turn") }
+    _ = receive(other)
+    expect send(other, "skip").starts_with("Refused: {slow} may think for another ")
+    wait(20s)
+    expect send(other, "skip").contains("{other} skips {slow}'s turn.")
+  })
 }
 
 test "only a seat's key brings back its cards" with scenarios {

@@ -30,6 +30,10 @@ pub type Party {
   claim if @game is some(game) and not game.is_over() {
     is_permutation(game.names, @members.map(member => member.name))
   }
+  // Only a deal or a move changes the game or restarts the two minutes. Coming and going can't.
+  claim every method except [act, start, play, pass, skip, announce_turn, running_game] {
+    identical(@game, old @game) and @turn_began == old @turn_began
+  }
 
 pub fn Party.new(take table_name: Name) -> Party {
   Party { table_name, turn_began: Clock.monotonic() }
@@ -106,6 +110,29 @@ pub fn Party.act(
   action: Action,
   now: MonotonicTime,
 ) {
+  spec before = old self
+  spec changes_turn = action is :start | :play(_) | :pass | :skip
+
+  // Looking, or being refused, costs nothing and gains no time.
+  claim if fails or not changes_turn { identical(self, before) }
+  claim if fails { mail == old mail }
+  claim if succeeds and changes_turn and @is_playing() { @turn_began == now }
+
+  // Who may do what.
+  claim if action is :start {
+    succeeds == (not before.is_playing() and before.members.size >= 3)
+  }
+
+  claim if action is :pass { succeeds == before.is_turn_of(guest) }
+  claim if action is :skip { succeeds == before.may_skip(guest, now) }
+  claim if action is :play(move) {
+    succeeds == (before.is_turn_of(guest) and before.after_play(move) is not none)
+  }
+
+  // A move is made for the seat whose turn it is.
+  claim if succeeds and action is :play(move) { identical(@game, before.after_play(move)) }
+  claim if succeeds and action is :pass | :skip { identical(@game, before.after_pass()) }
+
   name = @members[@position_of(guest)].name
   {
     match action {
@@ -134,6 +161,9 @@ table explain(foul: Foul) -> Str {
 }
 
 fn Party.start(edit self, edit mail: List<Letter>, dealer: Str, now: MonotonicTime) {
+  claim succeeds == (not (old self).is_playing() and (old @members).size >= 3)
+  claim if fails { identical(self, old self) and mail == old mail } else { @turn_began == now }
+
   if @is_playing() { fail Refused { why: "The game has already started." } }
   if @members.size < min_players {
     fail Refused { why: "A game needs {min_players} to {max_players} players. {@roll_call()}" }
@@ -202,6 +232,9 @@ fn Party.skip(edit self, edit mail: List<Letter>, name: Str, now: MonotonicTime)
 
 // Prompts the next player, or runs the ride if that was the last turn.
 fn Party.announce_turn(edit self, edit mail: List<Letter>, now: MonotonicTime) {
+  claim identical(@game, old @game)
+  claim if @is_playing() { @turn_began == now and @members == old @members }
+
   game = @game else panic("a game was dealt")
   @tell_all(edit mail, "\n{overview(game)}")
   if game.whose_turn() is some(seat) {
@@ -270,7 +303,7 @@ fn Party.tell_all(self, edit mail: List<Letter>, text: Str) {
   for member in @members { @tell(edit mail, member.name, text) }
 }
 
-// The rules, as the claims state them. The code above calls none of these.
+// The rules, as the claims state them. Only claims call these.
 
 // Seats and letters are found by name, so no two members share a name, or a connection.
 spec fn are_distinct(members: [Member]) -> Bool {
@@ -281,4 +314,33 @@ spec fn are_distinct(members: [Member]) -> Bool {
           and not (one.presence is :here(_) and one.presence == other.presence))
     }
   }
+}
+
+spec fn Party.is_turn_of(self, guest: GuestId) -> Bool {
+  any member in @members { @is_waiting_for(member) and member.presence == :here(guest) }
+}
+
+spec fn Party.is_waiting_for(self, member: Member) -> Bool {
+  @game is some(game) and game.whose_turn() is some(seat) and game.names[seat] == member.name
+}
+
+spec fn Party.may_skip(self, guest: GuestId, now: MonotonicTime) -> Bool {
+  any slow in @members {
+    @is_waiting_for(slow)
+      and slow.presence != :here(guest)
+      and (slow.presence is :away | :gone or now - @turn_began >= 2m)
+  }
+}
+
+// The game as it would be if the player whose turn it is made this move.
+fn Party.after_play(self, move: Move) -> Game? {
+  var game = try @game
+  game.play(try game.whose_turn(), move.card, move.position) catch _ { return none }
+  game
+}
+
+fn Party.after_pass(self) -> Game? {
+  var game = try @game
+  game.pass(try game.whose_turn()) catch _ { return none }
+  game
 }
