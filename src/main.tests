@@ -1,5 +1,6 @@
 // These tests run the real main on a simulated network and clock, so a wait takes no time and a
 // race can be repeated. Each connection is named after its player.
+import codec
 import tasks
 import server/scenarios { checkpoint, close, send_sigterm, wait, write_bytes }
 
@@ -216,6 +217,22 @@ test "nothing that a slow player types wins more time" with scenarios {
     expect send(other, "skip").starts_with("Refused: {slow} may think for another ")
     wait(20s)
     expect send(other, "skip").contains("{other} skips {slow}'s turn.")
+  })
+}
+
+test "a key is new at each sitting, and is sent only to its owner" with scenarios {
+  with_server(() => {
+    _ = join("Bob")
+    keys = List.filled_by(20, _ => {
+      key = between(join("Ann"), "rejoin castle ", "\n")
+      _ = send("Ann", "leave")
+      key
+    })
+
+    expect keys.all(key => codec.from_hex(key)?.size == 16)
+    for at in 0..32 { expect Set.of(keys.map(key => key[at])).size > 4 }
+    news = "Ann sits down. At table castle: Bob, Ann.\nAnn leaves. At table castle: Bob.\n"
+    expect receive("Bob") == news.repeat(20)
   })
 }
 

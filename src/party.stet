@@ -52,6 +52,16 @@ fn Party.is_playing(self) -> Bool { @game is some(game) and not game.is_over() }
 
 pub fn Party.join(edit self, edit mail: List<Letter>, guest: GuestId, name: Name) {
   require not @has_guest(guest)
+  claim if fails { identical(self, old self) and mail == old mail }
+
+  // The new member's key is 16 fresh random bytes.
+  claim if succeeds {
+    any Random.bytes(size) returned drawn {
+      size == 16
+        and @members
+          == old @members + [Member { name, key: codec.hex(drawn), presence: :here(guest) }]
+    }
+  }
 
   if @is_playing() {
     fail Refused { why: "That table is in the middle of a game." }
@@ -74,6 +84,16 @@ pub fn Party.join(edit self, edit mail: List<Letter>, guest: GuestId, name: Name
 // connection is dead, so this also returns the guest who was sitting there, if there was one.
 pub fn Party.rejoin(edit self, edit mail: List<Letter>, guest: GuestId, key: Str) -> GuestId? {
   require not @has_guest(guest)
+  claim succeeds
+    == any member in old @members { member.key == key and member.presence is not :gone }
+  claim if fails { identical(self, old self) and mail == old mail }
+  claim if succeeds {
+    any at, member in old @members {
+      member.key == key
+        and member.presence is not :gone
+        and @members == (old @members).with_item_at(at, Member { ..member, presence: :here(guest) })
+    }
+  }
 
   edit member = @members.first_where(
     each => each.presence is not :gone and sha256.constant_time_eq(each.key, key)
@@ -91,6 +111,18 @@ pub fn Party.rejoin(edit self, edit mail: List<Letter>, guest: GuestId, key: Str
 pub fn no_such_seat() -> Refused { Refused { why: "No seat at that table has that key." } }
 
 pub fn Party.leave(edit self, edit mail: List<Letter>, guest: GuestId, is_for_good: Bool) {
+  claim not @has_guest(guest)
+
+  // Everyone else keeps their seat. During a game so does this player, with the same key.
+  claim every member in old @members { member.presence == :here(guest) or @members.has(member) }
+  claim if @is_playing() {
+    every at, member in old @members {
+      if member.presence == :here(guest) {
+        @members[at] == Member { ..member, presence: if is_for_good { :gone } else { :away } }
+      }
+    }
+  }
+
   position = @position_of(guest)
   name = @members[position].name
   if @is_playing() {
