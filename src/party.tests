@@ -1,5 +1,6 @@
 import random
 import ./command
+import ./game { Secrets }
 
 // Ann, Bob and Cy are guests 0, 1 and 2, and play in that order. Ann holds the thief, Bob the
 // battering ram, and Cy the shadow puppets, each as card a.
@@ -11,6 +12,13 @@ fn rigged_party() -> Party {
   }
 
   party.game = Game.deal(["Ann", "Bob", "Cy"], cards, endings.all)
+  party
+}
+
+// Guest 0 is player0, and so on.
+fn seated_party(players: Int) -> Party {
+  var party = Party("castle"), mail = List<Letter>()
+  for guest in 0..players { party.join(edit mail, guest, "player{guest}") }
   party
 }
 
@@ -49,13 +57,44 @@ test "trying a card changes nothing, and only its player sees it" {
   expect party == before
 }
 
+test "a shuffle gives each order as often as any other" {
+  var counts = Map<List<Int>, Int>()
+  for _ in 0..24_000 { counts.increment(shuffled([1, 2, 3])) }
+  expect counts.size == 6 and counts.all((_, count) => 3700 < count < 4300)
+}
+
+// If any pair never came up, a player could rule something out from what they know.
+test "a seat, a name, a card or another's ending says nothing of a player's ending" {
+  var seats_and_names = Set<(Int, Text)>(), seats_and_cards = Set<(Int, Text)>()
+  var seats_and_endings = Set<(Int, Text)>(), names_and_endings = Set<(Text, Text)>()
+  var cards_and_endings = Set<(Text, Text)>(), neighbors_endings = Set<(Text, Text)>()
+  for _ in 0..3000 {
+    var party = seated_party(3)
+    _ = party.send(0, "start")
+    game = party.running_game()
+    for seat, name in game.names {
+      Secrets { hand, ending } = game.secrets_of(seat)
+      neighbor = game.secrets_of((seat + 1) % 3)
+      seats_and_names.add((seat, name))
+      seats_and_cards.add((seat, hand[0].title))
+      seats_and_endings.add((seat, ending.title))
+      names_and_endings.add((name, ending.title))
+      cards_and_endings.add((neighbor.hand[0].title, ending.title))
+      neighbors_endings.add((neighbor.ending.title, ending.title))
+    }
+  }
+
+  expect seats_and_names.size == 3 * 3 and seats_and_cards.size == 3 * 42
+  expect seats_and_endings.size == 3 * 12 and names_and_endings.size == 3 * 12
+  expect cards_and_endings.size == 42 * 12 and neighbors_endings.size == 12 * 11
+}
+
 type Players = Int where min_players <= it <= max_players
 
 // Every player tries every kind of command, in turn and out of it, until the game ends.
 test "nobody is sent another's cards or ending before the ride runs" (players: Players, seed: u32) {
-  var party = Party("castle"), mail = List<Letter>(), rng = random.new(seed)
-  for guest in 0..players { party.join(edit mail, guest, "player{guest}") }
-  mail = party.send(0, "start")
+  var party = seated_party(players), rng = random.new(seed)
+  var mail = party.send(0, "start")
   while party.is_playing() {
     game = party.running_game()
     for letter in mail {
