@@ -7,3 +7,8 @@ pub data Letter { to: GuestId, text: Text }
 
 // A command that wasn't carried out. Only the guest who sent it is told why.
 pub data Refused { why: Text }
+
+// All that the mail says to one guest, in order.
+pub spec fn inbox(mail: [Letter], guest: GuestId) -> [Text] {
+  mail.filter(letter => letter.to == guest).map(letter => letter.text)
+}

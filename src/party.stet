@@ -5,7 +5,7 @@ import ./command { Action, Move, Name }
 import ./deck
 import ./endings
 import ./game { Foul, Game, max_players, min_players }
-import ./mail { GuestId, Letter, Refused }
+import ./mail { GuestId, Letter, Refused, inbox }
 import ./ride { Break }
 import ./show
 import ./story
@@ -209,7 +209,7 @@ fn Party.start(edit self, edit mail: List<Letter>, dealer: Str, now: MonotonicTi
   // The first player's cards come with the turn.
   @announce_turn(edit mail, now)
   for seat in 1..game.names.size {
-    @tell(edit mail, game.names[seat], "\n{show.hand(game, seat)}")
+    @tell(edit mail, game.names[seat], "\n{show.hand(game.secrets_of(seat), game.ride)}")
   }
 }
 
@@ -285,7 +285,7 @@ fn Party.announce_turn(edit self, edit mail: List<Letter>, now: MonotonicTime) {
 
 // What only this player may know, and a prompt if it's their turn.
 fn private_view(game: Game, seat: Int) -> Text {
-  hand = show.hand(game, seat)
+  hand = show.hand(game.secrets_of(seat), game.ride)
   if game.whose_turn() != seat { return hand }
   "{hand}\n\nYour turn, {game.names[seat]}. Type play CARD PLACE, try CARD PLACE or pass."
 }
@@ -327,12 +327,33 @@ fn Party.roll_call(self) -> Text {
 }
 
 fn Party.tell(self, edit mail: List<Letter>, name: Str, text: Str) {
+  claim every guest: GuestId {
+    inbox(mail, guest)
+      == inbox(old mail, guest) + if @is_seated_as(guest, name) { [text] } else { [] }
+  }
+
   member = @members.first_where(each => each.name == name) else panic("players keep their seats")
   if member.presence is :here(guest) { mail.push(Letter { to: guest, text }) }
 }
 
 fn Party.tell_all(self, edit mail: List<Letter>, text: Str) {
-  for member in @members { @tell(edit mail, member.name, text) }
+  claim every guest: GuestId {
+    inbox(mail, guest) == inbox(old mail, guest) + if @has_guest(guest) { [text] } else { [] }
+  }
+
+  for at, member in @members {
+    invariant every guest: GuestId {
+      inbox(mail, guest)
+        == inbox(old mail, guest)
+          + if any earlier in @members[..at] { earlier.presence == :here(guest) } {
+            [text]
+          } else {
+            []
+          }
+    }
+
+    @tell(edit mail, member.name, text)
+  }
 }
 
 // The rules, as the claims state them. Only claims call these.
@@ -346,6 +367,10 @@ spec fn are_distinct(members: [Member]) -> Bool {
           and not (one.presence is :here(_) and one.presence == other.presence))
     }
   }
+}
+
+spec fn Party.is_seated_as(self, guest: GuestId, name: Str) -> Bool {
+  any member in @members { member.name == name and member.presence == :here(guest) }
 }
 
 spec fn Party.is_turn_of(self, guest: GuestId) -> Bool {

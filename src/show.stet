@@ -2,7 +2,7 @@
 // their cards by letter.
 import ./castle { Castle, Fact, Thing }
 import ./endings { Ending }
-import ./game { Game, comes_true }
+import ./game { Secrets, comes_true }
 import ./ride { Break, Ride, Scene }
 
 pub const card_letters = "abcde"
@@ -26,16 +26,15 @@ pub fn board(ride: Ride) -> Text {
 }
 
 // One player's cards and ending, for that player alone.
-pub fn hand(game: Game, seat: Int) -> Text {
-  secrets = game.secrets_of(seat)
+pub fn hand(secrets: Secrets, ride: Ride) -> Text {
   var lines: List<Text> = [scene_heading("Your hand", "Fits at")]
   for card, scene in secrets.hand {
-    places = ranges(places_for(game.ride, scene))
+    places = ranges(places_for(ride, scene))
     lines.append(scene_rows(card_letters[card..card + 1], scene, places))
   }
 
   lines.push("")
-  lines.push(progress(secrets.ending, game.ride))
+  lines.push(progress(secrets.ending, ride))
   lines.join("\n")
 }
 

@@ -1,5 +1,6 @@
 import ./deck
 import ./endings
+import ./game { Game }
 
 expect ranges([]) == "none"
 expect ranges([1, 2, 3, 5, 7, 8]) == "1-3,5,7-8"
@@ -23,7 +24,7 @@ test "the board has each scene, and the castle at three moments" {
 
 test "a hand says where each card fits, and what the ending lacks" {
   game = Game.deal(["Ann", "Bob", "Cy"], deck.scenes, endings.all)
-  expect hand(game, 0) == """
+  expect hand(game.secrets_of(0), game.ride) == """
     Your hand                Needs          Going out      Rolling back   Fits at
      a  The Tiptoeing Thief  dragon asleep  crown stolen   gate open      1
      b  The Mighty Snore     dragon asleep  torches out    gate shut      1
