@@ -98,7 +98,7 @@ pub fn Game.play(edit self, seat: Int, card: Int, position: Int) fails Foul | Br
     (old self).whose_turn() == seat and 0 <= card < hand.size and 0 <= position <= row.size
   claim succeeds == (may_try and makes_sense(with_scene(row, position, hand[card])))
   claim if fails { identical(self, old self) }
-  claim if fails Foul(_) { not may_try }
+  claim if fails Foul(foul) { not may_try and foul == (old self).foul_of(seat, card) }
   claim if fails Break(broken) {
     may_try and is_first_break(with_scene(row, position, hand[card]), broken)
   }
@@ -128,6 +128,8 @@ pub fn Game.play(edit self, seat: Int, card: Int, position: Int) fails Foul | Br
 // Spends the turn on a new hand. The old one goes under the pile.
 pub fn Game.pass(edit self, seat: Int) fails Foul {
   claim succeeds == ((old self).whose_turn() == seat)
+  claim if fails Foul(foul) { foul == (old self).foul_of(seat, 0) }
+
   claim if fails { identical(self, old self) } else { @turns_taken == old @turns_taken + 1 }
   claim @ride.scenes == (old @ride).scenes
   claim if succeeds {
@@ -185,6 +187,13 @@ spec fn ends_with(scenes: [Scene], ending: Ending) -> Bool {
 
 spec fn with_scene(row: [Scene], position: Int, scene: Scene) -> [Scene] {
   if 0 <= position <= row.size { row[..position] + [scene] + row[position..] } else { row }
+}
+
+// What a player is told of a move that's against the rules.
+spec fn Game.foul_of(self, seat: Int, card: Int) -> Foul {
+  turn = @whose_turn() else return :game_over
+  if seat != turn { return :not_your_turn }
+  if 0 <= card < @secrets[seat].hand.size { :no_such_position } else { :no_such_card }
 }
 
 // How many of this card there are in the hands, the pile and the ride together.

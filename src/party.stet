@@ -1,4 +1,6 @@
 // The players at one table, their game, and what each of them is told.
+part secrecy
+
 import codec
 import sha256
 import ./command { Action, Move, Name }
@@ -164,6 +166,14 @@ pub fn Party.act(
   // A move is made for the seat whose turn it is.
   claim if succeeds and action is :play(move) { identical(@game, before.after_play(move)) }
   claim if succeeds and action is :pass | :skip { identical(@game, before.after_pass()) }
+  claim if succeeds and action is :play(_) | :pass | :skip {
+    @turns_taken() == before.turns_taken() + 1
+  }
+
+  // A step toward the proofs in secrecy.stet.
+  claim if succeeds and changes_turn {
+    @has_announced(old mail, mail, @headline(before, guest, action))
+  }
 
   name = @members[@position_of(guest)].name
   {
@@ -193,6 +203,10 @@ table explain(foul: Foul) -> Str {
 }
 
 fn Party.start(edit self, edit mail: List<Letter>, dealer: Str, now: MonotonicTime) {
+  claim if succeeds {
+    @game is some(game) and @has_announced(old mail, mail, show.dealt(dealer, game.names))
+  }
+
   claim succeeds == (not (old self).is_playing() and (old @members).size >= 3)
   claim if fails { identical(self, old self) and mail == old mail } else { @turn_began == now }
 
@@ -204,13 +218,8 @@ fn Party.start(edit self, edit mail: List<Letter>, dealer: Str, now: MonotonicTi
   names: List<Text> = shuffled(@members.map(member => member.name))
   game = Game.deal(names, shuffled(deck.scenes), shuffled(endings.all))
   @game = game
-  @tell_all(edit mail, "\n{dealer} deals. The order of play is {game.names.join(", ")}.")
-
-  // The first player's cards come with the turn.
+  @tell_all(edit mail, show.dealt(dealer, game.names))
   @announce_turn(edit mail, now)
-  for seat in 1..game.names.size {
-    @tell(edit mail, game.names[seat], "\n{show.hand(game.secrets_of(seat), game.ride)}")
-  }
 }
 
 fn shuffled<T: Copy>(items: [T]) -> List<T> {
@@ -229,22 +238,38 @@ fn Party.preview(self, name: Str, move: Move) -> Text {
 }
 
 fn Party.play(edit self, edit mail: List<Letter>, name: Str, move: Move, now: MonotonicTime) {
+  claim if succeeds {
+    @game is some(game)
+      and @has_announced(
+        old mail,
+        mail,
+        show.inserted(name, game.ride.scenes[move.position], move.position),
+      )
+  }
+
   seat = @seat_of(name)
   edit game = @running_game()
   game.play(seat, move.card, move.position)
-  title = game.ride.scenes[move.position].title
-  @tell_all(edit mail, "\n{name} inserts {title} as scene {move.position + 1}.")
+  @tell_all(edit mail, show.inserted(name, game.ride.scenes[move.position], move.position))
   @announce_turn(edit mail, now)
 }
 
 fn Party.pass(edit self, edit mail: List<Letter>, name: Str, now: MonotonicTime) {
+  claim if succeeds { @has_announced(old mail, mail, show.passed(name)) }
+
   seat = @seat_of(name)
   @running_game().pass(seat)
-  @tell_all(edit mail, "\n{name} passes, and takes a new hand.")
+  @tell_all(edit mail, show.passed(name))
   @announce_turn(edit mail, now)
 }
 
 fn Party.skip(edit self, edit mail: List<Letter>, name: Str, now: MonotonicTime) {
+  claim if succeeds {
+    old @game is some(game)
+      and game.whose_turn() is some(seat)
+      and @has_announced(old mail, mail, show.skipped(name, game.names[seat]))
+  }
+
   seat = @running_game().whose_turn() else panic("a running game has a turn")
   slow = @running_game().names[seat]
   if slow == name {
@@ -258,7 +283,7 @@ fn Party.skip(edit self, edit mail: List<Letter>, name: Str, now: MonotonicTime)
   }
 
   @running_game().pass(seat)
-  @tell_all(edit mail, "\n{name} skips {slow}'s turn.")
+  @tell_all(edit mail, show.skipped(name, slow))
   @announce_turn(edit mail, now)
 }
 
@@ -266,21 +291,50 @@ fn Party.skip(edit self, edit mail: List<Letter>, name: Str, now: MonotonicTime)
 fn Party.announce_turn(edit self, edit mail: List<Letter>, now: MonotonicTime) {
   claim identical(@game, old @game)
   claim if @is_playing() { @turn_began == now and @members == old @members }
+  claim @turn_news() returns _ and mail == old mail + @turn_news()
 
+  if @is_playing() {
+    @turn_began = now
+  } else {
+    @members.retain(member => member.presence is :here(_))
+  }
+
+  mail.append(@turn_news())
+}
+
+fn Party.turn_news(self) -> List<Letter> {
   game = @game else panic("a game was dealt")
+  var mail = List<Letter>()
   @tell_all(edit mail, "\n{overview(game)}")
   if game.whose_turn() is some(seat) {
     name = game.names[seat]
-    @turn_began = now
     if not @is_here(name) {
       @tell_all(edit mail, "{name} isn't here. Type skip to move on.")
     }
 
     @tell(edit mail, name, "\n{private_view(game, seat)}")
+    proof permutation_distinct(game.names, @members.map(member => member.name), each => each)
+    if game.turns_taken == 0 { mail.append(@first_hands(game)) }
   } else {
-    @members.retain(member => member.presence is :here(_))
     @tell_all(edit mail, "\nType start to play again.")
   }
+
+  mail
+}
+
+// The first player's cards come with the turn, so this is for the others.
+fn Party.first_hands(self, game: Game) -> List<Letter> {
+  proved require game.names.all_distinct(name => name)
+  claim @has_sent_hands(result, game, game.names.size)
+
+  var mail = List<Letter>()
+  for seat in 1..game.names.size {
+    invariant @has_sent_hands(mail, game, seat)
+
+    @tell(edit mail, game.names[seat], "\n{private_view(game, seat)}")
+  }
+
+  mail
 }
 
 // What only this player may know, and a prompt if it's their turn.
@@ -401,3 +455,5 @@ fn Party.after_pass(self) -> Game? {
   game.pass(try game.whose_turn()) catch _ { return none }
   game
 }
+
+spec fn Party.turns_taken(self) -> Int { @game?.turns_taken else 0 }

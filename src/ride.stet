@@ -124,6 +124,8 @@ pub spec fn is_first_break(scenes: [Scene], broken: Break) -> Bool {
     and broken.is_rolling_back == (broken.step >= scenes.size)
     and broken.scene == scenes[broken.position]
     and broken.scene.needs.has(broken.lacks)
+    and broken.scene.needs.first_where(need => not is_true_before(scenes, broken.step, need))
+      == broken.lacks
     and not is_true_before(scenes, broken.step, broken.lacks)
     and every earlier in 0..broken.step { has_needs(scenes, earlier) }
 }

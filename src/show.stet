@@ -52,6 +52,18 @@ pub fn progress(ending: Ending, ride: Ride) -> Text {
 
 pub fn ending_card(ending: Ending) -> Text { "{ending.title} ({labels(ending.facts)})" }
 
+pub fn dealt(dealer: Str, names: [Text]) -> Text {
+  "\n{dealer} deals. The order of play is {names.join(", ")}."
+}
+
+pub fn inserted(name: Str, scene: Scene, position: Int) -> Text {
+  "\n{name} inserts {scene.title} as scene {position + 1}."
+}
+
+pub fn passed(name: Str) -> Text { "\n{name} passes, and takes a new hand." }
+
+pub fn skipped(name: Str, slow: Str) -> Text { "\n{name} skips {slow}'s turn." }
+
 pub fn breakage(broken: Break) -> Text {
   direction = if broken.is_rolling_back { "rolling back" } else { "going out" }
   "{broken.scene.title} would break {direction}: it lacks {broken.lacks.label()}."

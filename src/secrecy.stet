@@ -1,0 +1,319 @@
+// Proves that nothing a guest is sent depends on another player's hand, ending or key, or on the
+// pile. Only claims call this code.
+//
+// Each proof gives one command to two parties, which draw their own random numbers. If the two look
+// alike to the viewer both before and after, they have to tell the viewer the same. Every method
+// that sends mail for the park needs such a proof.
+part of party
+
+// All that the viewer may know. Anything that isn't compared here is a secret.
+spec fn Party.looks_like(self, other: Party, viewer: GuestId) -> Bool {
+  @table_name == other.table_name
+    and @turn_began == other.turn_began
+    and @members.size == other.members.size
+    and (every at, member in @members {
+      member.name == other.members[at].name
+        and member.presence == other.members[at].presence
+        and (member.presence != :here(viewer) or member.key == other.members[at].key)
+    })
+    and (@game is none) == (other.game is none)
+    and if @game is some(ours) and other.game is some(theirs) {
+      look_alike_to_all(ours, theirs)
+        and (ours.is_over() or every seat, name in ours.names {
+          not @is_seated_as(viewer, name) or ours.secrets_of(seat) == theirs.secrets_of(seat)
+        })
+    } else {
+      true
+    }
+}
+
+// The endings are public once the game is over. The hands never are.
+spec fn look_alike_to_all(ours: Game, theirs: Game) -> Bool {
+  ours.names == theirs.names
+    and ours.ride == theirs.ride
+    and ours.turns_taken == theirs.turns_taken
+    and (not ours.is_over() or every seat in 0..ours.names.size {
+      ours.secrets_of(seat).ending == theirs.secrets_of(seat).ending
+    })
+}
+
+// The viewer may be the one who sends the command.
+pub type Trial { one: Party, other: Party, viewer: GuestId, sender: GuestId, now: MonotonicTime }
+
+data Run { after: Party, mail: List<Letter>, refusal: Refused? }
+
+fn Trial.run(self, command: fn(edit Party, edit List<Letter>) fails Refused) -> (Run, Run) {
+  (run_on(@one, command), run_on(@other, command))
+}
+
+fn run_on(before: Party, command: fn(edit Party, edit List<Letter>) fails Refused) -> Run {
+  var after = before, mail = List<Letter>()
+  command(edit after, edit mail) catch Refused(refusal) { return Run { after, mail, refusal } }
+  Run { after, mail, refusal: none }
+}
+
+spec fn Trial.looks_alike(self, first: Run, second: Run) -> Bool {
+  @one.looks_like(@other, @viewer) and first.after.looks_like(second.after, @viewer)
+}
+
+// A refusal goes only to the command's sender.
+spec fn Trial.leaks_nothing(self, first: Run, second: Run) -> Bool {
+  if not @looks_alike(first, second) { return true }
+  inbox(first.mail, @viewer) == inbox(second.mail, @viewer)
+    and (@viewer != @sender or first.refusal == second.refusal)
+}
+
+pub fn join_keeps_secrets(trial: Trial, name: Name) -> ProofOnly<Bool> fails nothing {
+  claim result
+
+  (first, second) = trial.run((edit party, edit mail) => party.join(edit mail, trial.sender, name))
+  prove if trial.looks_alike(first, second) { first.refusal == second.refusal }
+  proof views_agree(first.after, second.after, trial.viewer)
+  proof_only(trial.leaks_nothing(first, second))
+}
+
+pub fn rejoin_keeps_secrets(trial: Trial, key: Text) -> ProofOnly<Bool> fails nothing {
+  claim result
+
+  (first, second) =
+    trial.run((edit party, edit mail) => { _ = party.rejoin(edit mail, trial.sender, key) })
+  proof views_agree(first.after, second.after, trial.viewer)
+  proof_only(trial.leaks_nothing(first, second))
+}
+
+pub fn leave_keeps_secrets(trial: Trial, is_for_good: Bool) -> ProofOnly<Bool> fails nothing {
+  claim result
+
+  (first, second) =
+    trial.run((edit party, edit mail) => party.leave(edit mail, trial.sender, is_for_good))
+  proof views_agree(first.after, second.after, trial.viewer)
+  proof_only(trial.leaks_nothing(first, second))
+}
+
+// One proof for all the actions is too large for the prover. This match asks for one for each.
+pub fn act_keeps_secrets(trial: Trial, action: Action) -> ProofOnly<Bool> fails nothing {
+  claim result
+
+  match action {
+    :start => start_keeps_secrets(trial)
+    :ride => ride_keeps_secrets(trial)
+    :hand => hand_keeps_secrets(trial)
+    :preview(move) => preview_keeps_secrets(trial, move)
+    :play(move) => play_keeps_secrets(trial, move)
+    :pass => pass_keeps_secrets(trial)
+    :skip => skip_keeps_secrets(trial)
+  }
+}
+
+fn start_keeps_secrets(trial: Trial) -> ProofOnly<Bool> fails nothing {
+  claim result
+
+  (first, second) =
+    trial.run((edit party, edit mail) => party.act(edit mail, trial.sender, :start, trial.now))
+  proof announcements_agree(trial, first, second, :start)
+  prove if trial.looks_alike(first, second) { (first.refusal is none) == (second.refusal is none) }
+  prove if trial.looks_alike(first, second) and trial.viewer == trial.sender {
+    first.refusal == second.refusal
+  }
+
+  proof_only(trial.leaks_nothing(first, second))
+}
+
+fn ride_keeps_secrets(trial: Trial) -> ProofOnly<Bool> fails nothing {
+  claim result
+
+  (first, second) =
+    trial.run((edit party, edit mail) => party.act(edit mail, trial.sender, :ride, trial.now))
+  proof views_agree(first.after, second.after, trial.viewer)
+  proof_only(trial.leaks_nothing(first, second))
+}
+
+fn hand_keeps_secrets(trial: Trial) -> ProofOnly<Bool> fails nothing {
+  claim result
+
+  (first, second) =
+    trial.run((edit party, edit mail) => party.act(edit mail, trial.sender, :hand, trial.now))
+  proof views_agree(first.after, second.after, trial.viewer)
+  proof_only(trial.leaks_nothing(first, second))
+}
+
+fn preview_keeps_secrets(trial: Trial, move: Move) -> ProofOnly<Bool> fails nothing {
+  claim result
+
+  (first, second) = trial.run(
+    (edit party, edit mail) => party.act(edit mail, trial.sender, :preview(move), trial.now)
+  )
+  proof views_agree(first.after, second.after, trial.viewer)
+  proof_only(trial.leaks_nothing(first, second))
+}
+
+fn play_keeps_secrets(trial: Trial, move: Move) -> ProofOnly<Bool> fails nothing {
+  claim result
+
+  (first, second) =
+    trial.run((edit party, edit mail) => party.act(edit mail, trial.sender, :play(move), trial.now))
+  proof announcements_agree(trial, first, second, :play(move))
+  prove if trial.looks_alike(first, second) { (first.refusal is none) == (second.refusal is none) }
+  prove if trial.looks_alike(first, second) and trial.viewer == trial.sender {
+    first.refusal == second.refusal
+  }
+
+  proof_only(trial.leaks_nothing(first, second))
+}
+
+fn pass_keeps_secrets(trial: Trial) -> ProofOnly<Bool> fails nothing {
+  claim result
+
+  (first, second) =
+    trial.run((edit party, edit mail) => party.act(edit mail, trial.sender, :pass, trial.now))
+  proof announcements_agree(trial, first, second, :pass)
+  prove if trial.looks_alike(first, second) { (first.refusal is none) == (second.refusal is none) }
+  prove if trial.looks_alike(first, second) and trial.viewer == trial.sender {
+    first.refusal == second.refusal
+  }
+
+  proof_only(trial.leaks_nothing(first, second))
+}
+
+fn skip_keeps_secrets(trial: Trial) -> ProofOnly<Bool> fails nothing {
+  claim result
+
+  (first, second) =
+    trial.run((edit party, edit mail) => party.act(edit mail, trial.sender, :skip, trial.now))
+  proof announcements_agree(trial, first, second, :skip)
+  prove if trial.looks_alike(first, second) { (first.refusal is none) == (second.refusal is none) }
+  prove if trial.looks_alike(first, second) and trial.viewer == trial.sender {
+    first.refusal == second.refusal
+  }
+
+  proof_only(trial.leaks_nothing(first, second))
+}
+
+// The rest are steps toward those proofs.
+
+// Everyone was sent the headline and then the news of the turn, and nothing else.
+spec fn Party.has_announced(self, old_mail: [Letter], mail: [Letter], headline: Text) -> Bool {
+  @turn_news() returns _ and every viewer: GuestId {
+    inbox(mail, viewer)
+      == inbox(old_mail, viewer)
+        + (if @has_guest(viewer) { [headline] } else { [] })
+        + inbox(@turn_news(), viewer)
+  }
+}
+
+// What the table is told of an action that has just changed the turn.
+spec fn Party.headline(self, before: Party, guest: GuestId, action: Action) -> Text {
+  name = before.name_of(guest)
+  game = @game else return ""
+  match action {
+    :start => show.dealt(name, game.names)
+    :play(move) => if game.ride.scenes.get(move.position) is some(scene) {
+      show.inserted(name, scene, move.position)
+    } else {
+      ""
+    }
+    :pass => show.passed(name)
+    :skip => if before.game is some(was) and was.whose_turn() is some(seat) {
+      show.skipped(name, was.names[seat])
+    } else {
+      ""
+    }
+    else => ""
+  }
+}
+
+spec fn Party.name_of(self, guest: GuestId) -> Text {
+  at = @members.find_where(member => member.presence == :here(guest)) else return ""
+  @members[at].name
+}
+
+// Those in seats 1 up to `end` were each sent their own hand, and nobody was sent anything else.
+spec fn Party.has_sent_hands(self, mail: [Letter], game: Game, end: Int) -> Bool {
+  every viewer: GuestId {
+    (every seat, name in game.names {
+      if 1 <= seat < end and @is_seated_as(viewer, name) {
+        private_view(game, seat) returns _
+          and inbox(mail, viewer) == ["\n{private_view(game, seat)}"]
+      } else {
+        true
+      }
+    })
+      and (inbox(mail, viewer).is_empty()
+        or any seat, name in game.names { 1 <= seat < end and @is_seated_as(viewer, name) })
+  }
+}
+
+proof fn overviews_agree(ours: Game, theirs: Game) {
+  claim if look_alike_to_all(ours, theirs)
+      and overview(ours) returns first
+      and overview(theirs) returns second {
+    first == second
+  }
+
+  prove if look_alike_to_all(ours, theirs) { ours.verdicts() == theirs.verdicts() }
+}
+
+proof fn views_agree(one: Party, other: Party, viewer: GuestId) {
+  claim if one.looks_like(other, viewer) {
+    one.members.map(member => member.name) == other.members.map(member => member.name)
+      and one.has_guest(viewer) == other.has_guest(viewer)
+      and every name: Text {
+        one.is_here(name) == other.is_here(name)
+          and one.is_seated_as(viewer, name) == other.is_seated_as(viewer, name)
+      }
+  }
+
+  claim if one.looks_like(other, viewer) and one.game is some(ours) and other.game is some(theirs) {
+    if overview(ours) returns first and overview(theirs) returns second { first == second }
+  }
+
+  if one.game is some(ours) and other.game is some(theirs) { overviews_agree(ours, theirs) }
+}
+
+proof fn news_agree(one: Party, other: Party, viewer: GuestId) {
+  claim if one.looks_like(other, viewer)
+      and one.turn_news() returns first
+      and other.turn_news() returns second {
+    inbox(first, viewer) == inbox(second, viewer)
+  }
+
+  views_agree(one, other, viewer)
+  if one.looks_like(other, viewer) and one.game is some(ours) and other.game is some(theirs) {
+    prove if not ours.is_over()
+        and one.first_hands(ours) returns a
+        and other.first_hands(theirs) returns b {
+      inbox(a, viewer) == inbox(b, viewer)
+    }
+
+    prove ours.whose_turn() == theirs.whose_turn()
+    if ours.whose_turn() is some(seat) {
+      name = ours.names[seat]
+      prove one.is_here(name) == other.is_here(name)
+      prove one.is_seated_as(viewer, name) == other.is_seated_as(viewer, name)
+      prove if one.is_seated_as(viewer, name)
+          and private_view(ours, seat) returns a
+          and private_view(theirs, seat) returns b {
+        a == b
+      }
+    }
+  }
+}
+
+proof fn announcements_agree(trial: Trial, first: Run, second: Run, action: Action) {
+  spec one_headline = first.after.headline(trial.one, trial.sender, action)
+  spec other_headline = second.after.headline(trial.other, trial.sender, action)
+  claim if trial.looks_alike(first, second)
+      and first.after.has_announced([], first.mail, one_headline)
+      and second.after.has_announced([], second.mail, other_headline) {
+    inbox(first.mail, trial.viewer) == inbox(second.mail, trial.viewer)
+  }
+
+  news_agree(first.after, second.after, trial.viewer)
+  views_agree(trial.one, trial.other, trial.viewer)
+  views_agree(first.after, second.after, trial.viewer)
+  prove if trial.looks_alike(first, second) {
+    trial.one.name_of(trial.sender) == trial.other.name_of(trial.sender)
+  }
+
+  prove if trial.looks_alike(first, second) { one_headline == other_headline }
+}
