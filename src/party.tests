@@ -1,6 +1,8 @@
 import random
 import ./command
+import ./endings { Ending }
 import ./game { Secrets }
+import ./ride { Scene }
 
 // Ann, Bob and Cy are guests 0, 1 and 2, and play in that order. Ann holds the thief, Bob the
 // battering ram, and Cy the shadow puppets, each as card a.
@@ -22,10 +24,14 @@ fn seated_party(players: Int) -> Party {
   party
 }
 
-fn Party.send(edit self, guest: GuestId, line: Str) -> List<Letter> {
+fn action_of(line: Str) -> Action {
   :act(action) = command.parse(line) else panic("{line} isn't an action")
+  action
+}
+
+fn Party.send(edit self, guest: GuestId, line: Str) -> List<Letter> {
   var mail = List<Letter>()
-  @act(edit mail, guest, action, Clock.monotonic())
+  @act(edit mail, guest, action_of(line), Clock.monotonic())
   mail
 }
 
@@ -112,5 +118,111 @@ test "nobody is sent another's cards or ending before the ride runs" (players: P
     mail = party.send(guest, lines[rng.below(lines.size)]) catch Refused(refused) {
       [Letter { to: guest, text: refused.why }]
     }
+  }
+}
+
+// What one player does. A move is any line for `Party.act`.
+type Step = move(Text) | drop | leave | rejoin | guess_key
+
+// A table whose game was dealt from known cards. Player p is guest p, even after rejoining.
+type World { party: Party, now: MonotonicTime, heard: List<Text> = [] }
+
+fn World.new(players: Int, cards: [Scene], dealt: [Ending]) -> World {
+  var party = seated_party(players)
+  party.game = Game.deal(party.members.map(member => member.name), cards, dealt)
+  World { party, now: party.turn_began }
+}
+
+// Notes all that `viewer` hears of the step, up to the reveal. Returns false if it was refused.
+fn World.take_step(edit self, viewer: GuestId, player: GuestId, step: Step) -> Bool {
+  var mail = List<Letter>()
+  @now += 25s
+  key = @party.members[player].key
+  {
+    match step {
+      :move(line) => @party.act(edit mail, player, action_of(line), @now)
+      :drop | :leave => @party.leave(edit mail, player, is_for_good: step is :leave)
+      :rejoin => _ = @party.rejoin(edit mail, player, key)
+      :guess_key => _ = @party.rejoin(edit mail, player, "0".repeat(32))
+    }
+  } catch Refused(refused) {
+    if player == viewer { @heard.push(refused.why) }
+    return false
+  }
+
+  for letter in mail {
+    if letter.to != viewer { continue }
+    @heard.push(letter.text.cut_text("The secret endings:").0)
+  }
+
+  true
+}
+
+// Player 0 never leaves for good, so the game can always be finished.
+fn World.random_step(self, player: GuestId, edit rng: random.Rng) -> Step {
+  if not @party.has_guest(player) {
+    return if rng.below(3) == 0 { :guess_key } else { :rejoin }
+  }
+
+  places = @party.running_game().ride.scenes.size + 2
+  move = "{Char(show.card_letters[rng.below(5)])} {1 + rng.below(places)}"
+  match rng.below(40) {
+    0 if player != 0 => :leave
+    0..=3 => :drop
+    4..=6 => :move("pass")
+    7..=8 => :move("skip")
+    9..=10 => :move("start")
+    11..=13 => :move("ride")
+    14..=16 => :move("hand")
+    17..=21 => :move("try {move}")
+    else => :move("play {move}")
+  }
+}
+
+// This needn't know how a leak would be worded. It plays a game, and then plays it again with other
+// keys, other endings and other cards in place of those that the viewer never saw.
+test "a player hears the same whatever the others' secrets are" (players: Players, seed: u32) {
+  var rng = random.new(seed)
+  viewer = rng.below(players)
+  cards = rng.sample(deck.scenes, deck.scenes.size)
+  dealt = rng.sample(endings.all, endings.all.size)
+
+  var real = World(players, cards, dealt), steps = List<(GuestId, Step)>(), seen = Set<Text>()
+  while real.party.is_playing() {
+    for scene in real.party.running_game().secrets_of(viewer).hand { seen.add(scene.title) }
+    player = rng.below(players)
+    step = real.random_step(player, edit rng)
+    was_carried_out = real.take_step(viewer, player, step)
+
+    // Another's refused play might be accepted with other cards, and then it's a different game.
+    if was_carried_out or player == viewer { steps.push((player, step)) } else { real.now -= 25s }
+  }
+
+  for scene in (real.party.game else panic("a game was dealt")).ride.scenes {
+    seen.add(scene.title)
+  }
+
+  other_cards = cards.map(card => if seen.has(card.title) { card } else { decoy() })
+  other_endings =
+    List.filled_by(players, seat => dealt[if seat == viewer { seat } else { seat + 6 }])
+  var other = World(players, other_cards, other_endings)
+  for (player, step) in steps { _ = other.take_step(viewer, player, step) }
+  expect other.heard == real.heard and not other.party.is_playing()
+}
+
+fn decoy() -> Scene { Scene { ..deck.scenes[0], title: "Decoy", needs: [] } }
+
+test "at the deal, each player is sent the order, the ride and their own cards" (players: Players) {
+  var party = seated_party(players)
+  mail = party.send(0, "start")
+  game = party.running_game()
+  for guest in 0..players {
+    seat = game.names.find("player{guest}") else panic("everyone has a seat")
+    prompt = "\n\nYour turn, player{guest}. Type play CARD PLACE, try CARD PLACE or pass."
+    expect mail.filter(letter => letter.to == guest).map(letter => letter.text) == [
+      "\nplayer0 deals. The order of play is {game.names.join(", ")}.",
+      "\n{show.board(game.ride)}\n\nRound 1 of {game.rounds()}: {game.names[0]} to play.",
+      "\n{show.hand(game.secrets_of(seat), game.ride)}{if seat == 0 { prompt } else { "" }}",
+    ]
   }
 }

@@ -66,6 +66,7 @@ spec fn Trial.leaks_nothing(self, first: Run, second: Run) -> Bool {
 pub fn join_keeps_secrets(trial: Trial, name: Name) -> ProofOnly<Bool> fails nothing {
   claim result
 
+  // allow(slow-guard): This never runs.
   (first, second) = trial.run((edit party, edit mail) => party.join(edit mail, trial.sender, name))
   prove if trial.looks_alike(first, second) { first.refusal == second.refusal }
   proof views_agree(first.after, second.after, trial.viewer)
@@ -75,6 +76,7 @@ pub fn join_keeps_secrets(trial: Trial, name: Name) -> ProofOnly<Bool> fails not
 pub fn rejoin_keeps_secrets(trial: Trial, key: Text) -> ProofOnly<Bool> fails nothing {
   claim result
 
+  // allow(slow-guard): This never runs.
   (first, second) =
     trial.run((edit party, edit mail) => { _ = party.rejoin(edit mail, trial.sender, key) })
   proof views_agree(first.after, second.after, trial.viewer)
