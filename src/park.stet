@@ -56,6 +56,8 @@ pub fn Park.join(edit self, edit tx: Tx, guest: GuestId, table_name: Name, name:
   if not @parties.has(table_name) and @parties.size() >= max_tables { @make_room() }
 
   var mail = List<Letter>()
+
+  // allow(slow-guard): A table has at most six members.
   @parties.get_or_insert(table_name, Party(table_name)).join(edit mail, guest, name)
   @guests.at_to_edit(guest).table_name = table_name
   @deliver(edit tx, mail)
@@ -77,6 +79,8 @@ pub fn Park.rejoin(edit self, edit tx: Tx, guest: GuestId, table_name: Name, key
   @check_unseated(guest)
   var mail = List<Letter>()
   edit party = @parties.get_to_edit(table_name) else fail no_such_seat()
+
+  // allow(slow-guard): A table has at most six members.
   if party.rejoin(edit mail, guest, key) is some(ousted) {
     @guests.at_to_edit(ousted).table_name = none
     @tell(edit tx, ousted, "Your seat has moved to another connection.")

@@ -1,3 +1,6 @@
+import random
+import ./command { Action }
+
 test "a table goes when its last player does" {
   var park = Park {}, tx = Tx.for_test()
   ann = park.admit()
@@ -36,4 +39,122 @@ test "a full park clears the game that was deserted first, but never a table wit
   expect park.join(edit tx, late, "extra", "Bob") fails Refused { .. }
   park.join(edit tx, late, "last", "Bob")
   expect park.parties.size() == max_tables
+}
+
+// Guests who come and go at random between two tables, and what they ought to know.
+type Crowd {
+  park: Park = Park {},
+  guests: List<GuestId> = [],
+  keys: List<(Name, Text)> = [],                // every key that was ever given, with its table
+  sitting: Map<GuestId, (Name, Text)> = Map(),  // the key of each guest's seat
+}
+
+// As in the server, a change that's refused is dropped. Returns what each guest was sent.
+fn Crowd.try_change(
+  edit self,
+  change: fn(edit Park, edit Tx) fails Refused,
+) -> Map<GuestId, Text>? {
+  var draft = @park, tx = Tx.for_test()
+  change(edit draft, edit tx) catch _ { return none }
+  var sent = Map<GuestId, Text>()
+  for guest in draft.guests.keys() {
+    if draft.has_mail(guest) { sent[guest] = draft.take_outbox(guest).text }
+  }
+
+  @park = draft
+  sent
+}
+
+fn Crowd.act(edit self, guest: GuestId, action: Action) -> Map<GuestId, Text>? {
+  @try_change((edit park, edit tx) => park.act(edit tx, guest, action))
+}
+
+fn Crowd.join(edit self, guest: GuestId, table_name: Name) -> Map<GuestId, Text>? {
+  name: Name = "p{@keys.size}"
+  sent = try @try_change((edit park, edit tx) => park.join(edit tx, guest, table_name, name))
+  key = sent[guest].cut_text("rejoin {table_name} ").1 else panic("join gives a key")
+  @keys.push((table_name, key[..32]))
+  @sitting[guest] = (table_name, key[..32])
+  sent
+}
+
+fn Crowd.rejoin(edit self, guest: GuestId, seat: (Name, Text)) -> Map<GuestId, Text>? {
+  sent = try @try_change((edit park, edit tx) => park.rejoin(edit tx, guest, seat.0, seat.1))
+  @sitting.retain((_, held) => held != seat)
+  @sitting[guest] = seat
+  sent
+}
+
+fn Crowd.leave(edit self, guest: GuestId) -> Map<GuestId, Text>? {
+  @sitting.swap_remove(guest)
+  @try_change((edit park, edit tx) => park.leave(edit tx, guest))
+}
+
+fn Crowd.reconnect(edit self, at: Int) -> Map<GuestId, Text>? {
+  guest = replace(edit @guests[at], @park.admit())
+  @sitting.swap_remove(guest)
+  @try_change((edit park, edit tx) => park.see_out(edit tx, guest))
+}
+
+fn Crowd.take_random_step(edit self, edit rng: random.Rng) {
+  at = rng.below(@guests.size)
+  guest = @guests[at]
+  before = @sitting
+  sent = match rng.below(16) {
+    0..=3 => @join(guest, if rng.below(3) == 0 { "tower" } else { "castle" })
+    4..=5 => @rejoin(guest, rng.choice(@keys.last_items(8)) else return)
+    6 => @leave(guest)
+    7..=8 => @reconnect(at)
+    9 => @act(guest, :start)
+    10 => @act(guest, :hand)
+    11..=12 => @act(guest, :pass)
+    13..=14 => @act(guest, :skip)
+    else => {
+      _ = tasks.sleep(31m)
+      return
+    }
+  }
+
+  // News stays at the sender's table.
+  table_name = before.get(guest)?.0 else @sitting.get(guest)?.0
+  for hearer, _ in sent else Map() {
+    expect hearer == guest or (table_name is not none and before.get(hearer)?.0 == table_name)
+  }
+}
+
+fn Crowd.check_tables(self) {
+  for guest in @guests {
+    expect @park.guests.at(guest).table_name == @sitting.get(guest)?.0
+  }
+
+  // A table that's listed as deserted may be cleared, so it has to be one with nobody at it.
+  for table_name in ["castle", "tower"] {
+    is_in_use = @sitting.any((_, seat) => seat.0 == table_name)
+    expect @park.parties.has(table_name) or not is_in_use
+    expect @park.deserted_since.has(table_name) == (@park.parties.has(table_name) and not is_in_use)
+  }
+}
+
+// Could this guest get to the reveal, if nobody else ever typed again?
+fn Crowd.can_finish_alone(take self, player: GuestId) -> Bool {
+  for _ in 0..15 {
+    _ = tasks.sleep(2m)
+    sent = @act(player, :pass) else @act(player, :skip) else return false
+    if sent[player].contains("The secret endings:") { return true }
+  }
+
+  false
+}
+
+test "guests keep their seats, hear only their own table, and can always finish" (seed: u32) {
+  var rng = random.new(seed), crowd = Crowd {}
+  crowd.guests = List.filled_by(7, _ => crowd.park.admit())
+  for step in 0..200 {
+    crowd.take_random_step(edit rng)
+    crowd.check_tables()
+    player = crowd.guests[step % 7]
+    if step % 20 == 0 and crowd.act(player, :hand) is not none {
+      expect crowd.can_finish_alone(player)
+    }
+  }
 }
