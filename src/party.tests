@@ -63,6 +63,33 @@ test "trying a card changes nothing, and only its player sees it" {
   expect party == before
 }
 
+test "trying a card says how the ending would stand with it" {
+  var party = rigged_party()
+  party.game = Game.deal(["Ann", "Bob", "Cy"], deck.scenes, endings.all[6..])
+  ending = "Your secret ending: The Water Park (gate open and moat full).\n"
+  expect party.send(0, "hand")[0].text.contains("{ending}On this ride, it lacks gate open.")
+
+  // The thief opens the gate only on the way back.
+  expect party.send(0, "try a 1")[0].text.ends_with("{ending}On this ride, it comes true!")
+  expect party.send(0, "try c 1")[0].text.ends_with("it lacks gate open and moat full.")
+}
+
+test "turns go round in the order that was announced, for the stated rounds" {
+  (players, rounds) = each((3, 4), (4, 3), (5, 3), (6, 2))
+  var party = seated_party(players)
+  order = party.send(0, "start")[0].text.cut_text("play is ").1 else panic("the order is announced")
+  for round in 1..=rounds {
+    for name in order.trim_suffix(".").split_text(", ") {
+      guest = name.trim_prefix("player").to_int() else panic("{name} has a number")
+      expect party.send(0, "ride")[0].text.ends_with("Round {round} of {rounds}: {name} to play.")
+      expect party.refusal((guest + 1) % players, "pass") == "It isn't your turn."
+      _ = party.send(guest, "pass")
+    }
+  }
+
+  expect party.send(0, "ride")[0].text.contains("The secret endings:")
+}
+
 test "a shuffle gives each order as often as any other" {
   var counts = Map<List<Int>, Int>()
   for _ in 0..24_000 { counts.increment(shuffled([1, 2, 3])) }
