@@ -109,6 +109,8 @@ expect parse("join castle sixteen-letters_") == :join("castle", "sixteen-letters
 expect parse("join castle seventeen-letters") fails Refused { .. }
 expect parse("join castle \u{1b}[2J") fails Refused { .. }
 expect parse("join castle") fails Refused { .. }
+expect parse("Rejoin Castle 0f") == :rejoin("castle", "0f")
+expect parse("rejoin castle") fails Refused { .. }
 expect parse([0xff]) fails Refused { .. }
 expect parse("play B 12") == :act(:play(Move { card: 1, position: 11 }))
 expect parse("try e 1") == :act(:preview(Move { card: 4, position: 0 }))

@@ -303,10 +303,26 @@ test "a slip of the keyboard doesn't end the connection, but quit does" with sce
     expect send("Ann", "") == ""
     expect send("Ann", "hlep") == "Refused: That isn't a command. Type help for the list.\n"
     expect send("Ann", "x".repeat(5000)) == "Refused: That line is too long.\n"
+    expect send("Ann", "rules".pad_end(257)) == "Refused: That line is too long.\n"
+    expect send("Ann", "rules".pad_end(256)).starts_with("You're building a roller coaster")
     expect send("Ann", "help\r").starts_with("Commands:\n")
 
     reply = write_bytes("Ann", "quit\n", 1s)
     expect reply.bytes() == "Goodbye!\n" and reply.is_closed()
+  })
+}
+
+test "a guest who stops reading is cut off, and holds nobody up" with scenarios {
+  with_server(() => {
+    _ = join("Bob")
+    for _ in 0..25 {
+      reply = send("Ann", "join castle Ann\nleave\n".repeat(100))
+      expect reply.count("You leave table castle.") == 100
+    }
+
+    unread = write_bytes("Bob", "", 1s)
+    expect unread.bytes().ends_with("\nYou fell too far behind.\n") and unread.is_closed()
+    expect join("Ann").starts_with("Ann sits down. At table castle: Ann.\n")
   })
 }
 

@@ -16,6 +16,7 @@ test "an outbox that nobody reads stops growing" {
   outbox = park.take_outbox(ann)
   expect outbox.is_last and outbox.text.ends_with("x\nYou fell too far behind.\n")
   expect outbox.text.size < max_outbox_size + 100
+  expect outbox.text.count("x\n") == 65  // These lines of 1,001 bytes are all that fit in 64 KB.
 }
 
 fn Park.desert_a_game(edit self, table_name: Name) {
@@ -24,6 +25,16 @@ fn Park.desert_a_game(edit self, table_name: Name) {
   for guest in guests { @join(edit tx, guest, table_name, "p{guest}") }
   @act(edit tx, guests[0], :start)
   for guest in guests { @see_out(edit tx, guest) }
+}
+
+test "a deserted game keeps its table for just 30 minutes" {
+  var park = Park {}, tx = Tx.for_test()
+  park.desert_a_game("castle")
+  late = park.admit()
+  _ = tasks.sleep(30m - 1s)
+  expect park.join(edit tx, late, "castle", "Di") fails Refused { .. }
+  _ = tasks.sleep(1s)
+  park.join(edit tx, late, "castle", "Di")
 }
 
 test "a full park clears the game that was deserted first, but never a table with a guest" {
@@ -38,7 +49,7 @@ test "a full park clears the game that was deserted first, but never a table wit
   late = park.admit()
   expect park.join(edit tx, late, "extra", "Bob") fails Refused { .. }
   park.join(edit tx, late, "last", "Bob")
-  expect park.parties.size() == max_tables
+  expect park.parties.size() == 5000
 }
 
 // Guests who come and go at random between two tables, and what they ought to know.
