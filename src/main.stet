@@ -6,7 +6,11 @@ import net
 import tasks
 import server/listener
 import ./park { Shared }
+import ./party { Party }
 import ./talk
+
+// secrecy.stet has a proof for each of these four. A fifth way to reach a player needs one too.
+claim never uses Party.tell except [Party.join, Party.rejoin, Party.leave, Party.act]
 
 data Options is cli.Cli {
   listen: net.Address,  // where players connect
