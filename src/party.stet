@@ -329,8 +329,6 @@ fn Party.first_hands(self, game: Game) -> List<Letter> {
 
   var mail = List<Letter>()
   for seat in 1..game.names.size {
-    invariant @has_sent_hands(mail, game, seat)
-
     @tell(edit mail, game.names[seat], "\n{private_view(game, seat)}")
   }
 

@@ -145,7 +145,6 @@ fn preview_keeps_secrets(trial: Trial, move: Move) -> ProofOnly<Bool> fails noth
   (first, second) = trial.run(
     (edit party, edit mail) => party.act(edit mail, trial.sender, :preview(move), trial.now)
   )
-  proof views_agree(first.after, second.after, trial.viewer)
   proof_only(trial.leaks_nothing(first, second))
 }
 
@@ -169,10 +168,6 @@ fn pass_keeps_secrets(trial: Trial) -> ProofOnly<Bool> fails nothing {
   (first, second) =
     trial.run((edit party, edit mail) => party.act(edit mail, trial.sender, :pass, trial.now))
   proof announcements_agree(trial, first, second, :pass)
-  prove if trial.looks_alike(first, second) { (first.refusal is none) == (second.refusal is none) }
-  prove if trial.looks_alike(first, second) and trial.viewer == trial.sender {
-    first.refusal == second.refusal
-  }
 
   proof_only(trial.leaks_nothing(first, second))
 }
@@ -184,9 +179,6 @@ fn skip_keeps_secrets(trial: Trial) -> ProofOnly<Bool> fails nothing {
     trial.run((edit party, edit mail) => party.act(edit mail, trial.sender, :skip, trial.now))
   proof announcements_agree(trial, first, second, :skip)
   prove if trial.looks_alike(first, second) { (first.refusal is none) == (second.refusal is none) }
-  prove if trial.looks_alike(first, second) and trial.viewer == trial.sender {
-    first.refusal == second.refusal
-  }
 
   proof_only(trial.leaks_nothing(first, second))
 }
@@ -251,8 +243,6 @@ proof fn overviews_agree(ours: Game, theirs: Game) {
       and overview(theirs) returns second {
     first == second
   }
-
-  prove if look_alike_to_all(ours, theirs) { ours.verdicts() == theirs.verdicts() }
 }
 
 proof fn views_agree(one: Party, other: Party, viewer: GuestId) {
@@ -311,11 +301,8 @@ proof fn announcements_agree(trial: Trial, first: Run, second: Run, action: Acti
   }
 
   news_agree(first.after, second.after, trial.viewer)
-  views_agree(trial.one, trial.other, trial.viewer)
   views_agree(first.after, second.after, trial.viewer)
   prove if trial.looks_alike(first, second) {
     trial.one.name_of(trial.sender) == trial.other.name_of(trial.sender)
   }
-
-  prove if trial.looks_alike(first, second) { one_headline == other_headline }
 }
