@@ -2,6 +2,7 @@
 
 ## Open questions
 SPEC.md is a short brief. These are the readings that the program takes.
+- **Does rule 5 forbid counting cards?** No. A hand that's passed goes under the pile in order, as it would with real cards, so its owner can work out who draws it. If the first three of six players pass, the third holds three of the first one's old cards. Shuffling the pile after each pass would stop that.
 - **Does a scene need different facts on the way back?** No. A scene has one list of needs, which is checked on both passes, and two effects.
 - **Which broken scene is "the first"?** The first that a rider would reach: out from scene 1 to the last, and then back to scene 1. It may be the new scene. If it lacks two facts, the first on its card is named.
 - **When is a ride complete?** After a fixed number of rounds, so that everyone has had the same number of turns.

@@ -65,3 +65,10 @@ test "no card is lost or doubled, and each turn has a full hand" (players: Playe
     expect game.titles() == titles
   }
 }
+
+// NOTES.md asks the owner about this, since the first player can work out where these cards went.
+test "a hand that was passed comes back from under the pile, in order" {
+  var game = Game.deal(["Ann", "Bob", "Cy", "Di", "Ed", "Flo"], deck.scenes, endings.all)
+  for seat in 0..3 { game.pass(seat) }
+  expect game.secrets_of(2).hand[2..] == deck.scenes[..3]
+}
