@@ -38,17 +38,33 @@ Three players have four rounds, four or five have three, and six have two. Then 
 
 ## What's proved, and what's tested
 
-Proved, for any deck:
+Proved of the ride and the game, for any deck:
 - In every ride, each scene has what it needs in both directions.
-- On your turn, a card that you hold is accepted exactly when the ride would still make sense. It goes where you put it, and the other scenes keep their order.
-- The refusal of such a card picks out the first scene that a rider would find broken, and a fact that it needs and lacks there.
-- A play or a pass is accepted only from the seat whose turn the game says it is. One that's refused changes nothing in the game, and one that's accepted uses one turn, and changes nobody's ending and nobody else's hand.
+- On your turn, a card that you hold is accepted exactly when the ride would still make sense. It goes where you put it, and the other scenes keep their order. Trying a card follows the same rule.
+- The refusal of such a card picks out the first scene that a rider would find broken, and the first fact on that scene's card that it lacks there.
+- Turns go round the seats in order, from the first, and the game ends only with a whole round.
+- A played card leaves your hand, and the top of the pile replaces it. A pass puts your hand under the pile and draws as many. No card is lost or doubled.
+- An accepted move uses one turn, and changes nobody's ending and nobody else's hand.
 - The game gives no verdicts until its last round is over. Then each player's ending is judged true exactly when its facts hold at the end of the ride.
 
+Proved of a table:
+- No two players share a name or a connection, and during a game each has one seat.
+- A play or a pass is accepted only from the connection of the player whose turn it is. Looking, or a command that's refused, changes nothing.
+- You can skip another player exactly when it's their turn and they're absent or have had two minutes. Only a deal or a move restarts those two minutes or changes the game, so joining, leaving and rejoining can't.
+- A key is 16 random bytes. It brings back the seat that has it, unless that was given up for good, and no other.
+- What a table writes to you, refusals included, depends only on what you may know: who is there, the ride, the turn and its clock, your own hand, ending and key, and all the endings once the game is over. Nothing else about the pile, or another's hand, ending or key, makes any difference to it.
+
+The proofs stop at the table, and are about commands that finish. They don't rule out a panic, and say nothing of how long a reply takes. Nor do they stop anyone from counting cards (see NOTES.md).
+
+Checked at run time, at each `join` and `rejoin`:
+- That the connection doesn't already have a seat at that table.
+
 Only tested:
-- Reading commands, matching a connection to its seat, the order of turns, and all the wording, including the refusals and the story.
-- That hands and endings are sent only to their owners, and that no card is lost or doubled.
-- Skipping, rejoining, and players who act at the same moment.
+- Reading commands, and all the wording and layout, including the refusals, the places where a card fits and the story.
+- That the order of play, the cards and the endings are well shuffled, so that a seat gives nothing away.
+- Taking each command to the right table with the right time, and each letter or refusal to the right connection.
+- That one player can finish a game alone, and that a table isn't cleared while someone is at it.
+- The limits on lines, tables, silence and unsent output, and players who act at the same moment.
 - test/play.py plays 100 games at once against the built server, and checks every possible insertion and every verdict against its own reading of the rules.
 
 ## The code
@@ -60,5 +76,6 @@ Only tested:
 | game | hands, turns and verdicts |
 | show, story | the text of the board, and the narrator |
 | party, mail | one table's players, and who is told what |
+| secrecy | the proofs that a table tells nobody another's secrets |
 | park | the state that all connections share |
 | command, talk, main | the protocol and the server |
