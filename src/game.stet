@@ -67,7 +67,11 @@ pub fn Game.whose_turn(self) -> Int? {
   if @is_over() { none } else { @turns_taken % @names.size }
 }
 
-pub fn Game.secrets_of(self, seat: Int) -> read Secrets { @secrets[seat] }
+pub fn Game.secrets_of(self, seat: Int) -> read Secrets {
+  claim result == @secrets[seat]
+
+  @secrets[seat]
+}
 
 // The ride as it would be if this card were played. Anyone may ask, on any turn.
 pub fn Game.preview(self, seat: Int, card: Int, position: Int) -> Ride fails Foul | Break {

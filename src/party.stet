@@ -50,7 +50,11 @@ fn Party.has_guest(self, guest: GuestId) -> Bool {
   @members.any(member => member.presence == :here(guest))
 }
 
-fn Party.is_playing(self) -> Bool { @game is some(game) and not game.is_over() }
+fn Party.is_playing(self) -> Bool {
+  claim result == (@game is some(game) and game.whose_turn() is not none)
+
+  @game is some(game) and not game.is_over()
+}
 
 pub fn Party.join(edit self, edit mail: List<Letter>, guest: GuestId, name: Name) {
   require not @has_guest(guest)
@@ -291,6 +295,7 @@ fn Party.skip(edit self, edit mail: List<Letter>, name: Str, now: MonotonicTime)
 fn Party.announce_turn(edit self, edit mail: List<Letter>, now: MonotonicTime) {
   claim identical(@game, old @game)
   claim if @is_playing() { @turn_began == now and @members == old @members }
+  claim every guest: GuestId { @has_guest(guest) == (old self).has_guest(guest) }
   claim @turn_news() returns _ and mail == old mail + @turn_news()
 
   if @is_playing() {

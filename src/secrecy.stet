@@ -154,6 +154,18 @@ fn play_keeps_secrets(trial: Trial, move: Move) -> ProofOnly<Bool> fails nothing
   (first, second) =
     trial.run((edit party, edit mail) => party.act(edit mail, trial.sender, :play(move), trial.now))
   proof announcements_agree(trial, first, second, :play(move))
+
+  // A refusal can depend on the sender's own hand, and that's the same in both.
+  prove if trial.looks_alike(first, second)
+      and trial.viewer == trial.sender
+      and trial.one.game is some(ours)
+      and trial.other.game is some(theirs)
+      and ours.whose_turn() is some(seat) {
+    trial.one.is_turn_of(trial.sender) == trial.other.is_turn_of(trial.sender)
+      and (not trial.one.is_turn_of(trial.sender)
+        or ours.secrets_of(seat) == theirs.secrets_of(seat))
+  }
+
   prove if trial.looks_alike(first, second) { (first.refusal is none) == (second.refusal is none) }
   prove if trial.looks_alike(first, second) and trial.viewer == trial.sender {
     first.refusal == second.refusal
