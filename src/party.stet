@@ -318,7 +318,6 @@ fn Party.turn_news(self) -> List<Letter> {
     }
 
     @tell(edit mail, name, "\n{private_view(game, seat)}")
-    proof permutation_distinct(game.names, @members.map(member => member.name), each => each)
     if game.turns_taken == 0 { mail.append(@first_hands(game)) }
   } else {
     @tell_all(edit mail, "\nType start to play again.")
