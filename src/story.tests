@@ -33,6 +33,27 @@ test "the story goes out and back, and knows what was true already" {
     """
 }
 
+// The story of a ride with these scenes, on one line.
+fn story_of(titles: [Str]) -> Text {
+  var ride = Ride()
+  for position, title in titles {
+    scene = deck.scenes.first_where(each => each.title == title) else panic("no {title}")
+    ride.insert(position, scene)
+  }
+
+  narrate(ride).words().list().join(" ")
+}
+
+test "a crown that was stolen and found isn't said to have been safe all along" {
+  story = story_of(["The Tiptoeing Thief", "Raiding the Hoard", "The Heroic Quest"])
+  expect story.contains("The crown is stolen!") and not story.contains("the whole time")
+}
+
+test "a gate that was shut at first isn't said to have been open all along" {
+  story = story_of(["The Giant Moth", "The Coronation"])
+  expect story.contains("the gate is shut") and not story.contains("all along")
+}
+
 expect narrate(Ride()).contains("rolls BACKWARD!\n\nThe car bumps back")
 
 fn revealed(came_true: [Bool]) -> Text {
