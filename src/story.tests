@@ -82,3 +82,9 @@ test "every ending is revealed, and only one that came true has its epilogue" {
 
 expect revealed([true, true, true]).ends_with("\nAnn, Bob and Cy win!")
 expect revealed([false, false, false]).contains("\nNobody's ending came true.")
+
+// The narrator knows the castle only as the scene finds it, and not how long it has been that way.
+test "of a fact that a scene finds true, the narrator says that it's so already" {
+  fact = each(Fact.all)
+  expect stays(fact).contains(fact.state) and stays(fact).contains("already")
+}
