@@ -103,13 +103,13 @@ table stays(fact: Fact) -> Str {
   :dragon_asleep => "The dragon, asleep already, snores on."
   :dragon_awake  => "The dragon, awake already, is not amused."
   :gate_shut     => "The gate, shut already, only rattles."
-  :gate_open     => "The gate, as it happens, was open all along."
-  :torches_lit   => "The torches burn all the brighter."
+  :gate_open     => "The gate, as it happens, is open already."
+  :torches_lit   => "The torches, lit already, burn all the brighter."
   :torches_out   => "The torches are out already, so it can't get any darker."
-  :crown_safe    => "The crown, it turns out, was on its cushion the whole time."
+  :crown_safe    => "The crown, it turns out, is safe on its cushion already."
   :crown_stolen  => "But someone has stolen the crown already."
-  :prince_human  => "The prince, who isn't a frog, is rather offended."
+  :prince_human  => "The prince, human already, is rather offended."
   :prince_frog   => "The prince, a frog already, just croaks."
   :moat_full     => "The moat, full already, slops over."
-  :moat_dry      => "But the moat hasn't a drop left to lose."
+  :moat_dry      => "The moat, dry already, hasn't a drop left to lose."
 }
