@@ -52,6 +52,14 @@ test "a full park clears the game that was deserted first, but never a table wit
   expect park.parties.size() == 5000
 }
 
+test "someone who sits alone at 5,000 tables can't keep others from opening one" {
+  var park = Park {}, tx = Tx.for_test()
+  for number in 0..5000 { park.join(edit tx, park.admit(), "t{number}", "Eve") }
+  ann = park.admit()
+  park.join(edit tx, ann, "castle", "Ann")
+  expect park.is_seated(ann)
+}
+
 // Guests who come and go at random between two tables, and what they ought to know.
 type Crowd {
   park: Park = Park {},
