@@ -48,6 +48,11 @@ pub fn Park.see_out(edit self, edit tx: Tx, guest: GuestId) {
 pub fn Park.is_seated(self, guest: GuestId) -> Bool { @guests.at(guest).table_name is not none }
 
 pub fn Park.join(edit self, edit tx: Tx, guest: GuestId, table_name: Name, name: Name) {
+  // Nothing that goes on at other tables can keep a guest from opening a new one.
+  claim if not (old self).is_seated(guest) and not (old @parties).has(table_name) {
+    succeeds and @is_seated(guest)
+  }
+
   @check_unseated(guest)
   if @deserted_since.get(table_name) is some(since) and Clock.monotonic() - since >= holding_time {
     @clear_table(table_name)

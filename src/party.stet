@@ -38,6 +38,8 @@ pub type Party {
   }
 
 pub fn Party.new(take table_name: Name) -> Party {
+  claim every name: Name { result.has_seat_for(name) }
+
   Party { table_name, turn_began: Clock.monotonic() }
 }
 
@@ -58,6 +60,7 @@ fn Party.is_playing(self) -> Bool {
 
 pub fn Party.join(edit self, edit mail: List<Letter>, guest: GuestId, name: Name) {
   require not @has_guest(guest)
+  claim succeeds == (old self).has_seat_for(name)
   claim if fails { identical(self, old self) and mail == old mail }
 
   // The new member's key is 16 fresh random bytes.
@@ -423,6 +426,12 @@ spec fn are_distinct(members: [Member]) -> Bool {
           and not (one.presence is :here(_) and one.presence == other.presence))
     }
   }
+}
+
+pub spec fn Party.has_seat_for(self, name: Name) -> Bool {
+  not @is_playing()
+    and @members.size < 6
+    and every member in @members { not member.name.equals_no_case_ascii(name) }
 }
 
 spec fn Party.is_seated_as(self, guest: GuestId, name: Str) -> Bool {
