@@ -28,6 +28,6 @@ SPEC.md is a short brief. These are the readings that the program takes.
 - `rejoin` takes the seat even if its old connection is still open.
 - A player who isn't there when the game ends loses the seat, but can `join` again and read the story with `ride` until the next deal.
 - If all of a game's players are cut off, it keeps its table for 30 minutes, and after that until someone else wants the name.
-- There are at most 5,000 tables. A new one past that replaces the game that has been deserted longest, and is refused if none is deserted.
+- At most 5,000 such games are kept. One more replaces the one that has been deserted longest, even within its 30 minutes. Tables with someone at them have no limit but the server's connections.
 - A line that isn't a command, is over 256 bytes or has a wrong key is refused, and the connection stays open. One that begins as HTTP is closed.
 - A connection is closed after ten silent minutes without a seat, or when 64 KB of its output is waiting unsent.

@@ -7,7 +7,7 @@ import ./mail { GuestId, Letter, Refused }
 import ./party { Party, no_such_seat }
 
 pub const max_outbox_size = 64 << 10  // A guest who falls further behind than this is disconnected.
-const max_tables = 5000
+const max_deserted = 5000  // Every other table has a guest, so the listener limits those.
 const holding_time = 30m  // How long a game keeps its table's name with all of its players cut off.
 const mail_arrived = tasks.Notify.new()
 
@@ -58,21 +58,12 @@ pub fn Park.join(edit self, edit tx: Tx, guest: GuestId, table_name: Name, name:
     @clear_table(table_name)
   }
 
-  if not @parties.has(table_name) and @parties.size() >= max_tables { @make_room() }
-
   var mail = List<Letter>()
 
   // allow(slow-guard): A table has at most six members.
   @parties.get_or_insert(table_name, Party(table_name)).join(edit mail, guest, name)
   @guests.at_to_edit(guest).table_name = table_name
   @deliver(edit tx, mail)
-}
-
-// Clears the table that has been deserted for longest.
-fn Park.make_room(edit self) {
-  oldest = @deserted_since.keys().min_by(table_name => @deserted_since.at(table_name))
-    else fail Refused { why: "Every table in the park is taken. Try again later." }
-  @clear_table(oldest)
 }
 
 fn Park.clear_table(edit self, table_name: Str) {
@@ -128,10 +119,21 @@ fn Park.unseat(edit self, edit tx: Tx, guest: GuestId, is_for_good: Bool) {
   if party.is_abandoned() {
     @clear_table(table_name)
   } else if not party.has_guests() {
-    @deserted_since.put(table_name, Clock.monotonic())
+    @hold_table(table_name)
   }
 
   @deliver(edit tx, mail)
+}
+
+// Keeps a game whose players are all cut off. It may replace the one that was deserted first.
+fn Park.hold_table(edit self, table_name: Str) {
+  if @deserted_since.size() >= max_deserted {
+    oldest = @deserted_since.keys().min_by(each => @deserted_since.at(each))
+      else panic("some tables are deserted")
+    @clear_table(oldest)
+  }
+
+  @deserted_since.put(table_name, Clock.monotonic())
 }
 
 fn Park.deliver(edit self, edit tx: Tx, mail: [Letter]) {

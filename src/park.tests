@@ -37,19 +37,21 @@ test "a deserted game keeps its table for just 30 minutes" {
   park.join(edit tx, late, "castle", "Di")
 }
 
-test "a full park clears the game that was deserted first, but never a table with a guest" {
+test "past 5,000 deserted games, the first is cleared, but never a table with a guest" {
   var park = Park {}, tx = Tx.for_test()
-  park.desert_a_game("older")
-  _ = tasks.sleep(1s)
-  park.desert_a_game("newer")
-  for number in 1..max_tables { park.join(edit tx, park.admit(), "t{number}", "Ann") }
-  expect not park.parties.has("older") and park.parties.has("newer")
+  park.join(edit tx, park.admit(), "in-use", "Ann")
+  for table_name in ["older", "newer"] {
+    park.desert_a_game(table_name)
+    _ = tasks.sleep(1s)
+  }
 
-  park.join(edit tx, park.admit(), "last", "Ann")
-  late = park.admit()
-  expect park.join(edit tx, late, "extra", "Bob") fails Refused { .. }
-  park.join(edit tx, late, "last", "Bob")
-  expect park.parties.size() == 5000
+  for number in 2..5000 { park.desert_a_game("t{number}") }
+  expect park.parties.has("older")
+
+  park.desert_a_game("extra")
+  expect not park.parties.has("older") and park.parties.has("newer")
+  expect park.parties.has("in-use") and park.parties.has("extra")
+  expect park.deserted_since.size() == 5000 and park.parties.size() == 5001
 }
 
 test "someone who sits alone at 5,000 tables can't keep others from opening one" {
