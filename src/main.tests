@@ -326,6 +326,15 @@ test "a guest who stops reading is cut off, and holds nobody up" with scenarios 
   })
 }
 
+test "someone who joins and leaves over and over can't cut off a slow reader" with scenarios {
+  with_server(() => {
+    _ = join("Bob")
+    for _ in 0..25 { _ = send("Eve", "join castle Eve\nleave\n".repeat(100)) }
+    expect not receive("Bob").contains("You fell too far behind.")
+    expect send("Bob", "leave") == "You leave table castle.\n"
+  })
+}
+
 test "a web page can't take a seat" with scenarios {
   with_server(() => {
     _ = join("Ann")

@@ -62,6 +62,21 @@ test "someone who sits alone at 5,000 tables can't keep others from opening one"
   expect park.is_seated(ann)
 }
 
+test "a player who rejoins over and over can't cut off a slow reader" {
+  var park = Park {}, tx = Tx.for_test()
+  guests = List.filled_by(4, _ => park.admit())
+  for at, name in ["Eve-the-Terrible", "Ann", "Bob"] { park.join(edit tx, guests[at], "t", name) }
+  key = park.take_outbox(guests[0]).text.cut_text("rejoin t ").1 else panic("join gives a key")
+  park.act(edit tx, guests[1], :start)
+  for _ in 0..1500 {
+    for device in [guests[3], guests[0]] {
+      park.rejoin(edit tx, device, "t", key[..32]) catch _ {}
+    }
+  }
+
+  expect not park.take_outbox(guests[2]).is_last
+}
+
 // Guests who come and go at random between two tables, and what they ought to know.
 type Crowd {
   park: Park = Park {},
