@@ -194,3 +194,30 @@ test "guests keep their seats, hear only their own table, and can always finish"
     }
   }
 }
+
+// Guest 0 only listens. Whichever kinds of step the other five like, they take 3,000 of them.
+test "nothing that others do in a minute fills half of a guest's outbox" (seed: u32) {
+  var rng = random.new(seed), crowd = Crowd {}
+  crowd.guests = List.filled_by(6, _ => crowd.park.admit())
+  for guest in 0..3 { _ = crowd.join(guest, "castle") }
+  kinds = List.filled_by(5, _ => rng.below(7))
+  var heard = 0
+  for _ in 0..3000 {
+    _ = tasks.sleep(20ms)
+    at = 1 + rng.below(5)
+    guest = crowd.guests[at]
+    sent = match kinds[rng.below(kinds.size)] {
+      0 => crowd.join(guest, "castle")
+      1 => crowd.rejoin(guest, rng.choice(crowd.keys[1..].last_items(5)) else panic("two joined"))
+      2 => crowd.leave(guest)
+      3 => crowd.reconnect(at)
+      4 => crowd.act(guest, :start)
+      5 => crowd.act(guest, :pass)
+      else => crowd.act(guest, :skip)
+    }
+
+    heard += sent?.get(0)?.size else 0
+  }
+
+  expect heard < 32 << 10
+}
