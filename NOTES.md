@@ -15,7 +15,7 @@ SPEC.md is a short brief. These are the readings that the program takes.
 4. I can play only on my turn, and only a card that I hold. A refused move costs me nothing.
 5. Nobody else sees my hand, or sees my ending before the ride is complete.
 6. My ending is said to come true exactly when the ride leaves the castle that way.
-7. One player who vanishes or stalls can't stop the rest of us from finishing.
+7. One player who vanishes, stalls or floods the table can't stop the rest of us from finishing.
 
 ## Other rules
 - A name is 1 to 16 ASCII letters, digits, `-` or `_`. Case is ignored in commands and table names, and when two players' names are compared.
@@ -26,6 +26,7 @@ SPEC.md is a short brief. These are the readings that the program takes.
 - Nobody is skipped unless another player asks. A player who is cut off or has left can be skipped at once.
 - `quit` during a game counts as losing the connection, so the seat is held. Between games, it frees the seat.
 - `rejoin` takes the seat even if its old connection is still open.
+- A table takes 30 `join`s at once, and a seat 5 `rejoin`s. After that, each takes one every six seconds, and a refusal says how long to wait. Only an accepted one counts.
 - A player who isn't there when the game ends loses the seat, but can `join` again and read the story with `ride` until the next deal.
 - If all of a game's players are cut off, it keeps its table for 30 minutes, and after that until someone else wants the name.
 - At most 5,000 such games are kept. One more replaces the one that has been deserted longest, even within its 30 minutes. Tables with someone at them have no limit but the server's connections.

@@ -48,12 +48,12 @@ Proved of the ride and the game, for any deck:
 - The game gives no verdicts until its last round is over. Then each player's ending is judged true exactly when its facts hold at the end of the ride.
 
 Proved of a table:
-- A table takes a new player exactly when it's between games, has fewer than six, and has nobody of that name in any case.
+- A table takes a new player exactly when it's between games, has fewer than six, has nobody of that name in any case, and hasn't been joined too often (see NOTES.md).
 - No two players share a name or a connection, and during a game each has one seat.
 - A play or a pass is accepted only from the connection of the player whose turn it is. Looking, or a command that's refused, changes nothing.
 - You can skip another player exactly when it's their turn and they're absent or have had two minutes. Only a deal or a move restarts those two minutes or changes the game, so joining, leaving and rejoining can't.
-- A key is 16 random bytes. It brings back the seat that has it, unless that was given up for good, and no other.
-- What a table writes to you, refusals included, depends only on what you may know: who is there, the ride, the turn and its clock, your own hand, ending and key, and all the endings once the game is over. Nothing else about the pile, or another's hand, ending or key, makes any difference to it.
+- A key is 16 random bytes. It brings back the seat that has it, unless that was given up for good or has been rejoined too often, and no other.
+- What a table writes to you, refusals included, depends only on what you may know: who is there and how often they've come, the ride, the turn and its clock, your own hand, ending and key, whether a key that's typed is right, and all the endings once the game is over. Nothing else about the pile, or another's hand, ending or key, makes any difference to it.
 
 Proved of the park:
 - A guest without a seat can always open a table under an unused name, whatever goes on at the others.
@@ -68,6 +68,7 @@ Only tested:
 - That the order of play, the cards and the endings are well shuffled, so that a seat gives nothing away.
 - Taking each command to the right table with the right time, and each letter or refusal to the right connection.
 - That one player can finish a game alone, and that a table isn't cleared while someone is at it.
+- That nobody can flood another player off the server by coming and going.
 - The limits on lines, deserted games, silence and unsent output, and players who act at the same moment.
 - test/play.py plays 100 games at once against the built server, and checks every possible insertion and every verdict against its own reading of the rules.
 

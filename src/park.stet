@@ -54,14 +54,15 @@ pub fn Park.join(edit self, edit tx: Tx, guest: GuestId, table_name: Name, name:
   }
 
   @check_unseated(guest)
-  if @deserted_since.get(table_name) is some(since) and Clock.monotonic() - since >= holding_time {
+  now = Clock.monotonic()
+  if @deserted_since.get(table_name) is some(since) and now - since >= holding_time {
     @clear_table(table_name)
   }
 
   var mail = List<Letter>()
 
   // allow(slow-guard): A table has at most six members.
-  @parties.get_or_insert(table_name, Party(table_name)).join(edit mail, guest, name)
+  @parties.get_or_insert(table_name, Party(table_name, now)).join(edit mail, guest, name, now)
   @guests.at_to_edit(guest).table_name = table_name
   @deliver(edit tx, mail)
 }
@@ -77,7 +78,7 @@ pub fn Park.rejoin(edit self, edit tx: Tx, guest: GuestId, table_name: Name, key
   edit party = @parties.get_to_edit(table_name) else fail no_such_seat()
 
   // allow(slow-guard): A table has at most six members.
-  if party.rejoin(edit mail, guest, key) is some(ousted) {
+  if party.rejoin(edit mail, guest, key, Clock.monotonic()) is some(ousted) {
     @guests.at_to_edit(ousted).table_name = none
     @tell(edit tx, ousted, "Your seat has moved to another connection.")
   }

@@ -2,6 +2,7 @@
 part secrecy
 
 import codec
+import rate_limit { Bucket, BucketLimit }
 import sha256
 import ./command { Action, Move, Name }
 import ./deck
@@ -14,17 +15,23 @@ import ./story
 
 const thinking_time = 2m  // After this, the others may skip a player's turn.
 
+// The whole table is told of each arrival and departure, so one player could flood the others with
+// them. A seat has its own allowance, which only its key can spend.
+const join_limit = BucketLimit { n: 10, per: 1m, burst: 30 }
+const rejoin_limit = BucketLimit { n: 10, per: 1m, burst: 5 }
+
 // During a game, a seat outlasts its guest. It's `away` if the connection was lost, and then the
 // key brings its player back. It's `gone` if the player gave it up.
 type Presence = here(GuestId) | away | gone
 
-data Member { name: Name, key: Text, presence: Presence }
+data Member { name: Name, key: Text, presence: Presence, rejoins: Bucket }
 
 pub type Party {
   table_name: Name,
   members: List<Member> = [],
   game: Game? = none,
   turn_began: MonotonicTime,
+  joins: Bucket,
 }
   claim @members.size <= max_players
   claim are_distinct(@members)
@@ -37,10 +44,10 @@ pub type Party {
     identical(@game, old @game) and @turn_began == old @turn_began
   }
 
-pub fn Party.new(take table_name: Name) -> Party {
-  claim every name: Name { result.has_seat_for(name) }
+pub fn Party.new(take table_name: Name, now: MonotonicTime) -> Party {
+  claim every name: Name { result.has_seat_for(name, now) }
 
-  Party { table_name, turn_began: Clock.monotonic() }
+  Party { table_name, turn_began: now, joins: Bucket.full(join_limit, now) }
 }
 
 // Nobody is here, and nobody can come back.
@@ -58,9 +65,15 @@ fn Party.is_playing(self) -> Bool {
   @game is some(game) and not game.is_over()
 }
 
-pub fn Party.join(edit self, edit mail: List<Letter>, guest: GuestId, name: Name) {
+pub fn Party.join(
+  edit self,
+  edit mail: List<Letter>,
+  guest: GuestId,
+  name: Name,
+  now: MonotonicTime,
+) {
   require not @has_guest(guest)
-  claim succeeds == (old self).has_seat_for(name)
+  claim succeeds == (old self).has_seat_for(name, now)
   claim if fails { identical(self, old self) and mail == old mail }
 
   // The new member's key is 16 fresh random bytes.
@@ -68,7 +81,14 @@ pub fn Party.join(edit self, edit mail: List<Letter>, guest: GuestId, name: Name
     any Random.bytes(size) returned drawn {
       size == 16
         and @members
-          == old @members + [Member { name, key: codec.hex(drawn), presence: :here(guest) }]
+          == old @members + [
+            Member {
+              name,
+              key: codec.hex(drawn),
+              presence: :here(guest),
+              rejoins: Bucket.full(rejoin_limit, now),
+            },
+          ]
     }
   }
 
@@ -81,8 +101,15 @@ pub fn Party.join(edit self, edit mail: List<Letter>, guest: GuestId, name: Name
     fail Refused { why: "Someone at that table is already called {name}." }
   }
 
+  @joins = after_arrival(@joins, join_limit, now)
   key = codec.hex(Random.bytes(16))
-  @members.push(Member { name, key, presence: :here(guest) })
+  @members.push(Member {
+    name,
+    key,
+    presence: :here(guest),
+    rejoins: Bucket.full(rejoin_limit, now),
+  })
+
   @tell_all(edit mail, "{name} sits down. {@roll_call()}")
   @tell(edit mail, name, "If you're cut off during a game, connect again and type:")
   @tell(edit mail, name, "  rejoin {@table_name} {key}")
@@ -91,22 +118,34 @@ pub fn Party.join(edit self, edit mail: List<Letter>, guest: GuestId, name: Name
 
 // Gives the guest the seat that has this key. The server may not have noticed yet that its old
 // connection is dead, so this also returns the guest who was sitting there, if there was one.
-pub fn Party.rejoin(edit self, edit mail: List<Letter>, guest: GuestId, key: Str) -> GuestId? {
+pub fn Party.rejoin(
+  edit self,
+  edit mail: List<Letter>,
+  guest: GuestId,
+  key: Str,
+  now: MonotonicTime,
+) -> GuestId? {
   require not @has_guest(guest)
   claim succeeds
-    == any member in old @members { member.key == key and member.presence is not :gone }
+    == ((old self).seat_with_key(key) is some(at)
+      and (old @members)[at].rejoins.remaining(rejoin_limit, now) > 0)
   claim if fails { identical(self, old self) and mail == old mail }
   claim if succeeds {
     any at, member in old @members {
       member.key == key
         and member.presence is not :gone
-        and @members == (old @members).with_item_at(at, Member { ..member, presence: :here(guest) })
+        and @members == (old @members).with_item_at(at, Member {
+          ..member,
+          presence: :here(guest),
+          rejoins: @members[at].rejoins,
+        })
     }
   }
 
   edit member = @members.first_where(
     each => each.presence is not :gone and sha256.constant_time_eq(each.key, key)
   ) else fail no_such_seat()
+  member.rejoins = after_arrival(member.rejoins, rejoin_limit, now)
   previous = replace(edit member.presence, :here(guest))
   name = member.name
   @tell_all(edit mail, "{name} is back.")
@@ -115,6 +154,22 @@ pub fn Party.rejoin(edit self, edit mail: List<Letter>, guest: GuestId, key: Str
   }
 
   if previous is :here(ousted) { ousted } else { none }
+}
+
+// What's left of an allowance once one more arrival is counted against it.
+fn after_arrival(allowance: Bucket, limit: BucketLimit, now: MonotonicTime) -> Bucket {
+  claim succeeds == (allowance.remaining(limit, now) > 0)
+
+  var left = allowance
+  if left.try_take(limit, now) is :wait(delay) {
+    fail Refused { why: "That's too much coming and going. Try again in {in_seconds(delay)}." }
+  }
+
+  left
+}
+
+fn in_seconds(time: Duration) -> Text {
+  time.micros().ceil_div(1_000_000).with_noun("second", "seconds")
 }
 
 pub fn no_such_seat() -> Refused { Refused { why: "No seat at that table has that key." } }
@@ -285,8 +340,7 @@ fn Party.skip(edit self, edit mail: List<Letter>, name: Str, now: MonotonicTime)
 
   time_left = thinking_time - (now - @turn_began)
   if @is_here(slow) and time_left > 0s {
-    seconds = time_left.micros().ceil_div(1_000_000)
-    fail Refused { why: "{slow} may think for another {seconds.with_noun("second", "seconds")}." }
+    fail Refused { why: "{slow} may think for another {in_seconds(time_left)}." }
   }
 
   @running_game().pass(seat)
@@ -428,10 +482,15 @@ spec fn are_distinct(members: [Member]) -> Bool {
   }
 }
 
-pub spec fn Party.has_seat_for(self, name: Name) -> Bool {
+pub spec fn Party.has_seat_for(self, name: Name, now: MonotonicTime) -> Bool {
   not @is_playing()
+    and @joins.remaining(join_limit, now) > 0
     and @members.size < 6
     and every member in @members { not member.name.equals_no_case_ascii(name) }
+}
+
+spec fn Party.seat_with_key(self, key: Str) -> Int? {
+  @members.find_where(member => member.key == key and member.presence is not :gone)
 }
 
 spec fn Party.is_seated_as(self, guest: GuestId, name: Str) -> Bool {

@@ -7,8 +7,8 @@ import ./ride { Scene }
 // Ann, Bob and Cy are guests 0, 1 and 2, and play in that order. Ann holds the thief, Bob the
 // battering ram, and Cy the shadow puppets, each as card a.
 fn rigged_party() -> Party {
-  var party = Party("castle"), mail = List<Letter>(), cards = deck.scenes
-  for guest, name in ["Ann", "Bob", "Cy"] { party.join(edit mail, guest, name) }
+  var party = Party("castle", Clock.monotonic()), mail = List<Letter>(), cards = deck.scenes
+  for guest, name in ["Ann", "Bob", "Cy"] { party.join(edit mail, guest, name, Clock.monotonic()) }
   for seat, title in ["The Tiptoeing Thief", "The Battering Ram", "Shadow Puppets"] {
     cards.swap(seat * 5, cards.find_where(card => card.title == title) else panic("no {title}"))
   }
@@ -19,8 +19,11 @@ fn rigged_party() -> Party {
 
 // Guest 0 is player0, and so on.
 fn seated_party(players: Int) -> Party {
-  var party = Party("castle"), mail = List<Letter>()
-  for guest in 0..players { party.join(edit mail, guest, "player{guest}") }
+  var party = Party("castle", Clock.monotonic()), mail = List<Letter>()
+  for guest in 0..players {
+    party.join(edit mail, guest, "player{guest}", Clock.monotonic())
+  }
+
   party
 }
 
@@ -38,6 +41,10 @@ fn Party.send(edit self, guest: GuestId, line: Str) -> List<Letter> {
 fn Party.refusal(edit self, guest: GuestId, line: Str) -> Text {
   _ = @send(guest, line) catch Refused(refused) { return refused.why }
   "not refused"
+}
+
+fn Party.seats(self) -> List<(Name, Text, Presence)> {
+  @members.map(member => (member.name, member.key, member.presence))
 }
 
 test "a refusal names the scene, the direction and the fact, and keeps the turn" {
@@ -60,7 +67,8 @@ test "trying a card changes nothing, and only its player sees it" {
   before = party
   [letter] = party.send(2, "try a 1") else panic("one letter is sent")
   expect letter.to == 2 and letter.text.contains(" 1  Shadow Puppets")
-  expect party == before
+  expect party.game == before.game and party.turn_began == before.turn_began
+  expect party.seats() == before.seats()
 }
 
 test "trying a card says how the ending would stand with it" {
@@ -88,6 +96,40 @@ test "turns go round in the order that was announced, for the stated rounds" {
   }
 
   expect party.send(0, "ride")[0].text.contains("The secret endings:")
+}
+
+const too_often = "That's too much coming and going. Try again in 6 seconds."
+
+test "six players can each sit down five times at once, and then one more every six seconds" {
+  now = Clock.monotonic()
+  var party = Party("castle", now), mail = List<Letter>()
+  for _ in 0..5 {
+    for guest in 0..6 { party.join(edit mail, guest, "player{guest}", now) }
+    expect party.join(edit mail, 6, "Eve", now) fails Refused { why: "That table is full." }
+    for guest in 0..6 { party.leave(edit mail, guest, is_for_good: true) }
+  }
+
+  expect party.join(edit mail, 0, "Ann", now) fails Refused { why } and why == too_often
+  expect party.join(edit mail, 0, "Ann", now + 5999ms) fails Refused { .. }
+  party.join(edit mail, 0, "Ann", now + 6s)
+  expect party.join(edit mail, 1, "Bob", now + 6s) fails Refused { .. }
+}
+
+test "a seat can be taken back five times at once, whatever others have tried" {
+  var party = rigged_party(), mail = List<Letter>()
+  now = Clock.monotonic()
+  for _ in 0..50 {
+    expect party.rejoin(edit mail, 9, "0".repeat(32), now) fails Refused { .. }
+  }
+
+  for seat in 0..3 {
+    key = party.members[seat].key
+    guest = 10 * (seat + 1)
+    for device in 0..5 { _ = party.rejoin(edit mail, guest + device, key, now) }
+    expect party.rejoin(edit mail, guest, key, now) fails Refused { why } and why == too_often
+    expect party.rejoin(edit mail, guest, key, now + 5999ms) fails Refused { .. }
+    expect party.rejoin(edit mail, guest, key, now + 6s) == guest + 4
+  }
 }
 
 test "a shuffle gives each order as often as any other" {
@@ -169,8 +211,8 @@ fn World.take_step(edit self, viewer: GuestId, player: GuestId, step: Step) -> B
     match step {
       :move(line) => @party.act(edit mail, player, action_of(line), @now)
       :drop | :leave => @party.leave(edit mail, player, is_for_good: step is :leave)
-      :rejoin => _ = @party.rejoin(edit mail, player, key)
-      :guess_key => _ = @party.rejoin(edit mail, player, "0".repeat(32))
+      :rejoin => _ = @party.rejoin(edit mail, player, key, @now)
+      :guess_key => _ = @party.rejoin(edit mail, player, "0".repeat(32), @now)
     }
   } catch Refused(refused) {
     if player == viewer { @heard.push(refused.why) }

@@ -10,10 +10,12 @@ part of party
 spec fn Party.looks_like(self, other: Party, viewer: GuestId) -> Bool {
   @table_name == other.table_name
     and @turn_began == other.turn_began
+    and @joins == other.joins
     and @members.size == other.members.size
     and (every at, member in @members {
       member.name == other.members[at].name
         and member.presence == other.members[at].presence
+        and member.rejoins == other.members[at].rejoins
         and (member.presence != :here(viewer) or member.key == other.members[at].key)
     })
     and (@game is none) == (other.game is none)
@@ -67,20 +69,27 @@ pub fn join_keeps_secrets(trial: Trial, name: Name) -> ProofOnly<Bool> fails not
   claim result
 
   // allow(slow-guard): This never runs.
-  (first, second) = trial.run((edit party, edit mail) => party.join(edit mail, trial.sender, name))
+  (first, second) =
+    trial.run((edit party, edit mail) => party.join(edit mail, trial.sender, name, trial.now))
   prove if trial.looks_alike(first, second) { first.refusal == second.refusal }
   proof views_agree(first.after, second.after, trial.viewer)
   proof_only(trial.leaks_nothing(first, second))
 }
 
+// A guest who types a seat's key may learn that it's right, even if they're told to wait.
 pub fn rejoin_keeps_secrets(trial: Trial, key: Text) -> ProofOnly<Bool> fails nothing {
   claim result
 
   // allow(slow-guard): This never runs.
-  (first, second) =
-    trial.run((edit party, edit mail) => { _ = party.rejoin(edit mail, trial.sender, key) })
+  (first, second) = trial.run((edit party, edit mail) => {
+    _ = party.rejoin(edit mail, trial.sender, key, trial.now)
+  })
+
   proof views_agree(first.after, second.after, trial.viewer)
-  proof_only(trial.leaks_nothing(first, second))
+  proof_only(
+    trial.one.seat_with_key(key) != trial.other.seat_with_key(key)
+      or trial.leaks_nothing(first, second)
+  )
 }
 
 pub fn leave_keeps_secrets(trial: Trial, is_for_good: Bool) -> ProofOnly<Bool> fails nothing {
