@@ -5,12 +5,15 @@ import cli
 import net
 import tasks
 import server/listener
+import ./game { Game }
 import ./park { Shared }
 import ./party { Party }
 import ./talk
 
-// secrecy.stet has a proof for each of these four. A fifth way to reach a player needs one too.
+// secrecy.stet has a proof for each of these four. A fifth way to reach a player, or to read a
+// player's secrets, needs one too.
 claim never uses Party.tell except [Party.join, Party.rejoin, Party.leave, Party.act]
+claim never uses Game.secrets_of except [Party.rejoin, Party.act]
 
 data Options is cli.Cli {
   listen: net.Address,  // where players connect

@@ -142,6 +142,11 @@ pub fn Party.rejoin(
     }
   }
 
+  // Whoever was in that seat is named, so that the park can unseat them.
+  claim if succeeds and (old self).seat_with_key(key) is some(at) {
+    result == if (old @members)[at].presence is :here(ousted) { some(ousted) } else { none }
+  }
+
   edit member = @members.first_where(
     each => each.presence is not :gone and sha256.constant_time_eq(each.key, key)
   ) else fail no_such_seat()
@@ -187,6 +192,9 @@ pub fn Party.leave(edit self, edit mail: List<Letter>, guest: GuestId, is_for_go
     }
   }
 
+  // Between games, the seat is freed.
+  claim if not @is_playing() { @members.size == (old @members).size - 1 }
+
   position = @position_of(guest)
   name = @members[position].name
   if @is_playing() {
@@ -213,6 +221,8 @@ pub fn Party.act(
   claim if fails or not changes_turn { identical(self, before) }
   claim if fails { mail == old mail }
   claim if succeeds and changes_turn and @is_playing() { @turn_began == now }
+
+  claim if succeeds and changes_turn { @has_kept_seats(before.members) }
 
   // Who may do what.
   claim if action is :start {
@@ -265,8 +275,13 @@ table explain(foul: Foul) -> Str {
 }
 
 fn Party.start(edit self, edit mail: List<Letter>, dealer: Str, now: MonotonicTime) {
+  claim if succeeds { @has_kept_seats(old @members) }
   claim if succeeds {
     @game is some(game) and @has_announced(old mail, mail, show.dealt(dealer, game.names))
+  }
+
+  claim if succeeds {
+    @game is some(game) and game.turns_taken == 0 and game.ride.scenes.is_empty()
   }
 
   claim succeeds == (not (old self).is_playing() and (old @members).size >= 3)
@@ -300,6 +315,7 @@ fn Party.preview(self, name: Str, move: Move) -> Text {
 }
 
 fn Party.play(edit self, edit mail: List<Letter>, name: Str, move: Move, now: MonotonicTime) {
+  claim if succeeds { @has_kept_seats(old @members) }
   claim if succeeds {
     @game is some(game)
       and @has_announced(
@@ -317,6 +333,7 @@ fn Party.play(edit self, edit mail: List<Letter>, name: Str, move: Move, now: Mo
 }
 
 fn Party.pass(edit self, edit mail: List<Letter>, name: Str, now: MonotonicTime) {
+  claim if succeeds { @has_kept_seats(old @members) }
   claim if succeeds { @has_announced(old mail, mail, show.passed(name)) }
 
   seat = @seat_of(name)
@@ -326,6 +343,7 @@ fn Party.pass(edit self, edit mail: List<Letter>, name: Str, now: MonotonicTime)
 }
 
 fn Party.skip(edit self, edit mail: List<Letter>, name: Str, now: MonotonicTime) {
+  claim if succeeds { @has_kept_seats(old @members) }
   claim if succeeds {
     old @game is some(game)
       and game.whose_turn() is some(seat)
@@ -351,7 +369,8 @@ fn Party.skip(edit self, edit mail: List<Letter>, name: Str, now: MonotonicTime)
 // Prompts the next player, or runs the ride if that was the last turn.
 fn Party.announce_turn(edit self, edit mail: List<Letter>, now: MonotonicTime) {
   claim identical(@game, old @game)
-  claim if @is_playing() { @turn_began == now and @members == old @members }
+  claim if @is_playing() { @turn_began == now }
+  claim @has_kept_seats(old @members)
   claim every guest: GuestId { @has_guest(guest) == (old self).has_guest(guest) }
   claim @turn_news() returns _ and mail == old mail + @turn_news()
 
@@ -487,6 +506,13 @@ pub spec fn Party.has_seat_for(self, name: Name, now: MonotonicTime) -> Bool {
     and @joins.remaining(join_limit, now) > 0
     and @members.size < 6
     and every member in @members { not member.name.equals_no_case_ascii(name) }
+}
+
+// No key has changed, nor who is here. Only the end of a game takes seats, and only from the
+// absent.
+spec fn Party.has_kept_seats(self, before: [Member]) -> Bool {
+  if @is_playing() { return @members == before }
+  @members == before.filter(member => member.presence is :here(_))
 }
 
 spec fn Party.seat_with_key(self, key: Str) -> Int? {
