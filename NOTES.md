@@ -2,7 +2,9 @@
 
 ## Open questions
 SPEC.md is a short brief. These are the readings that the program takes.
-- **Does rule 5 forbid counting cards?** No. A hand that's passed goes under the pile in order, as it would with real cards, so its owner can work out who draws it. If the first three of six players pass, the third holds three of the first one's old cards. Shuffling the pile after each pass would stop that.
+- **Does rule 5 forbid counting cards?** No. A hand that's passed goes under the pile in order, as it would with real cards, so its owner can work out who draws it. That can be a whole hand: if six players go pass, play, play, pass, pass, the fifth holds just the cards that the first gave up, with a turn still to take. A skip counts as a pass. Endings can't be worked out this way. Shuffling the pile after each pass would leave only guesses.
+- **Should a player who misses the end still get the story?** Only while someone is at the table. If the others finish and go, the story and the verdicts go too. A finished game could instead be held for 30 minutes, as an unfinished one is.
+- **Should a deserted game be safe from strangers?** It isn't. Anyone can deal and desert 5,000 games in seconds, which pushes out a real one whose players are all cut off just then. A limit for each address would stop that, but friends may share an address.
 - **Does a scene need different facts on the way back?** No. A scene has one list of needs, which is checked on both passes, and two effects.
 - **Which broken scene is "the first"?** The first that a rider would reach: out from scene 1 to the last, and then back to scene 1. It may be the new scene. If it lacks two facts, the first on its card is named.
 - **When is a ride complete?** After a fixed number of rounds, so that everyone has had the same number of turns.
@@ -25,9 +27,9 @@ SPEC.md is a short brief. These are the readings that the program takes.
 - Passing is always allowed, and a skipped player gets a new hand too. So a ride may have fewer scenes than turns, or none.
 - Nobody is skipped unless another player asks. A player who is cut off or has left can be skipped at once.
 - `quit` during a game counts as losing the connection, so the seat is held. Between games, it frees the seat.
-- `rejoin` takes the seat even if its old connection is still open.
+- `rejoin` takes the seat even if its old connection is still open. It shows the ride and your hand, but not who else is away.
 - A table takes 30 `join`s at once, and a seat 5 `rejoin`s. After that, each takes one every six seconds, and a refusal says how long to wait. Only an accepted one counts.
-- A player who isn't there when the game ends loses the seat, but can `join` again and read the story with `ride` until the next deal.
+- A player who isn't there when the game ends loses the seat, but can `join` again and read the story with `ride` until the next deal, or until the table empties.
 - If all of a game's players are cut off, it keeps its table for 30 minutes, and after that until someone else wants the name.
 - At most 5,000 such games are kept. One more replaces the one that has been deserted longest, even within its 30 minutes. Tables with someone at them have no limit but the server's connections.
 - A line that isn't a command, is over 256 bytes or has a wrong key is refused, and the connection stays open. One that begins as HTTP is closed.

@@ -72,3 +72,12 @@ test "a hand that was passed comes back from under the pile, in order" {
   for seat in 0..3 { game.pass(seat) }
   expect game.secrets_of(2).hand[2..] == deck.scenes[..3]
 }
+
+test "a hand that was passed can come back whole, in the same round" {
+  var game = Game.deal(["Ann", "Bob", "Cy", "Di", "Ed", "Flo"], deck.scenes, endings.all)
+  game.pass(0)
+  game.play(1, 2, 0)
+  game.play(2, 0, 1)
+  for seat in 3..5 { game.pass(seat) }
+  expect game.secrets_of(4).hand == deck.scenes[..5]
+}
