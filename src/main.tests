@@ -1,7 +1,6 @@
 // These tests run the real main on a simulated network and clock, so a wait takes no time and a
 // race can be repeated. Each connection is named after its player.
 import codec
-import shared_state
 import tasks
 import server/scenarios { checkpoint, close, send_sigterm, wait, write_bytes }
 
@@ -313,8 +312,7 @@ test "a slip of the keyboard doesn't end the connection, but quit does" with sce
   })
 }
 
-// Players can't fill an outbox, so this server does. It sends 200 KB to the first guest who
-// arrives after five seconds, since a scene makes connections of its own as it starts.
+// A server that sends 200 KB to whoever is connected after five seconds.
 fn chatty_main() -> u8 {
   Options { listen: address } = cli.read<Options>("there-and-back") catch _ { return 2 }
   with Shared = park.new() {
@@ -327,10 +325,8 @@ fn chatty_main() -> u8 {
       talk.send_goodbye,
       background: () => {
         _ = tasks.sleep(5s)
-        next = shared_state.change(Shared, (state, _) => state.admit()) + 1
-        _ = tasks.sleep(5s)
         for _ in 0..200 {
-          shared_state.change(Shared, (state, tx) => state.tell(edit tx, next, "x".repeat(1000)))
+          park.tell_everyone("x".repeat(1000))
           _ = tasks.sleep(10ms)
         }
       },
@@ -342,7 +338,6 @@ fn chatty_main() -> u8 {
 
 test "a guest who stops reading is cut off, and holds nobody up" with scenarios {
   scenarios.run(chatty_main, settings: ["--listen", "127.0.0.1:8090"], () => {
-    wait(7s)
     _ = join("Bob")
     wait(10s)
     for _ in 0..25 {
