@@ -106,7 +106,7 @@ fn Crowd.act(edit self, guest: GuestId, action: Action) -> Map<GuestId, Text>? {
 }
 
 fn Crowd.join(edit self, guest: GuestId, table_name: Name) -> Map<GuestId, Text>? {
-  name: Name = "p{@keys.size}"
+  name: Name = "p{@keys.size}".pad_end(16, '-')  // The longest names make the most news.
   sent = try @try_change((edit park, edit tx) => park.join(edit tx, guest, table_name, name))
   key = sent[guest].cut_text("rejoin {table_name} ").1 else panic("join gives a key")
   @keys.push((table_name, key[..32]))
@@ -200,7 +200,8 @@ test "nothing that others do in a minute fills half of a guest's outbox" (seed: 
   var rng = random.new(seed), crowd = Crowd {}
   crowd.guests = List.filled_by(6, _ => crowd.park.admit())
   for guest in 0..3 { _ = crowd.join(guest, "castle") }
-  kinds = List.filled_by(5, _ => rng.below(7))
+  if rng.below(2) == 0 { _ = crowd.act(1, :start) }
+  kinds = List.filled_by(1 + rng.below(6), _ => rng.below(7))
   var heard = 0
   for _ in 0..3000 {
     _ = tasks.sleep(20ms)
