@@ -164,6 +164,44 @@ test "a seat, a name, a card or another's ending says nothing of a player's endi
   expect cards_and_endings.size == 42 * 12 and neighbors_endings.size == 12 * 11
 }
 
+// The guest who has this seat, in a game at a `seated_party`.
+fn Party.guest_in(self, seat: Int) -> GuestId {
+  name = @running_game().names[seat]
+  name.trim_prefix("player").to_int() else panic("{name} has a number")
+}
+
+fn Party.cards_in(self, seat: Int) -> List<Text> {
+  (@game else panic("a game was dealt")).secrets_of(seat).hand.map(card => card.title)
+}
+
+// Returns false if none of the seat's cards can open the ride.
+fn Party.play_any_card(edit self, seat: Int) -> Bool {
+  for letter in show.card_letters.chars {
+    _ = @send(@guest_in(seat), "play {letter} 1") catch Refused(_) { continue }
+    return true
+  }
+
+  false
+}
+
+test "after pass, play, play, pass, pass, the fifth player hasn't got the first one's old hand" {
+  var games = 0, followed = 0
+  while games < 100 {
+    var party = seated_party(6)
+    _ = party.send(0, "start")
+    given_up = Set.of(party.cards_in(0))
+    _ = party.send(party.guest_in(0), "pass")
+    expect not party.cards_in(0).any(card => given_up.has(card))
+    if not party.play_any_card(1) or not party.play_any_card(2) { continue }
+
+    for seat in 3..5 { _ = party.send(party.guest_in(seat), "pass") }
+    games += 1
+    if Set.of(party.cards_in(4)) == given_up { followed += 1 }
+  }
+
+  expect followed <= 1
+}
+
 type Players = Int where min_players <= it <= max_players
 
 // Every player tries every kind of command, in turn and out of it, until the game ends.
