@@ -204,6 +204,66 @@ test "after pass, play, play, pass, pass, the fifth player hasn't got the first 
 
 type Players = Int where min_players <= it <= max_players
 
+// Fair dice that a seed repeats. The numbers that a test generates for itself lean toward 0.
+type Dice { rng: random.Rng }
+
+Dice is Random {
+  fn below(edit self, n: Int) -> Int { @rng.below(n) }
+
+  fn bytes(edit self, n: Int) -> List<u8> { @rng.bytes(n) }
+}
+
+// A game at some point before its last two turns. Some have many plays, and so a short pile.
+fn party_in_mid_game(players: Players, edit rng: random.Rng) -> Party {
+  var party = seated_party(players)
+  _ = party.send(0, "start")
+  for turn in 0..rng.below(party.running_game().rounds() * players - 1) {
+    seat = turn % players
+    if rng.below(5) == 0 or not party.play_any_card(seat) {
+      _ = party.send(party.guest_in(seat), "pass")
+    }
+  }
+
+  party
+}
+
+// The cards that aren't in a hand or in the ride.
+fn Party.cards_in_pile(self) -> Set<Text> {
+  game = @running_game()
+  held = List.filled_by(game.names.size, seat => @cards_in(seat)).join([])
+  Set.of(deck.scenes.map(card => card.title))
+    .difference(Set.of(held + game.ride.scenes.map(card => card.title)))
+}
+
+// This tries the same two turns many times, as a player could who knew the order of the whole pile.
+test "after a pass or a skip, any card in the pile may be drawn, or not" (
+  players: Players,
+  is_skip: Bool,
+  seed: u32,
+) {
+  var rng = random.new(seed)
+  start = party_in_mid_game(players, edit rng)
+  seat = start.running_game().turns_taken % players
+  next = (seat + 1) % players
+  var drawn = Map<Text, Int>(), pile = Set<Text>()
+  for trial in 0..150 {
+    var party = copy start, mail = List<Letter>()
+    (sender, action) = if is_skip { (next, Action.skip) } else { (seat, Action.pass) }
+    with Random = Dice { rng: random.stream(seed, trial) } {
+      party.act(edit mail, party.guest_in(sender), action, party.turn_began + 2m)
+    }
+
+    pile = party.cards_in_pile()
+    party.running_game().pass(next)
+    for card in party.cards_in(next) { drawn.increment(card) }
+  }
+
+  expect pile.all(card => drawn.has(card))
+
+  // A pile of five or fewer is drawn whole.
+  expect pile.size <= 5 or drawn.all((_, times) => times < 150)
+}
+
 // Every player tries every kind of command, in turn and out of it, until the game ends.
 test "nobody is sent another's cards or ending before the ride runs" (players: Players, seed: u32) {
   var party = seated_party(players), rng = random.new(seed)
