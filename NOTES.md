@@ -2,7 +2,6 @@
 
 ## Open questions
 SPEC.md is a short brief. These are the readings that the program takes.
-- **Does rule 5 forbid counting cards?** No. A hand that's passed goes under the pile in order, as it would with real cards, so its owner can work out who draws it. That can be a whole hand: if six players go pass, play, play, pass, pass, the fifth holds just the cards that the first gave up, with a turn still to take. A skip counts as a pass. Endings can't be worked out this way. Shuffling the pile after each pass would leave only guesses.
 - **Should a player who misses the end still get the story?** Only while someone is at the table. If the others finish and go, the story and the verdicts go too. A finished game could instead be held for 30 minutes, as an unfinished one is.
 - **Should a deserted game be safe from strangers?** It isn't. Anyone can deal and desert 5,000 games in seconds, which pushes out a real one whose players are all cut off just then. A limit for each address would stop that, but friends may share an address.
 - **Does a scene need different facts on the way back?** No. A scene has one list of needs, which is checked on both passes, and two effects.
@@ -18,6 +17,7 @@ SPEC.md is a short brief. These are the readings that the program takes.
 5. Nobody else sees my hand, or sees my ending before the ride is complete.
 6. My ending is said to come true exactly when the ride leaves the castle that way.
 7. One player who vanishes, stalls or floods the table can't stop the rest of us from finishing.
+8. Passing never loses or doubles a card.
 
 ## Other rules
 - A name is 1 to 16 ASCII letters, digits, `-` or `_`. Case is ignored in commands and table names, and when two players' names are compared.
@@ -25,6 +25,7 @@ SPEC.md is a short brief. These are the readings that the program takes.
 - The order of play is drawn at random for each game. No two players have the same ending.
 - The castle always opens with the dragon asleep, the gate shut, the torches lit, the crown safe, the prince human and the moat full.
 - Passing is always allowed, and a skipped player gets a new hand too. So a ride may have fewer scenes than turns, or none.
+- After a pass or a skip, the old hand goes under the pile, and the new one comes from the top. Then the whole pile is shuffled.
 - Nobody is skipped unless another player asks. A player who is cut off or has left can be skipped at once.
 - `quit` during a game counts as losing the connection, so the seat is held. Between games, it frees the seat.
 - `rejoin` takes the seat even if its old connection is still open. It shows the ride and your hand, but not who else is away.

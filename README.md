@@ -36,6 +36,10 @@ Three players have four rounds, four or five have three, and six have two. Then 
 | `leave` | give up your seat for good |
 | `rules`, `help`, `quit` | read the rules, list the commands, or disconnect |
 
+## Limits
+
+The pile is shuffled after each pass or skip, but a nearly empty pile can still make a guess certain. If it has five cards or fewer, then after your pass they're all cards that you gave up, and if the next player passes too, they take every one. That needs seven plays in a game of six, or twelve in a game of five. With six to nine in the pile, that player is sure to take some of yours, though you can't tell which.
+
 ## What's proved, and what's tested
 
 Proved of the ride and the game, for any deck:
@@ -43,7 +47,7 @@ Proved of the ride and the game, for any deck:
 - On your turn, a card that you hold is accepted exactly when the ride would still make sense. It goes where you put it, and the other scenes keep their order. Trying a card follows the same rule.
 - The refusal of such a card picks out the first scene that a rider would find broken, and the first fact on that scene's card that it lacks there.
 - Turns go round the seats in order, from the first, and the game ends only with a whole round.
-- A played card leaves your hand, and the top of the pile replaces it. A pass puts your hand under the pile and draws as many. No card is lost or doubled.
+- A played card leaves your hand, and the top of the pile replaces it. A pass or a skip puts your hand under the pile and draws as many, and the rest of those cards become the pile. No card is lost or doubled.
 - An accepted move uses one turn, and changes nobody's ending and nobody else's hand.
 - The game gives no verdicts until its last round is over. Then each player's ending is judged true exactly when its facts hold at the end of the ride.
 
@@ -59,7 +63,7 @@ Proved of a table:
 Proved of the park:
 - A guest without a seat can always open a table under an unused name, whatever goes on at the others.
 
-Otherwise the proofs stop at the table. They are about commands that finish. They don't rule out a panic, and say nothing of how long a reply takes. Nor do they stop anyone from counting cards (see NOTES.md).
+Otherwise the proofs stop at the table. They are about commands that finish. They don't rule out a panic, and say nothing of how long a reply takes. Nor do they stop anyone from counting cards (see Limits).
 
 Checked at run time, at each `join` and `rejoin`:
 - That the connection doesn't already have a seat at that table.
@@ -67,6 +71,7 @@ Checked at run time, at each `join` and `rejoin`:
 Only tested:
 - Reading commands, and all the wording and layout, including the refusals, the places where a card fits and the story.
 - That the order of play, the cards and the endings are well shuffled, so that a seat gives nothing away.
+- That the pile is shuffled after a pass or a skip, so that the old hand can't be followed.
 - Taking each command to the right table with the right time, and each letter or refusal to the right connection.
 - That one player can finish a game alone, and that a table isn't cleared while someone is at it.
 - That nobody can flood another player off the server by coming and going.

@@ -45,6 +45,14 @@ pub fn Game.deal(take names: List<Text>, cards: [Scene], endings: [Ending]) -> G
   Game { names, secrets, pile }
 }
 
+pub fn shuffled<T: Copy>(items: [T]) -> List<T> {
+  claim is_permutation(result, items)
+
+  var mixed = List<T>()
+  for item in items { mixed.insert(Random.below(mixed.size + 1), item) }
+  mixed
+}
+
 pub fn Game.rounds(self) -> Int { min_turns.ceil_div(@names.size) }
 
 // The round that's being played, counting from 1.
@@ -129,18 +137,14 @@ pub fn Game.play(edit self, seat: Int, card: Int, position: Int) fails Foul | Br
   @turns_taken += 1
 }
 
-// Spends the turn on a new hand. The old one goes under the pile.
+// Spends the turn on a new hand. Then the pile is shuffled, so that the old one can't be followed.
 pub fn Game.pass(edit self, seat: Int) fails Foul {
   claim succeeds == ((old self).whose_turn() == seat)
   claim if fails Foul(foul) { foul == (old self).foul_of(seat, 0) }
 
   claim if fails { identical(self, old self) } else { @turns_taken == old @turns_taken + 1 }
   claim @ride.scenes == (old @ride).scenes
-  claim if succeeds {
-    @secrets[seat].hand.size == (old @secrets)[seat].hand.size
-      and @secrets[seat].hand + @pile == old @pile + (old @secrets)[seat].hand
-  }
-
+  claim if succeeds { @follows_pass(old self) }
   claim every scene: Scene { @copies_of(scene) == (old self).copies_of(scene) }
   claim if succeeds { @turn_follows(seat) }
   claim @keeps_secrets(old self, seat)
@@ -148,7 +152,7 @@ pub fn Game.pass(edit self, seat: Int) fails Foul {
   @check_turn(seat)
   hand = @secrets[seat].hand
   cards = @pile + hand
-  @pile = copy cards[hand.size..]
+  @pile = shuffled(cards[hand.size..])
   @secrets[seat].hand = copy cards[..hand.size]
   @turns_taken += 1
 }
@@ -205,6 +209,19 @@ spec fn Game.copies_of(self, scene: Scene) -> Int {
   @secrets.sum(each => each.hand.count_of(scene))
     + @pile.count_of(scene)
     + @ride.scenes.count_of(scene)
+}
+
+// The player whose turn it was put their hand under the pile, and drew as many from the top. Apart
+// from the turn and the order of the pile, nothing else has changed.
+pub spec fn Game.follows_pass(self, before: Game) -> Bool {
+  seat = before.whose_turn() else return false
+  given_up = before.secrets[seat].hand
+  cards = before.pile + given_up
+  @keeps_secrets(before, seat)
+    and @secrets[seat].hand == cards[..given_up.size]
+    and is_permutation(@pile, cards[given_up.size..])
+    and @ride == before.ride
+    and @turns_taken == before.turns_taken + 1
 }
 
 // The turn goes to the next seat, and from the last back to the first. Only the last seat's move

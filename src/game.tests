@@ -30,6 +30,12 @@ test "a move has to be in turn, with a card that's held and a place that exists"
   expect game.secrets_of(0).hand == deck.scenes[1..5] + [deck.scenes[15]]
 }
 
+test "a shuffle gives each order as often as any other" {
+  var counts = Map<List<Int>, Int>()
+  for _ in 0..24_000 { counts.increment(shuffled([1, 2, 3])) }
+  expect counts.size == 6 and counts.all((_, count) => 3700 < count < 4300)
+}
+
 test "passing brings a whole new hand" {
   var game = unshuffled_game()
   game.pass(0)
@@ -66,18 +72,9 @@ test "no card is lost or doubled, and each turn has a full hand" (players: Playe
   }
 }
 
-// NOTES.md asks the owner about this, since the first player can work out where these cards went.
-test "a hand that was passed comes back from under the pile, in order" {
-  var game = Game.deal(["Ann", "Bob", "Cy", "Di", "Ed", "Flo"], deck.scenes, endings.all)
-  for seat in 0..3 { game.pass(seat) }
-  expect game.secrets_of(2).hand[2..] == deck.scenes[..3]
-}
-
-test "a hand that was passed can come back whole, in the same round" {
-  var game = Game.deal(["Ann", "Bob", "Cy", "Di", "Ed", "Flo"], deck.scenes, endings.all)
-  game.pass(0)
-  game.play(1, 2, 0)
-  game.play(2, 0, 1)
-  for seat in 3..5 { game.pass(seat) }
-  expect game.secrets_of(4).hand == deck.scenes[..5]
+// README.md gives this limit.
+test "a pile of five cards, after a pass, is just the hand that was given up" {
+  var game = Game.deal(["Ann", "Bob", "Cy"], deck.scenes[..20], endings.all)
+  for seat in 0..2 { game.pass(seat) }
+  expect Set.of(game.secrets_of(1).hand) == Set.of(deck.scenes[..5])
 }

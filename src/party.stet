@@ -7,7 +7,7 @@ import sha256
 import ./command { Action, Move, Name }
 import ./deck
 import ./endings
-import ./game { Foul, Game, max_players, min_players }
+import ./game { Foul, Game, max_players, min_players, shuffled }
 import ./mail { GuestId, Letter, Refused, inbox }
 import ./ride { Break }
 import ./show
@@ -237,7 +237,10 @@ pub fn Party.act(
 
   // A move is made for the seat whose turn it is.
   claim if succeeds and action is :play(move) { identical(@game, before.after_play(move)) }
-  claim if succeeds and action is :pass | :skip { identical(@game, before.after_pass()) }
+  claim if succeeds and action is :pass | :skip {
+    @game is some(game) and before.game is some(was) and game.follows_pass(was)
+  }
+
   claim if succeeds and action is :play(_) | :pass | :skip {
     @turns_taken() == before.turns_taken() + 1
   }
@@ -297,14 +300,6 @@ fn Party.start(edit self, edit mail: List<Letter>, dealer: Str, now: MonotonicTi
   @game = game
   @tell_all(edit mail, show.dealt(dealer, game.names))
   @announce_turn(edit mail, now)
-}
-
-fn shuffled<T: Copy>(items: [T]) -> List<T> {
-  claim is_permutation(result, items)
-
-  var mixed = List<T>()
-  for item in items { mixed.insert(Random.below(mixed.size + 1), item) }
-  mixed
 }
 
 fn Party.preview(self, name: Str, move: Move) -> Text {
@@ -543,12 +538,6 @@ spec fn Party.may_skip(self, guest: GuestId, now: MonotonicTime) -> Bool {
 fn Party.after_play(self, move: Move) -> Game? {
   var game = try @game
   game.play(try game.whose_turn(), move.card, move.position) catch _ { return none }
-  game
-}
-
-fn Party.after_pass(self) -> Game? {
-  var game = try @game
-  game.pass(try game.whose_turn()) catch _ { return none }
   game
 }
 

@@ -132,12 +132,6 @@ test "a seat can be taken back five times at once, whatever others have tried" {
   }
 }
 
-test "a shuffle gives each order as often as any other" {
-  var counts = Map<List<Int>, Int>()
-  for _ in 0..24_000 { counts.increment(shuffled([1, 2, 3])) }
-  expect counts.size == 6 and counts.all((_, count) => 3700 < count < 4300)
-}
-
 // If any pair never came up, a player could rule something out from what they know.
 test "a seat, a name, a card or another's ending says nothing of a player's ending" {
   var seats_and_names = Set<(Int, Text)>(), seats_and_cards = Set<(Int, Text)>()
@@ -305,9 +299,14 @@ fn World.take_step(edit self, viewer: GuestId, player: GuestId, step: Step) -> B
   var mail = List<Letter>()
   @now += 25s
   key = @party.members[player].key
+
+  // Every world shuffles its pile in the same way on the same turn.
+  dice = Dice { rng: random.new(@party.running_game().turns_taken) }
   {
     match step {
-      :move(line) => @party.act(edit mail, player, action_of(line), @now)
+      :move(line) => with Random = take dice {
+        @party.act(edit mail, player, action_of(line), @now)
+      }
       :drop | :leave => @party.leave(edit mail, player, is_for_good: step is :leave)
       :rejoin => _ = @party.rejoin(edit mail, player, key, @now)
       :guess_key => _ = @party.rejoin(edit mail, player, "0".repeat(32), @now)
