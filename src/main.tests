@@ -290,6 +290,82 @@ test "a game outlasts the loss of every connection, and then gives up its table"
   })
 }
 
+const game_over = "That game is over. Type join TABLE NAME to play again.\n"
+const no_seat = "Refused: No seat at that table has that key.\n"
+
+// These players take their turns, and skip anyone else, until the game ends. Returns the story and
+// the verdicts that the first of them read.
+fn finish_game(players: [Str]) -> Text {
+  loop {
+    for player in players {
+      _ = receive(player)
+      hand = send(player, "hand")
+      reply = send(player, if hand.contains("Your turn") { first_move(hand) } else { "skip" })
+      if reply.contains("The secret endings:") {
+        for other in players { _ = receive(other) }
+        return "Hold tight!" + between(reply, "Hold tight!", "\nType start to play again.")
+      }
+    }
+  }
+}
+
+// Opens a connection, and reads its welcome.
+fn connect(player: Str) { expect receive(player).starts_with("Welcome") }
+
+test "a player who was cut off gets the story for 30 minutes, after the rest have gone"
+    with scenarios {
+  with_server(() => {
+    rejoin = start_game_with_key()
+    close("Ann")
+    story = finish_game(["Bob", "Cy"])
+    for player in ["Bob", "Cy"] { _ = send(player, "quit") }
+    wait(29m, jumps: 5)
+    connect("Ann")
+    for _ in 0..10 { expect send("Ann", rejoin) == "{story}\n{game_over}" }
+    expect send("Ann", "hand") == "Refused: You aren't at a table. Type join TABLE NAME.\n"
+    wait(1m)
+    expect send("Ann", rejoin) == no_seat
+  })
+}
+
+test "an old key gets its own game's story, and nothing of the next" with scenarios {
+  with_server(() => {
+    _ = join("Di")
+    rejoin = start_game_with_key()
+    close("Ann")
+    others = ["Bob", "Cy", "Di"]
+    story = finish_game(others)
+    expect send("Bob", "start").contains("Bob deals.")
+    for player in others { _ = receive(player) }
+    connect("Ann")
+    expect send("Ann", rejoin) == "{story}\n{game_over}"
+    for player in others { expect receive(player) == "" }
+
+    expect finish_game(others) != story
+    expect send("Ann", rejoin) == "{story}\n{game_over}"
+  })
+}
+
+test "a player who takes their seat back after the end is shown the story" with scenarios {
+  with_server(() => {
+    rejoin = start_game_with_key()
+    story = finish_game(["Ann", "Bob", "Cy"])
+    connect("phone")
+    expect send("phone", rejoin) == "Ann is back.\n\n{story}"
+    expect receive("Ann") == "Your seat has moved to another connection.\n"
+    for player in ["Bob", "Cy"] { expect receive(player) == "Ann is back.\n" }
+  })
+}
+
+test "a player who left before the end doesn't get the story" with scenarios {
+  with_server(() => {
+    rejoin = start_game_with_key()
+    _ = send("Ann", "leave")
+    _ = finish_game(["Bob", "Cy"])
+    expect send("Ann", rejoin) == no_seat
+  })
+}
+
 test "a table is free as soon as everyone has left its game for good" with scenarios {
   with_server(() => {
     for player in start_game() { _ = send(player, "leave") }
