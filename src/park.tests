@@ -1,5 +1,6 @@
 import random
 import ./command { Action }
+import ./dice { Dice }
 
 test "a table goes when its last player does" {
   var park = Park {}, tx = Tx.for_test()
@@ -81,8 +82,10 @@ test "a player who rejoins over and over can't cut off a slow reader" {
 type Crowd {
   park: Park = Park {},
   guests: List<GuestId> = [],
-  keys: List<(Name, Text)> = [],                // every key that was ever given, with its table
+  keys: List<(Name, Text)> = [],  // every key that was ever given, with its table
   sitting: Map<GuestId, (Name, Text)> = Map(),  // the key of each guest's seat
+  playing: Set<(Name, Text)> = Set(),  // the keys that were dealt in, and haven't left or finished
+  finished: Map<(Name, Text), (Text, MonotonicTime)> = Map(),  // each key's last story, and when
 }
 
 // As in the server, a change that's refused is dropped. Returns what each guest was sent.
@@ -102,7 +105,22 @@ fn Crowd.try_change(
 }
 
 fn Crowd.act(edit self, guest: GuestId, action: Action) -> Map<GuestId, Text>? {
-  @try_change((edit park, edit tx) => park.act(edit tx, guest, action))
+  sent = try @try_change((edit park, edit tx) => park.act(edit tx, guest, action))
+  table_name = @sitting[guest].0
+  if action is :start {
+    @playing.extend(@sitting.values().filter(seat => seat.0 == table_name))
+  }
+
+  if sent[guest].cut_text("\nType start to play again.") is (news, some(_)) {
+    story = news[news.find_bytes("Hold tight!") else panic("the story is told")..]
+    for seat in @playing {
+      if seat.0 == table_name { @finished[seat] = (story, Clock.monotonic()) }
+    }
+
+    @playing.retain(seat => seat.0 != table_name)
+  }
+
+  sent
 }
 
 fn Crowd.join(edit self, guest: GuestId, table_name: Name) -> Map<GuestId, Text>? {
@@ -111,6 +129,7 @@ fn Crowd.join(edit self, guest: GuestId, table_name: Name) -> Map<GuestId, Text>
   key = sent[guest].cut_text("rejoin {table_name} ").1 else panic("join gives a key")
   @keys.push((table_name, key[..32]))
   @sitting[guest] = (table_name, key[..32])
+  @playing.retain(seat => seat.0 != table_name)  // Any game that was deserted here has gone.
   sent
 }
 
@@ -122,7 +141,7 @@ fn Crowd.rejoin(edit self, guest: GuestId, seat: (Name, Text)) -> Map<GuestId, T
 }
 
 fn Crowd.leave(edit self, guest: GuestId) -> Map<GuestId, Text>? {
-  @sitting.swap_remove(guest)
+  if @sitting.swap_remove(guest) is some(seat) { @playing.swap_remove(seat) }
   @try_change((edit park, edit tx) => park.leave(edit tx, guest))
 }
 
@@ -191,6 +210,58 @@ test "guests keep their seats, hear only their own table, and can always finish"
     player = crowd.guests[step % 7]
     if step % 20 == 0 and crowd.act(player, :hand) is not none {
       expect crowd.can_finish_alone(player)
+    }
+  }
+}
+
+// Everyone passes or skips when they may, until the games at both tables are over.
+fn Crowd.finish_games(edit self) {
+  for _ in 0..15 {
+    for guest in copy @guests { _ = @act(guest, :pass) else @act(guest, :skip) }
+  }
+}
+
+// Tries a key on a new connection. It has a copy of the crowd, so nothing comes of that.
+fn Crowd.check_key(take self, seat: (Name, Text)) {
+  guest = @park.admit()
+  before = @park
+  is_playing = @playing.has(seat)
+  has_seat = is_playing or @sitting.values().has(seat)
+  sent = @try_change((edit park, edit tx) => park.rejoin(edit tx, guest, seat.0, seat.1))
+  if has_seat {
+    shown = (sent else panic("a seat's key is refused"))[guest].cut_text(" is back.\n").1
+    ride = @try_change((edit park, edit tx) => park.act(edit tx, guest, :ride))
+    if is_playing {
+      expect shown?.contains("Hold tight!") == false
+    } else {
+      expect shown == (ride.map(told => "\n{told[guest]}") else "")
+    }
+  } else if @finished.get(seat) is some((story, ended)) and Clock.monotonic() - ended < 30m {
+    last_line = "That game is over. Type join TABLE NAME to play again."
+    expect sent == Map.of_pairs([(guest, "{story}\n{last_line}\n")])
+    expect not @park.is_seated(guest)
+    expect @park.parties.has(seat.0) == before.parties.has(seat.0)
+    expect @park.deserted_since.get(seat.0) == before.deserted_since.get(seat.0)
+  } else {
+    expect sent is none
+  }
+}
+
+test "a key gets its seat, or else its last story for 30 minutes, or nothing" (seed: u32) {
+  var rng = random.new(seed), crowd = Crowd {}
+  crowd.guests = List.filled_by(7, _ => crowd.park.admit())
+  with Random = Dice { rng: random.stream(seed, 1) } {
+    for _ in 0..20 {
+      for _ in 0..6 { crowd.take_random_step(edit rng) }
+      match rng.below(3) {
+        0 => crowd.finish_games()
+        else => for guest in copy crowd.guests { _ = crowd.act(guest, :start) }
+      }
+
+      _ = tasks.sleep(5m)
+      for (_, key) in crowd.keys {
+        for typed in ["castle", "tower"] { crowd.check_key((typed, key)) }
+      }
     }
   }
 }

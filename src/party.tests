@@ -1,5 +1,6 @@
 import random
 import ./command
+import ./dice { Dice }
 import ./endings { Ending }
 import ./game { Secrets }
 import ./ride { Scene }
@@ -197,15 +198,6 @@ test "after pass, play, play, pass, pass, the fifth player hasn't got the first 
 }
 
 type Players = Int where min_players <= it <= max_players
-
-// Fair dice that a seed repeats. The numbers that a test generates for itself lean toward 0.
-type Dice { rng: random.Rng }
-
-Dice is Random {
-  fn below(edit self, n: Int) -> Int { @rng.below(n) }
-
-  fn bytes(edit self, n: Int) -> List<u8> { @rng.bytes(n) }
-}
 
 // A game at some point before its last two turns. Some have many plays, and so a short pile.
 fn party_in_mid_game(players: Players, edit rng: random.Rng) -> Party {
