@@ -2,7 +2,6 @@
 
 ## Open questions
 SPEC.md is a short brief. These are the readings that the program takes.
-- **Should a player who misses the end still get the story?** Only while someone is at the table. If the others finish and go, the story and the verdicts go too. A finished game could instead be held for 30 minutes, as an unfinished one is.
 - **Should a deserted game be safe from strangers?** It isn't. Anyone can deal and desert 5,000 games in seconds, which pushes out a real one whose players are all cut off just then. A limit for each address would stop that, but friends may share an address.
 - **Does a scene need different facts on the way back?** No. A scene has one list of needs, which is checked on both passes, and two effects.
 - **Which broken scene is "the first"?** The first that a rider would reach: out from scene 1 to the last, and then back to scene 1. It may be the new scene. If it lacks two facts, the first on its card is named.
@@ -14,10 +13,11 @@ SPEC.md is a short brief. These are the readings that the program takes.
 2. A scene that fits is never refused, and a refusal names the first scene that would break and a fact that it really lacks.
 3. Scenes that are in the ride stay in it, in the same order.
 4. I can play only on my turn, and only a card that I hold. A refused move costs me nothing.
-5. Nobody else sees my hand, or sees my ending before the ride is complete.
+5. Nobody else sees my hand, or sees my ending before its ride is complete. An old key shows nothing of a later game that I'm not in.
 6. My ending is said to come true exactly when the ride leaves the castle that way.
 7. One player who vanishes, stalls or floods the table can't stop the rest of us from finishing.
 8. Passing never loses or doubles a card.
+9. If I'm cut off, my key gets me my own game's story, as the others read it, within the limits that README.md gives.
 
 ## Other rules
 - A name is 1 to 16 ASCII letters, digits, `-` or `_`. Case is ignored in commands and table names, and when two players' names are compared.
@@ -28,9 +28,13 @@ SPEC.md is a short brief. These are the readings that the program takes.
 - After a pass or a skip, the old hand goes under the pile, and the new one comes from the top. Then the whole pile is shuffled.
 - Nobody is skipped unless another player asks. A player who is cut off or has left can be skipped at once.
 - `quit` during a game counts as losing the connection, so the seat is held. Between games, it frees the seat.
-- `rejoin` takes the seat even if its old connection is still open. It shows the ride and your hand, but not who else is away.
+- `rejoin` takes the seat even if its old connection is still open. During a game, it shows the ride and your hand, but not who else is away, and nothing of an earlier game. Between games, it shows what `ride` would, if the table has had a game.
+- A key without a seat gets the story and verdicts of the last game that it finished, and then "That game is over. Type join TABLE NAME to play again." That takes no seat, uses no allowance and tells nobody else. It works whatever has happened at the table since, and as often as it's asked.
+- Typing `leave` during a game gives up that game's story, but not an earlier one's.
+- A connection that has a seat can't use `rejoin`, even for a story.
+- A kept story doesn't hold its table's name, or count as a deserted game. A key whose story has gone is refused as a wrong one is.
 - A table takes 30 `join`s at once, and a seat 5 `rejoin`s. After that, each takes one every six seconds, and a refusal says how long to wait. Only an accepted one counts.
-- A player who isn't there when the game ends loses the seat, but can `join` again and read the story with `ride` until the next deal, or until the table empties.
+- A player who isn't there when the game ends loses the seat. Anyone at the table can read the story with `ride` until the next deal.
 - If all of a game's players are cut off, it keeps its table for 30 minutes, and after that until someone else wants the name.
 - At most 5,000 such games are kept. One more replaces the one that has been deserted longest, even within its 30 minutes. Tables with someone at them have no limit but the server's connections.
 - A line that isn't a command, is over 256 bytes or has a wrong key is refused, and the connection stays open. One that begins as HTTP is closed.

@@ -32,13 +32,15 @@ Three players have four rounds, four or five have three, and six have two. Then 
 | `ride` | see the scenes so far, or the story once the game is over |
 | `hand` | see your cards, where each one fits, and your ending |
 | `skip` | pass for a player who isn't here, or has had two minutes |
-| `rejoin TABLE KEY` | get your seat back after losing your connection, by the key that `join` gave you |
+| `rejoin TABLE KEY` | get your seat back after losing your connection, by the key that `join` gave you, or the story if you missed the end |
 | `leave` | give up your seat for good |
 | `rules`, `help`, `quit` | read the rules, list the commands, or disconnect |
 
 ## Limits
 
 The pile is shuffled after each pass or skip, but a nearly empty pile can still make a guess certain. If it has five cards or fewer, then after your pass they're all cards that you gave up, and if the next player passes too, they take every one. That needs seven plays in a game of six, or twelve in a game of five. With six to nine in the pile, that player is sure to take some of yours, though you can't tell which.
+
+For 30 minutes after a game ends, your key gets you its story and verdicts, unless you typed `leave` before the end or your seat is in a new game. The server keeps the stories of the 5,000 newest games.
 
 ## What's proved, and what's tested
 
@@ -59,9 +61,12 @@ Proved of a table:
 - A key is 16 random bytes. It brings back the seat that has it, unless that was given up for good or has been rejoined too often, and no other. Whoever was sitting there is named, to be unseated.
 - A deal begins with an empty ride. No deal or move changes a key or unseats a player who is there, and an absent player's seat lasts until the game ends. Between games, going frees your seat.
 - What a table writes to you, refusals included, depends only on what you may know: who is there and how often they've come, the ride, the turn and its clock, your own hand, ending and key, whether a key that's typed is right, and all the endings once the game is over. Nothing else about the pile, or another's hand, ending or key, makes any difference to it.
+- A table gives the park no story to keep until its game is over, and that story depends only on what everyone at the table may know.
 
 Proved of the park:
 - A guest without a seat can always open a table under an unused name, whatever goes on at the others.
+- A key without a seat takes none, changes no table and sends nothing to anyone else.
+- When a story is kept for some keys, each of them finds it, for just 30 minutes. Keeping it changes no other key's story, unless that one is 5,000 games old. Keys are told apart by their SHA-256 hashes.
 
 Otherwise the proofs stop at the table. They are about commands that finish. They don't rule out a panic, and say nothing of how long a reply takes. Nor do they stop anyone from counting cards (see Limits).
 
@@ -73,6 +78,7 @@ Only tested:
 - That the order of play, the cards and the endings are well shuffled, so that a seat gives nothing away.
 - That the pile is shuffled after a pass or a skip, so that the old hand can't be followed.
 - Taking each command to the right table with the right time, and each letter or refusal to the right connection.
+- That each game's story is kept as it ends, for the right keys, and that `rejoin` sends it as the others read it.
 - That one player can finish a game alone, and that a table isn't cleared while someone is at it.
 - That nobody can flood another player off the server by coming and going.
 - The limits on lines, deserted games, silence and unsent output, and players who act at the same moment.
@@ -89,4 +95,5 @@ Only tested:
 | party, mail | one table's players, and who is told what |
 | secrecy | the proofs that a table tells nobody another's secrets |
 | park | the state that all connections share |
+| archive | the stories that are kept for players who missed the end |
 | command, talk, main | the protocol and the server |

@@ -10,8 +10,8 @@ import ./park { Shared }
 import ./party { Party }
 import ./talk
 
-// secrecy.stet has a proof for each of these four. A fifth way to reach a player, or to read a
-// player's secrets, needs one too.
+// secrecy.stet has a proof for each of these four. Any other way to reach a player, or to read a
+// player's secrets, needs one too, as the stories that the park keeps have.
 claim never uses Party.tell except [Party.join, Party.rejoin, Party.leave, Party.act]
 claim never uses Game.secrets_of except [Party.rejoin, Party.act]
 

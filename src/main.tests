@@ -357,6 +357,43 @@ test "a player who takes their seat back after the end is shown the story" with 
   })
 }
 
+test "a key whose seat is in a new game gets that game, until it gives the seat up" with scenarios {
+  with_server(() => {
+    rejoin = start_game_with_key()
+    story = finish_game(["Ann", "Bob", "Cy"])
+    _ = send("Bob", "start")
+    connect("phone")
+    shown = send("phone", rejoin)
+    expect shown == "Ann is back.\n\n{send("phone", "ride")}\n{send("phone", "hand")}"
+
+    _ = send("phone", "leave")
+    expect finish_game(["Bob", "Cy"]) != story
+    expect send("phone", rejoin) == "{story}\n{game_over}"
+
+    _ = send("phone", "join castle Ann")
+    expect send("phone", rejoin) == "Refused: You're already at a table. Type leave first.\n"
+  })
+}
+
+test "a key that's typed as the last turn is taken gets the story once" with scenarios {
+  with_server(() => {
+    rejoins = Map.of(["Ann", "Bob", "Cy"], player => (player, rejoin_line(join(player))))
+    order = between(send("Ann", "start"), "The order of play is ", ".").split_text(", ").list()
+    for turn in 0..11 { _ = take_turn(order[turn % 3]) }
+    close(order[0])
+    wait(1s)
+    (reply, _) = simulate(
+      only: [],
+      () => tasks.all(
+        () => send("phone", rejoins[order[0]]) + receive("phone"),
+        () => send(order[2], "pass"),
+      ),
+    )
+
+    expect reply.count("The secret endings:") == 1
+  })
+}
+
 test "a player who left before the end doesn't get the story" with scenarios {
   with_server(() => {
     rejoin = start_game_with_key()

@@ -1,7 +1,8 @@
-// The state that all connections share: the guests, their outboxes and the tables. A change runs on
-// a draft, so a command that's refused leaves everything as it was.
+// The state that all connections share: the guests, their outboxes, the tables and the kept
+// stories. A change runs on a draft, so a command that's refused leaves everything as it was.
 import shared_state { SharedState, Table, Tx, Visitor }
 import tasks
+import ./archive { Archive }
 import ./command { Action, Name }
 import ./mail { GuestId, Letter, Refused }
 import ./party { Party, no_such_seat }
@@ -20,6 +21,7 @@ pub type Park {
   guests: Table<GuestId, Guest> = Table(),
   parties: Table<Text, Party> = Table(),                 // by the name of their table
   deserted_since: Table<Text, MonotonicTime> = Table(),  // the tables that have no guests
+  archive: Archive = Archive(),
   next_guest: GuestId = 0,
 }
 
@@ -31,6 +33,7 @@ fn Park.visit_tables(edit self, edit visitor: Visitor) {
   @guests.visit(edit visitor)
   @parties.visit(edit visitor)
   @deserted_since.visit(edit visitor)
+  @archive.visit_tables(edit visitor)
 }
 
 pub fn Park.admit(edit self) -> GuestId {
@@ -73,12 +76,27 @@ fn Park.clear_table(edit self, table_name: Str) {
 }
 
 pub fn Park.rejoin(edit self, edit tx: Tx, guest: GuestId, table_name: Name, key: Str) {
+  // A key without a seat changes nothing but its sender's outbox.
+  claim if not (old self).has_seat_with(table_name, key) {
+    identical(self, Park { ..old self, guests: @guests })
+      and @is_seated(guest) == (old self).is_seated(guest)
+      and every other: GuestId {
+        other == guest or @guests.get(other) == (old @guests).get(other)
+      }
+  }
+
   @check_unseated(guest)
+  now = Clock.monotonic()
+  if not @has_seat_with(table_name, key) {
+    story = @archive.story_for(table_name, key, now) else fail no_such_seat()
+    last_line = "That game is over. Type join TABLE NAME to play again."
+    return @tell(edit tx, guest, "{story}\n\n{last_line}")
+  }
+
   var mail = List<Letter>()
-  edit party = @parties.get_to_edit(table_name) else fail no_such_seat()
 
   // allow(slow-guard): A table has at most six members.
-  if party.rejoin(edit mail, guest, key, Clock.monotonic()) is some(ousted) {
+  if @parties.at_to_edit(table_name).rejoin(edit mail, guest, key, now) is some(ousted) {
     @guests.at_to_edit(ousted).table_name = none
     @tell(edit tx, ousted, "Your seat has moved to another connection.")
   }
@@ -86,6 +104,10 @@ pub fn Park.rejoin(edit self, edit tx: Tx, guest: GuestId, table_name: Name, key
   @deserted_since.remove(table_name)
   @guests.at_to_edit(guest).table_name = table_name
   @deliver(edit tx, mail)
+}
+
+fn Park.has_seat_with(self, table_name: Str, key: Str) -> Bool {
+  @parties.get(table_name) is some(party) and party.has_seat_with(key)
 }
 
 fn Park.check_unseated(self, guest: GuestId) {
@@ -102,8 +124,17 @@ pub fn Park.leave(edit self, edit tx: Tx, guest: GuestId) {
 
 pub fn Park.act(edit self, edit tx: Tx, guest: GuestId, action: Action) {
   table_name = @table_of(guest)
+  now = Clock.monotonic()
   var mail = List<Letter>()
-  @parties.at_to_edit(table_name).act(edit mail, guest, action, Clock.monotonic())
+  edit party = @parties.at_to_edit(table_name)
+
+  // The last turn takes the seats of those who are away, so their keys have to be read first.
+  keys = party.keys_in_play()
+  party.act(edit mail, guest, action, now)
+  if not keys.is_empty() and party.finished_story() is some(story) {
+    @archive.keep(table_name, keys, story, now)
+  }
+
   @deliver(edit tx, mail)
 }
 

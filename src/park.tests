@@ -55,6 +55,36 @@ test "past 5,000 deserted games, the first is cleared, but never a table with a 
   expect park.deserted_since.size() == 5000 and park.parties.size() == 5001
 }
 
+// Plays a game in which everyone passes, and sees its players out. Returns the first one's key.
+fn Park.finish_a_game(edit self, table_name: Name) -> Text {
+  var tx = Tx.for_test()
+  guests = List.filled_by(3, _ => @admit())
+  for guest in guests { @join(edit tx, guest, table_name, "p{guest}") }
+  key = @take_outbox(guests[0]).text.cut_text("rejoin {table_name} ").1
+    else panic("join gives a key")
+  @act(edit tx, guests[0], :start)
+  for _ in 0..12 {
+    for guest in guests {
+      @act(edit tx, guest, :pass) catch _ {}
+    }
+  }
+
+  for guest in guests { @see_out(edit tx, guest) }
+  key[..32]
+}
+
+test "a kept story holds no table's name, and outlasts a flood of deserted games" {
+  var park = Park {}, tx = Tx.for_test()
+  key = park.finish_a_game("castle")
+  park.desert_a_game("castle")
+  for number in 0..5000 { park.desert_a_game("t{number}") }
+  expect not park.parties.has("castle")
+
+  ann = park.admit()
+  park.rejoin(edit tx, ann, "castle", key)
+  expect park.take_outbox(ann).text.starts_with("Hold tight!")
+}
+
 test "someone who sits alone at 5,000 tables can't keep others from opening one" {
   var park = Park {}, tx = Tx.for_test()
   for number in 0..5000 { park.join(edit tx, park.admit(), "t{number}", "Eve") }
@@ -133,8 +163,13 @@ fn Crowd.join(edit self, guest: GuestId, table_name: Name) -> Map<GuestId, Text>
   sent
 }
 
+fn Crowd.has_seat(self, seat: (Name, Text)) -> Bool {
+  @playing.has(seat) or @sitting.values().has(seat)
+}
+
 fn Crowd.rejoin(edit self, guest: GuestId, seat: (Name, Text)) -> Map<GuestId, Text>? {
   sent = try @try_change((edit park, edit tx) => park.rejoin(edit tx, guest, seat.0, seat.1))
+  if not @has_seat(seat) { return sent }  // It only got a story.
   @sitting.retain((_, held) => held != seat)
   @sitting[guest] = seat
   sent
@@ -225,13 +260,11 @@ fn Crowd.finish_games(edit self) {
 fn Crowd.check_key(take self, seat: (Name, Text)) {
   guest = @park.admit()
   before = @park
-  is_playing = @playing.has(seat)
-  has_seat = is_playing or @sitting.values().has(seat)
   sent = @try_change((edit park, edit tx) => park.rejoin(edit tx, guest, seat.0, seat.1))
-  if has_seat {
+  if @has_seat(seat) {
     shown = (sent else panic("a seat's key is refused"))[guest].cut_text(" is back.\n").1
     ride = @try_change((edit park, edit tx) => park.act(edit tx, guest, :ride))
-    if is_playing {
+    if @playing.has(seat) {
       expect shown?.contains("Hold tight!") == false
     } else {
       expect shown == (ride.map(told => "\n{told[guest]}") else "")

@@ -26,6 +26,10 @@ type Presence = here(GuestId) | away | gone
 
 data Member { name: Name, key: Text, presence: Presence, rejoins: Bucket }
 
+fn Member.answers_to(self, key: Str) -> Bool {
+  @presence is not :gone and sha256.constant_time_eq(@key, key)
+}
+
 pub type Party {
   table_name: Name,
   members: List<Member> = [],
@@ -63,6 +67,29 @@ fn Party.is_playing(self) -> Bool {
   claim result == (@game is some(game) and game.whose_turn() is not none)
 
   @game is some(game) and not game.is_over()
+}
+
+pub fn Party.has_seat_with(self, key: Str) -> Bool {
+  claim result == (@seat_with_key(key) is not none)
+
+  @members.any(member => member.answers_to(key))
+}
+
+// The keys of those who will have finished the game if it ends now. Between games, there are none.
+pub fn Party.keys_in_play(self) -> List<Text> {
+  claim every key: Text {
+    result.has(key) == (@is_playing() and @seat_with_key(key) is not none)
+  }
+
+  if not @is_playing() { return [] }
+  @members.filter(member => member.presence is not :gone).map(member => member.key)
+}
+
+// The story and verdicts as the table read them, from the end of a game until the next deal.
+pub fn Party.finished_story(self) -> Text? {
+  claim (result is not none) == (@game is not none and not @is_playing())
+
+  if @game is some(game) and game.is_over() { overview(game) } else { none }
 }
 
 pub fn Party.join(
@@ -147,15 +174,16 @@ pub fn Party.rejoin(
     result == if (old @members)[at].presence is :here(ousted) { some(ousted) } else { none }
   }
 
-  edit member = @members.first_where(
-    each => each.presence is not :gone and sha256.constant_time_eq(each.key, key)
-  ) else fail no_such_seat()
+  edit member = @members.first_where(each => each.answers_to(key)) else fail no_such_seat()
   member.rejoins = after_arrival(member.rejoins, rejoin_limit, now)
   previous = replace(edit member.presence, :here(guest))
   name = member.name
   @tell_all(edit mail, "{name} is back.")
-  if @game is some(game) and not game.is_over() {
-    @tell(edit mail, name, "\n{overview(game)}\n\n{private_view(game, @seat_of(name))}")
+  if @game is some(game) {
+    @tell(edit mail, name, "\n{overview(game)}")
+    if not game.is_over() {
+      @tell(edit mail, name, "\n{private_view(game, @seat_of(name))}")
+    }
   }
 
   if previous is :here(ousted) { ousted } else { none }

@@ -92,6 +92,15 @@ pub fn rejoin_keeps_secrets(trial: Trial, key: Text) -> ProofOnly<Bool> fails no
   )
 }
 
+// The park sends this story to guests who aren't at the table, so the viewer may be anyone.
+pub fn story_keeps_secrets(trial: Trial) -> ProofOnly<Bool> {
+  claim result
+
+  (first, second) = (trial.one.finished_story(), trial.other.finished_story())
+  proof views_agree(trial.one, trial.other, trial.viewer)
+  proof_only(not trial.one.looks_like(trial.other, trial.viewer) or first == second)
+}
+
 pub fn leave_keeps_secrets(trial: Trial, is_for_good: Bool) -> ProofOnly<Bool> fails nothing {
   claim result
 
