@@ -133,6 +133,27 @@ test "a seat can be taken back five times at once, whatever others have tried" {
   }
 }
 
+// All that the mail says to one guest, as they'd read it.
+fn read_by(mail: [Letter], guest: GuestId) -> Text {
+  mail.filter(letter => letter.to == guest).map(letter => letter.text).join("\n")
+}
+
+test "a player who comes back is told who isn't here, and that they can skip" {
+  now = Clock.monotonic()
+  var party = Party("castle", now), mail = List<Letter>()
+  for guest, name in ["Ann", "Cy", "Bea", "Di"] { party.join(edit mail, guest, name, now) }
+  party.game = Game.deal(["Bea", "Ann", "Di", "Cy"], deck.scenes, endings.all)
+  party.leave(edit mail, 1, is_for_good: true)
+  for guest in [0, 2] { party.leave(edit mail, guest, is_for_good: false) }
+
+  mail.clear()
+  _ = party.rejoin(edit mail, 9, party.members[0].key, now)
+  missing = "Not here: Bea, Cy.\nBea isn't here. Type skip to move on."
+  expect read_by(mail, 9).contains("Bea to play.\n{missing}\n\nYour hand")
+  expect read_by(mail, 3) == "Ann is back."
+  expect party.send(9, "skip")[0].text == "\nAnn skips Bea's turn."
+}
+
 // If any pair never came up, a player could rule something out from what they know.
 test "a seat, a name, a card or another's ending says nothing of a player's ending" {
   var seats_and_names = Set<(Int, Text)>(), seats_and_cards = Set<(Int, Text)>()
