@@ -271,6 +271,55 @@ test "after a pass or a skip, any card in the pile may be drawn, or not" (
   expect pile.size <= 5 or drawn.all((_, times) => times < 150)
 }
 
+// The order of play, the turn, and who is here, away or gone are all drawn.
+test "coming back shows the ride, who's missing and the hand, to that player alone" (
+  players: Players,
+  seed: u32,
+) {
+  var rng = random.new(seed), mail = List<Letter>()
+  var party = with Random = Dice { rng: random.stream(seed, 1) } {
+    party_in_mid_game(players, edit rng)
+  }
+
+  game = party.running_game()
+  returning = rng.below(players)
+  key = party.members[party.guest_in(returning)].key
+  var missing = List<Text>(), listeners = List<GuestId>()
+  for seat, name in game.names {
+    guest = party.guest_in(seat)
+    if rng.below(2) == 0 {
+      party.leave(edit mail, guest, is_for_good: seat != returning and rng.below(2) == 0)
+      if seat != returning { missing.push(name) }
+    } else if seat != returning {
+      listeners.push(guest)
+    }
+  }
+
+  mail.clear()
+  _ = party.rejoin(edit mail, 9, key, party.turn_began)
+  news = "{game.names[returning]} is back."
+  for guest in 0..players {
+    expect read_by(mail, guest) == if listeners.has(guest) { news } else { "" }
+  }
+
+  var expected: List<Text> = [news, "", read_by(party.send(9, "ride"), 9)]
+  if not missing.is_empty() { expected.push("Not here: {missing.join(", ")}.") }
+  awaited = game.names[game.turns_taken % players]
+  if missing.has(awaited) { expected.push("{awaited} isn't here. Type skip to move on.") }
+  expected.append(["", read_by(party.send(9, "hand"), 9)])
+  expect read_by(mail, 9) == expected.join("\n")
+
+  // They're told to skip exactly when they can do so at once.
+  can_skip = {
+    party.act(edit mail, 9, :skip, party.turn_began)
+    true
+  } catch Refused(_) {
+    false
+  }
+
+  expect can_skip == missing.has(awaited)
+}
+
 // Every player tries every kind of command, in turn and out of it, until the game ends.
 test "nobody is sent another's cards or ending before the ride runs" (players: Players, seed: u32) {
   var party = seated_party(players), rng = random.new(seed)
