@@ -28,7 +28,8 @@ SPEC.md is a short brief. These are the readings that the program takes.
 - After a pass or a skip, the old hand goes under the pile, and the new one comes from the top. Then the whole pile is shuffled.
 - Nobody is skipped unless another player asks. A player who is cut off or has left can be skipped at once.
 - `quit` during a game counts as losing the connection, so the seat is held. Between games, it frees the seat.
-- `rejoin` takes the seat even if its old connection is still open. During a game, it shows the ride and your hand, but not who else is away, and nothing of an earlier game. Between games, it shows what `ride` would, if the table has had a game.
+- `rejoin` takes the seat even if its old connection is still open. During a game, it shows the ride and your hand, and nothing of an earlier game. Between games, it shows what `ride` would, if the table has had a game.
+- If any player is away or has left, `rejoin` names them between the ride and the hand, in the order of play, as in "Not here: Bea, Cy." If it's the turn of one of them, "Bea isn't here. Type skip to move on." follows. Only the returning player gets these lines.
 - A key without a seat gets the story and verdicts of the last game that it finished, and then "That game is over. Type join TABLE NAME to play again." That takes no seat, uses no allowance and tells nobody else. It works whatever has happened at the table since, and as often as it's asked.
 - Typing `leave` during a game gives up that game's story, but not an earlier one's.
 - A connection that has a seat can't use `rejoin`, even for a story.

@@ -58,7 +58,7 @@ Proved of a table:
 - No two players share a name or a connection, and during a game each has one seat.
 - A play or a pass is accepted only from the connection of the player whose turn it is. Looking, or a command that's refused, changes nothing.
 - You can skip another player exactly when it's their turn and they're absent or have had two minutes. Only a deal or a move restarts those two minutes or changes the game, so joining, leaving and rejoining can't.
-- A key is 16 random bytes. It brings back the seat that has it, unless that was given up for good or has been rejoined too often, and no other. Whoever was sitting there is named, to be unseated.
+- A key is 16 random bytes. It brings back the seat that has it, unless that was given up for good or has been rejoined too often, and no other. Whoever was sitting there is named, to be unseated. The rest of the table is told only that the player is back.
 - A deal begins with an empty ride. No deal or move changes a key or unseats a player who is there, and an absent player's seat lasts until the game ends. Between games, going frees your seat.
 - What a table writes to you, refusals included, depends only on what you may know: who is there and how often they've come, the ride, the turn and its clock, your own hand, ending and key, whether a key that's typed is right, and all the endings once the game is over. Nothing else about the pile, or another's hand, ending or key, makes any difference to it.
 - A table gives the park no story to keep until its game is over, and that story depends only on what everyone at the table may know.
@@ -74,7 +74,7 @@ Checked at run time, at each `join` and `rejoin`:
 - That the connection doesn't already have a seat at that table.
 
 Only tested:
-- Reading commands, and all the wording and layout, including the refusals, the places where a card fits and the story.
+- Reading commands, and all the wording and layout, including the refusals, the places where a card fits, the story, and who a returning player is told is missing.
 - That the order of play, the cards and the endings are well shuffled, so that a seat gives nothing away.
 - That the pile is shuffled after a pass or a skip, so that the old hand can't be followed.
 - Taking each command to the right table with the right time, and each letter or refusal to the right connection.

@@ -174,16 +174,23 @@ pub fn Party.rejoin(
     result == if (old @members)[at].presence is :here(ousted) { some(ousted) } else { none }
   }
 
+  // The others are told only that the player is back.
+  claim if succeeds and (old self).seat_with_key(key) is some(at) {
+    every other: GuestId {
+      other == guest
+        or inbox(mail, other)
+          == inbox(old mail, other)
+            + if @has_guest(other) { ["{@members[at].name} is back."] } else { [] }
+    }
+  }
+
   edit member = @members.first_where(each => each.answers_to(key)) else fail no_such_seat()
   member.rejoins = after_arrival(member.rejoins, rejoin_limit, now)
   previous = replace(edit member.presence, :here(guest))
   name = member.name
   @tell_all(edit mail, "{name} is back.")
   if @game is some(game) {
-    @tell(edit mail, name, "\n{overview(game)}")
-    if not game.is_over() {
-      @tell(edit mail, name, "\n{private_view(game, @seat_of(name))}")
-    }
+    @tell(edit mail, name, "\n{catch_up(game, name, @missing_from(game))}")
   }
 
   if previous is :here(ousted) { ousted } else { none }
@@ -412,10 +419,7 @@ fn Party.turn_news(self) -> List<Letter> {
   @tell_all(edit mail, "\n{overview(game)}")
   if game.whose_turn() is some(seat) {
     name = game.names[seat]
-    if not @is_here(name) {
-      @tell_all(edit mail, "{name} isn't here. Type skip to move on.")
-    }
-
+    if not @is_here(name) { @tell_all(edit mail, show.may_skip(name)) }
     @tell(edit mail, name, "\n{private_view(game, seat)}")
     if game.turns_taken == 0 { mail.append(@first_hands(game)) }
   } else {
@@ -445,6 +449,15 @@ fn private_view(game: Game, seat: Int) -> Text {
   "{hand}\n\nYour turn, {game.names[seat]}. Type play CARD PLACE, try CARD PLACE or pass."
 }
 
+// What a returning player is shown.
+fn catch_up(game: Game, name: Str, missing: [Text]) -> Text {
+  var text = overview(game)
+  turn = game.whose_turn() else return text
+  if not missing.is_empty() { text.add("\nNot here: {missing.join(", ")}.") }
+  if missing.has(game.names[turn]) { text.add("\n{show.may_skip(game.names[turn])}") }
+  "{text}\n\n{private_view(game, seat_in(game, name))}"
+}
+
 // What anyone at the table may know of the game.
 fn overview(game: Game) -> Text {
   if game.verdicts() is some(verdicts) {
@@ -464,8 +477,10 @@ fn no_game() -> Refused {
   Refused { why: "No game is being played. Type start to deal one." }
 }
 
-fn Party.seat_of(self, name: Str) -> Int {
-  @running_game().names.find_where(each => each == name) else panic("nobody joins during a game")
+fn Party.seat_of(self, name: Str) -> Int { seat_in(@running_game(), name) }
+
+fn seat_in(game: Game, name: Str) -> Int {
+  game.names.find_where(each => each == name) else panic("nobody joins during a game")
 }
 
 fn Party.position_of(self, guest: GuestId) -> Int {
@@ -475,6 +490,11 @@ fn Party.position_of(self, guest: GuestId) -> Int {
 
 fn Party.is_here(self, name: Str) -> Bool {
   @members.any(member => member.name == name and member.presence is :here(_))
+}
+
+// The players who are away or have left, in the order of play.
+fn Party.missing_from(self, game: Game) -> List<Text> {
+  game.names.filter(name => not @is_here(name))
 }
 
 fn Party.roll_call(self) -> Text {

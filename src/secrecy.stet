@@ -86,6 +86,7 @@ pub fn rejoin_keeps_secrets(trial: Trial, key: Text) -> ProofOnly<Bool> fails no
   })
 
   proof views_agree(first.after, second.after, trial.viewer)
+  proof catch_ups_agree(first.after, second.after, trial.viewer)
   proof_only(
     trial.one.seat_with_key(key) != trial.other.seat_with_key(key)
       or trial.leaks_nothing(first, second)
@@ -290,6 +291,24 @@ proof fn views_agree(one: Party, other: Party, viewer: GuestId) {
   }
 
   if one.game is some(ours) and other.game is some(theirs) { overviews_agree(ours, theirs) }
+}
+
+proof fn catch_ups_agree(one: Party, other: Party, viewer: GuestId) {
+  claim if one.looks_like(other, viewer) and one.game is some(ours) and other.game is some(theirs) {
+    every name: Text {
+      if one.is_seated_as(viewer, name)
+          and catch_up(ours, name, one.missing_from(ours)) returns first
+          and catch_up(theirs, name, other.missing_from(theirs)) returns second {
+        first == second
+      }
+    }
+  }
+
+  views_agree(one, other, viewer)
+  if one.looks_like(other, viewer) and one.game is some(ours) and other.game is some(theirs) {
+    filter_same(ours.names, name => not one.is_here(name), name => not other.is_here(name))
+    prove one.missing_from(ours) == other.missing_from(theirs)
+  }
 }
 
 proof fn news_agree(one: Party, other: Party, viewer: GuestId) {

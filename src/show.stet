@@ -64,6 +64,8 @@ pub fn passed(name: Str) -> Text { "\n{name} passes, and takes a new hand." }
 
 pub fn skipped(name: Str, slow: Str) -> Text { "\n{name} skips {slow}'s turn." }
 
+pub fn may_skip(absent: Str) -> Text { "{absent} isn't here. Type skip to move on." }
+
 pub fn breakage(broken: Break) -> Text {
   direction = if broken.is_rolling_back { "rolling back" } else { "going out" }
   "{broken.scene.title} would break {direction}: it lacks {broken.lacks.label()}."
