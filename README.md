@@ -65,6 +65,7 @@ Proved of a table:
 
 Proved of the park:
 - A guest without a seat can always open a table under an unused name, whatever goes on at the others.
+- For as long as a game has its table, being deserted doesn't stop a key from bringing back its seat.
 - A key without a seat takes none, changes no table and sends nothing to anyone else.
 - When a story is kept for some keys, each of them finds it, for just 30 minutes. Keeping it changes no other key's story, unless that one is 5,000 games old. Keys are told apart by their SHA-256 hashes.
 

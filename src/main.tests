@@ -290,6 +290,17 @@ test "a game outlasts the loss of every connection, and then gives up its table"
   })
 }
 
+test "a deserted game that nobody else wants is still there after two hours" with scenarios {
+  with_server(() => {
+    rejoin = start_game_with_key()
+    hand = send("Ann", "hand")
+    for player in ["Ann", "Bob", "Cy"] { close(player) }
+    wait(2h, jumps: 5)
+    expect send("Ann", rejoin).contains("Ann is back.\n")
+    expect send("Ann", "hand") == hand
+  })
+}
+
 const game_over = "That game is over. Type join TABLE NAME to play again.\n"
 const no_seat = "Refused: No seat at that table has that key.\n"
 

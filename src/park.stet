@@ -76,6 +76,13 @@ fn Park.clear_table(edit self, table_name: Str) {
 }
 
 pub fn Park.rejoin(edit self, edit tx: Tx, guest: GuestId, table_name: Name, key: Str) {
+  // A seat's key brings it back, however long its table has been deserted.
+  claim if not (old self).is_seated(guest) and (old @parties).get(table_name) is some(party) {
+    any Clock.monotonic() returned time {
+      not party.gives_seat_back(key, time) or (succeeds and Party.rejoin returned _)
+    }
+  }
+
   // A key without a seat changes nothing but its sender's outbox.
   claim if not (old self).has_seat_with(table_name, key) {
     identical(self, Park { ..old self, guests: @guests })

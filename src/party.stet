@@ -153,9 +153,7 @@ pub fn Party.rejoin(
   now: MonotonicTime,
 ) -> GuestId? {
   require not @has_guest(guest)
-  claim succeeds
-    == ((old self).seat_with_key(key) is some(at)
-      and (old @members)[at].rejoins.remaining(rejoin_limit, now) > 0)
+  claim succeeds == (old self).gives_seat_back(key, now)
   claim if fails { identical(self, old self) and mail == old mail }
   claim if succeeds {
     any at, member in old @members {
@@ -549,6 +547,10 @@ pub spec fn Party.has_seat_for(self, name: Name, now: MonotonicTime) -> Bool {
     and @joins.remaining(join_limit, now) > 0
     and @members.size < 6
     and every member in @members { not member.name.equals_no_case_ascii(name) }
+}
+
+pub spec fn Party.gives_seat_back(self, key: Str, now: MonotonicTime) -> Bool {
+  @seat_with_key(key) is some(at) and @members[at].rejoins.remaining(rejoin_limit, now) > 0
 }
 
 // No key has changed, nor who is here. Only the end of a game takes seats, and only from the
