@@ -13,6 +13,9 @@ fn send(player: Str, line: Str) -> Text { write_bytes(player, "{line}\n", 1s).by
 
 fn receive(player: Str) -> Text { write_bytes(player, "", 1s).bytes().utf8_lossy() }
 
+// Opens a connection, and reads its welcome.
+fn connect(player: Str) { expect receive(player).starts_with("Welcome") }
+
 fn join(player: Str) -> Text { send(player, "join castle {player}") }
 
 // Seats Ann, Bob and Cy and starts a game. Returns their names in the order of play.
@@ -256,6 +259,22 @@ test "only a seat's key brings back its cards" with scenarios {
   })
 }
 
+test "a player who comes back is shown the ride, and then their hand" with scenarios {
+  with_server(() => {
+    rejoin = start_game_with_key()
+    while not send("Ann", "ride").contains("\n 2  ") {
+      _ = receive("Bob")
+      _ = take_turn(between(send("Bob", "ride"), " of 4: ", " to play."))
+    }
+
+    ride = send("Ann", "ride")
+    hand = send("Ann", "hand")
+    close("Ann")
+    connect("Ann")
+    expect send("Ann", rejoin) == "Ann is back.\n\n{ride}\n{hand}"
+  })
+}
+
 test "of several connections with one key, just one ends up in the seat" with scenarios {
   with_server(() => {
     rejoin = start_game_with_key()
@@ -319,9 +338,6 @@ fn finish_game(players: [Str]) -> Text {
     }
   }
 }
-
-// Opens a connection, and reads its welcome.
-fn connect(player: Str) { expect receive(player).starts_with("Welcome") }
 
 test "a player who was cut off gets the story for 30 minutes, after the rest have gone"
     with scenarios {
