@@ -1,12 +1,7 @@
 # Notes
 
 ## Open questions
-SPEC.md is a short brief. These are the readings that the program takes.
-- **Should a deserted game be safe from strangers?** It isn't. Anyone can deal and desert 5,000 games in seconds, which pushes out a real one whose players are all cut off just then. A limit for each address would stop that, but friends may share an address.
-- **Does a scene need different facts on the way back?** No. A scene has one list of needs, which is checked on both passes, and two effects.
-- **Which broken scene is "the first"?** The first that a rider would reach: out from scene 1 to the last, and then back to scene 1. It may be the new scene. If it lacks two facts, the first on its card is named.
-- **When is a ride complete?** After a fixed number of rounds, so that everyone has had the same number of turns.
-- **When is an ending judged?** When the car is back at the station. Any number of endings may come true, or none.
+None.
 
 ## Rules that must always hold
 1. The ride always makes sense: every scene has what it needs, going out and rolling back.
@@ -24,6 +19,10 @@ SPEC.md is a short brief. These are the readings that the program takes.
 - Anyone who knows a table's name may join it between games. Nobody may join during one.
 - The order of play is drawn at random for each game. No two players have the same ending.
 - The castle always opens with the dragon asleep, the gate shut, the torches lit, the crown safe, the prince human and the moat full.
+- A scene has one list of needs, which is checked on both passes, and two effects.
+- The first broken scene is the first that a rider would reach: out from scene 1 to the last, and then back to scene 1. It may be the new scene. If it lacks two facts, the first on its card is named.
+- A ride is complete after a fixed number of rounds, so that everyone has had the same number of turns.
+- An ending is judged when the car is back at the station. Any number of endings may come true, or none.
 - Passing is always allowed, and a skipped player gets a new hand too. So a ride may have fewer scenes than turns, or none.
 - After a pass or a skip, the old hand goes under the pile, and the new one comes from the top. Then the whole pile is shuffled.
 - Nobody is skipped unless another player asks. A player who is cut off or has left can be skipped at once.
@@ -38,5 +37,6 @@ SPEC.md is a short brief. These are the readings that the program takes.
 - A player who isn't there when the game ends loses the seat. Anyone at the table can read the story with `ride` until the next deal.
 - If all of a game's players are cut off, it keeps its table for 30 minutes, and after that until someone else wants the name.
 - At most 5,000 such games are kept. One more replaces the one that has been deserted longest, even within its 30 minutes. Tables with someone at them have no limit but the server's connections.
+- Games aren't limited by address, since friends share addresses.
 - A line that isn't a command, is over 256 bytes or has a wrong key is refused, and the connection stays open. One that begins as HTTP is closed.
 - A connection is closed after ten silent minutes without a seat, or when 64 KB of its output is waiting unsent.

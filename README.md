@@ -42,6 +42,8 @@ The pile is shuffled after each pass or skip, but a nearly empty pile can still 
 
 For 30 minutes after a game ends, your key gets you its story and verdicts, unless you typed `leave` before the end or your seat is in a new game. The server keeps the stories of the 5,000 newest games.
 
+It also keeps at most 5,000 deserted games, whose players are all cut off. Games aren't limited by address, since friends share addresses. So a flood of games can push out a deserted one or a kept story, even within its 30 minutes.
+
 ## What's proved, and what's tested
 
 Proved of the ride and the game, for any deck:
