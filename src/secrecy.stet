@@ -98,7 +98,6 @@ pub fn story_keeps_secrets(trial: Trial) -> ProofOnly<Bool> {
   claim result
 
   (first, second) = (trial.one.finished_story(), trial.other.finished_story())
-  proof views_agree(trial.one, trial.other, trial.viewer)
   proof_only(not trial.one.looks_like(trial.other, trial.viewer) or first == second)
 }
 
@@ -154,7 +153,6 @@ fn hand_keeps_secrets(trial: Trial) -> ProofOnly<Bool> fails nothing {
 
   (first, second) =
     trial.run((edit party, edit mail) => party.act(edit mail, trial.sender, :hand, trial.now))
-  proof views_agree(first.after, second.after, trial.viewer)
   proof_only(trial.leaks_nothing(first, second))
 }
 
