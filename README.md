@@ -86,6 +86,7 @@ Only tested:
 - That nobody can flood another player off the server by coming and going.
 - The limits on lines, deserted games, silence and unsent output, and players who act at the same moment.
 - test/play.py plays 100 games at once against the built server, and checks every possible insertion and every verdict against its own reading of the rules.
+- test/stories.py finishes 5,001 games on the built server, and checks that just the first has lost its story.
 
 ## The code
 

@@ -84,7 +84,7 @@ pub fn Park.rejoin(edit self, edit tx: Tx, guest: GuestId, table_name: Name, key
   }
 
   // A key without a seat changes nothing but its sender's outbox.
-  claim if not (old self).has_seat_with(table_name, key) {
+  claim if not ((old @parties).get(table_name) is some(party) and party.has_seat_with(key)) {
     identical(self, Park { ..old self, guests: @guests })
       and @is_seated(guest) == (old self).is_seated(guest)
       and every other: GuestId {
