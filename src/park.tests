@@ -55,7 +55,8 @@ test "past 5,000 deserted games, the first is cleared, but never a table with a 
   expect park.deserted_since.size() == 5000 and park.parties.size() == 5001
 }
 
-// Plays a game in which everyone passes, and sees its players out. Returns the first one's key.
+// Three new guests play a game in which the whole table passes, and go. Returns the first one's
+// key.
 fn Park.finish_a_game(edit self, table_name: Name) -> Text {
   var tx = Tx.for_test()
   guests = List.filled_by(3, _ => @admit())
@@ -64,7 +65,7 @@ fn Park.finish_a_game(edit self, table_name: Name) -> Text {
     else panic("join gives a key")
   @act(edit tx, guests[0], :start)
   for _ in 0..12 {
-    for guest in guests {
+    for guest in @guests.keys_where((_, each) => each.table_name == table_name) {
       @act(edit tx, guest, :pass) catch _ {}
     }
   }
@@ -79,6 +80,32 @@ test "a kept story holds no table's name, and outlasts a flood of deserted games
   park.desert_a_game("castle")
   for number in 0..5000 { park.desert_a_game("t{number}") }
   expect not park.parties.has("castle")
+
+  ann = park.admit()
+  park.rejoin(edit tx, ann, "castle", key)
+  expect park.take_outbox(ann).text.starts_with("Hold tight!")
+}
+
+test "asking for a story doesn't help a deserted game to keep its table" {
+  var park = Park {}, tx = Tx.for_test()
+  key = park.finish_a_game("castle")
+  park.desert_a_game("castle")
+  ann = park.admit()
+  _ = tasks.sleep(29m)
+  park.rejoin(edit tx, ann, "castle", key)
+  _ = tasks.sleep(1m)
+  park.join(edit tx, ann, "castle", "Ann")
+}
+
+test "reading a story again with ride pushes no other story out" {
+  var park = Park {}, tx = Tx.for_test()
+  key = park.finish_a_game("castle")
+  eve = park.admit()
+  park.join(edit tx, eve, "tower", "Eve")
+  _ = park.finish_a_game("tower")
+  _ = park.take_outbox(eve)
+  for _ in 0..5000 { park.act(edit tx, eve, :ride) }
+  expect park.take_outbox(eve).text.starts_with("Hold tight!")
 
   ann = park.admit()
   park.rejoin(edit tx, ann, "castle", key)
