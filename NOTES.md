@@ -13,6 +13,9 @@ None.
 7. One player who vanishes, stalls or floods the table can't stop the rest of us from finishing.
 8. Passing never loses or doubles a card.
 9. If I'm cut off, my key gets me my own game's story, as the others read it, within the limits that README.md gives.
+10. A robot doesn't cheat. Its move depends only on the ride and its own hand and ending, and follows every rule that mine does.
+11. A game never waits for a robot.
+12. Nobody sees a robot's hand, or sees its ending before its ride is complete. (A player who leaves has already seen the ones that their robot takes over.)
 
 ## Other rules
 - A name is 1 to 16 ASCII letters, digits, `-` or `_`. Case is ignored in commands and table names, and when two players' names are compared.
@@ -25,18 +28,30 @@ None.
 - An ending is judged when the car is back at the station. Any number of endings may come true, or none.
 - Passing is always allowed, and a skipped player gets a new hand too. So a ride may have fewer scenes than turns, or none.
 - After a pass or a skip, the old hand goes under the pile, and the new one comes from the top. Then the whole pile is shuffled.
-- Nobody is skipped unless another player asks. A player who is cut off or has left can be skipped at once.
+- Nobody is skipped unless another player asks. A player who is cut off can be skipped at once.
 - `quit` during a game counts as losing the connection, so the seat is held. Between games, it frees the seat.
 - `rejoin` takes the seat even if its old connection is still open. During a game, it shows the ride and your hand, and nothing of an earlier game. Between games, it shows what `ride` would, if the table has had a game.
-- If any player is away or has left, `rejoin` names them between the ride and the hand, in the order of play, as in "Not here: Bea, Cy." If it's the turn of one of them, "Bea isn't here. Type skip to move on." follows. Only the returning player gets these lines.
+- If any player is away, `rejoin` names them between the ride and the hand, in the order of play, as in "Not here: Bea, Cy." If it's the turn of one of them, "Bea isn't here. Type skip to move on." follows. Only the returning player gets these lines.
 - A key without a seat gets the story and verdicts of the last game that it finished, and then "That game is over. Type join TABLE NAME to play again." That takes no seat, uses no allowance and tells nobody else. It works whatever has happened at the table since, and as often as it's asked.
 - Typing `leave` during a game gives up that game's story, but not an earlier one's.
 - A connection that has a seat can't use `rejoin`, even for a story.
 - A kept story doesn't hold its table's name, or count as a deserted game. A key whose story has gone is refused as a wrong one is.
-- A table takes 30 `join`s at once, and a seat 5 `rejoin`s. After that, each takes one every six seconds, and a refusal says how long to wait. Only an accepted one counts.
-- A player who isn't there when the game ends loses the seat. Anyone at the table can read the story with `ride` until the next deal.
-- If all of a game's players are cut off, it keeps its table for 30 minutes, and after that until someone else wants the name.
+- A table takes 30 `join`s at once, counting each `robot` as one, and a seat 5 `rejoin`s. After that, each takes one every six seconds, and a refusal says how long to wait. Only an accepted one counts.
+- A person who isn't there when the game ends loses the seat. Anyone at the table can read the story with `ride` until the next deal.
+- If all of a game's people are cut off, it keeps its table for 30 minutes, and after that until someone else wants the name.
 - At most 5,000 such games are kept. One more replaces the one that has been deserted longest, even within its 30 minutes. Tables with someone at them have no limit but the server's connections.
 - Games aren't limited by address, since friends share addresses.
 - A line that isn't a command, is over 256 bytes or has a wrong key is refused, and the connection stays open. One that begins as HTTP is closed.
 - A connection is closed after ten silent minutes without a seat, or when 64 KB of its output is waiting unsent.
+
+### Robots
+- `robot` seats the first of Cog, Dynamo, Gizmo, Ratchet, Sprocket and Widget that nobody at the table is called, in any case. It has no key. It's announced as a person is, and refused as `join` is: during a game, at a table of six, or when the joins have run out.
+- `dismiss NAME` is announced as a person's leaving is, and neither uses a join nor gives one back. Anyone at the table may dismiss any robot, but not during a game. A NAME that isn't a valid name is refused as it is by `join`.
+- "(robot)" follows a robot's name when it sits down or leaves, and in the list of who's at the table, but nowhere else.
+- When a person joins a table of six that has a robot, the robot that sat down last leaves first. A refused `join` unseats nobody, and a robot's name is taken even if it's the one that would leave.
+- Robots count toward the three to six players, are dealt in and judged like anyone, and stay for the next game. When `start` finds too few players, it suggests `robot`.
+- A table is cleared once no person has a seat there, whatever robots it has.
+- A robot moves as soon as its turn comes, and never skips anyone. Of all its cards and the places where they fit, it takes the move that leaves most facts of its ending true at the end of the ride. A tie goes to the lowest place, and then to the earliest card. It passes if nothing fits, or if that move leaves fewer true than the ride as it stands.
+- After a deal or a move, the robots' moves come first, with the usual line for each. Then the ride is shown once, when a person's turn comes, or the story if the game has ended. After a deal, each person is then shown their hand once.
+- If a player types `leave` during a game, and another person has a seat there, even one who's cut off, a robot plays on with the leaver's name, hand and ending. It moves at once if it's their turn, which may end the game. That seat goes when the game ends.
+- A player who is only cut off, types `quit` or is slow is never replaced.
