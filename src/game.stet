@@ -193,7 +193,7 @@ spec fn ends_with(scenes: [Scene], ending: Ending) -> Bool {
   every fact in ending.facts { is_true_before(scenes, 2 * scenes.size, fact) }
 }
 
-spec fn with_scene(row: [Scene], position: Int, scene: Scene) -> [Scene] {
+pub spec fn with_scene(row: [Scene], position: Int, scene: Scene) -> [Scene] {
   if 0 <= position <= row.size { row[..position] + [scene] + row[position..] } else { row }
 }
 

@@ -1,0 +1,126 @@
+// How a computer player chooses its move.
+import ./command { Move }
+import ./endings { Ending }
+import ./game { Secrets, with_scene }
+import ./ride { Ride, Scene, is_true_before, makes_sense }
+
+// Returns none to pass. It's given only what its own seat may know, so it can't cheat.
+pub fn choose(ride: Ride, secrets: Secrets) -> Move? uses nothing {
+  claim is_best_choice(ride.scenes, secrets, result)
+
+  // A robot never picks a move that would be refused, or one that sets its own ending back.
+  claim if result is some(move) {
+    fits(ride.scenes, secrets, move.card, move.position)
+      and worth(ride.scenes, secrets, move.card, move.position)
+        >= facts_true(ride.scenes, secrets.ending)
+  }
+
+  var best: Move? = none, to_beat = score(ride, secrets.ending) - 1
+  for position in 0..ride.scenes.size + 1 {
+    invariant leads(ride.scenes, secrets, best, to_beat, position, 0)
+
+    for card, scene in secrets.hand {
+      invariant leads(ride.scenes, secrets, best, to_beat, position, card)
+
+      count = score_with(ride, position, scene, secrets.ending) else continue
+      if count > to_beat {
+        best = Move { card, position }
+        to_beat = count
+      }
+    }
+  }
+
+  best
+}
+
+// How many facts of the ending are true at the end of the ride.
+fn score(ride: Ride, ending: Ending) -> Int {
+  claim result == facts_true(ride.scenes, ending)
+
+  castle = ride.castle_at_end()
+  ending.facts.count(fact => castle.has(fact))
+}
+
+// Returns none if the scene doesn't fit there.
+fn score_with(ride: Ride, position: Int, scene: Scene, ending: Ending) -> Int? {
+  require 0 <= position <= ride.scenes.size
+  spec row = with_scene(ride.scenes, position, scene)
+  claim (result is not none) == makes_sense(row)
+  claim if result is some(count) { count == facts_true(row, ending) }
+
+  var trial = ride
+  trial.insert(position, scene) catch _ { return none }
+  score(trial, ending)
+}
+
+// The rule, as the claims state it. The code above calls none of these.
+
+// No move that fits is worth more, and any that's worth as much has a higher place, or the same
+// place and a later card. A pass is right only if every move that fits would lose ground.
+pub spec fn is_best_choice(row: [Scene], secrets: Secrets, choice: Move?) -> Bool {
+  as_it_stands = facts_true(row, secrets.ending)
+  best = choice else return every position in 0..row.size + 1 {
+    every card in 0..secrets.hand.size {
+      not fits(row, secrets, card, position) or worth(row, secrets, card, position) < as_it_stands
+    }
+  }
+
+  most = worth(row, secrets, best.card, best.position)
+  fits(row, secrets, best.card, best.position)
+    and most >= as_it_stands
+    and every position in 0..row.size + 1 {
+      every card in 0..secrets.hand.size {
+        not fits(row, secrets, card, position)
+          or worth(row, secrets, card, position) < most
+          or (worth(row, secrets, card, position) == most
+            and (position > best.position or (position == best.position and card >= best.card)))
+      }
+    }
+}
+
+// The same, of just the moves that come before `next_card` at `place`.
+spec fn leads(
+  row: [Scene],
+  secrets: Secrets,
+  choice: Move?,
+  most: Int,
+  place: Int,
+  next_card: Int,
+) -> Bool {
+  as_it_stands = facts_true(row, secrets.ending)
+  (if choice is some(best) {
+    fits(row, secrets, best.card, best.position)
+      and most == worth(row, secrets, best.card, best.position)
+      and most >= as_it_stands
+      and (best.position < place or (best.position == place and best.card < next_card))
+  } else {
+    most == as_it_stands - 1
+  })
+    and every position in 0..row.size + 1 {
+      every card in 0..secrets.hand.size {
+        position > place
+          or (position == place and card >= next_card)
+          or not fits(row, secrets, card, position)
+          or worth(row, secrets, card, position) < most
+          or (worth(row, secrets, card, position) == most
+            and (choice is not some(best)
+              or position > best.position
+              or (position == best.position and card >= best.card)))
+      }
+    }
+}
+
+spec fn fits(row: [Scene], secrets: Secrets, card: Int, position: Int) -> Bool {
+  0 <= card < secrets.hand.size
+    and 0 <= position <= row.size
+    and makes_sense(with_scene(row, position, secrets.hand[card]))
+}
+
+spec fn worth(row: [Scene], secrets: Secrets, card: Int, position: Int) -> Int {
+  scene = secrets.hand.get(card) else return 0
+  facts_true(with_scene(row, position, scene), secrets.ending)
+}
+
+spec fn facts_true(row: [Scene], ending: Ending) -> Int {
+  ending.facts.count(fact => is_true_before(row, 2 * row.size, fact))
+}
