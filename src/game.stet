@@ -197,6 +197,13 @@ pub spec fn with_scene(row: [Scene], position: Int, scene: Scene) -> [Scene] {
   if 0 <= position <= row.size { row[..position] + [scene] + row[position..] } else { row }
 }
 
+// The game as it would be if the player whose turn it is made this move. Only claims call this.
+pub fn Game.after_play(self, card: Int, position: Int) -> Game? {
+  var game = self
+  game.play(try @whose_turn(), card, position) catch _ { return none }
+  game
+}
+
 // What a player is told of a move that's against the rules.
 spec fn Game.foul_of(self, seat: Int, card: Int) -> Foul {
   turn = @whose_turn() else return :game_over

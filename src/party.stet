@@ -584,11 +584,6 @@ spec fn Party.may_skip(self, guest: GuestId, now: MonotonicTime) -> Bool {
   }
 }
 
-// The game as it would be if the player whose turn it is made this move.
-fn Party.after_play(self, move: Move) -> Game? {
-  var game = try @game
-  game.play(try game.whose_turn(), move.card, move.position) catch _ { return none }
-  game
-}
+fn Party.after_play(self, move: Move) -> Game? { (try @game).after_play(move.card, move.position) }
 
 spec fn Party.turns_taken(self) -> Int { @game?.turns_taken else 0 }

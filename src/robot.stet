@@ -1,8 +1,52 @@
-// How a computer player chooses its move.
+// The computer players: how one chooses its move, and how they take their turns.
 import ./command { Move }
 import ./endings { Ending }
-import ./game { Secrets, with_scene }
+import ./game { Game, Secrets, with_scene }
 import ./ride { Ride, Scene, is_true_before, makes_sense }
+import ./show
+
+// What the whole table sees of a robot's turn. Without an insertion, it passed.
+pub data Turn { name: Text, insertion: Insertion? }
+pub data Insertion { scene: Scene, position: Int }
+
+pub fn Turn.line(self) -> Text {
+  Insertion { scene, position } = @insertion else return show.passed(@name)
+  show.inserted(@name, scene, position)
+}
+
+// Moves for the players who have these names, until it's another's turn or the game is over.
+pub fn take_turns(edit game: Game, robots: [Text]) -> List<Turn> {
+  claim not (game.whose_turn() is some(seat) and robots.has(game.names[seat]))
+  claim led_to(old game, robots, result, game)
+  claim game.names == (old game).names
+  claim game.turns_taken == (old game).turns_taken + result.size
+
+  var turns = List<Turn>()
+  while game.whose_turn() is some(seat) and robots.has(game.names[seat]) {
+    invariant led_to(old game, robots, turns, game)
+
+    turns.push(take_turn(edit game, seat))
+  }
+
+  turns
+}
+
+fn take_turn(edit game: Game, seat: Int) -> Turn {
+  require game.whose_turn() == seat
+  claim is_fair_turn(old game, result, game)
+
+  name = game.names[seat]
+  move = choose(game.ride, game.secrets_of(seat)) else {
+    game.pass(seat) catch _ { panic("it's this seat's turn") }
+    return Turn { name, insertion: none }
+  }
+
+  game.play(seat, move.card, move.position) catch _ { panic("a robot chooses a move that fits") }
+  Turn {
+    name,
+    insertion: Insertion { scene: game.ride.scenes[move.position], position: move.position },
+  }
+}
 
 // Returns none to pass. It's given only what its own seat may know, so it can't cheat.
 pub fn choose(ride: Ride, secrets: Secrets) -> Move? uses nothing {
@@ -53,7 +97,33 @@ fn score_with(ride: Ride, position: Int, scene: Scene, ending: Ending) -> Int? {
   score(trial, ending)
 }
 
-// The rule, as the claims state it. The code above calls none of these.
+// The rules, as the claims state them. The code above calls none of these.
+
+// Nothing has happened since `start` but these turns, each of which was a robot's own.
+pub spec fn led_to(start: Game, robots: [Text], turns: [Turn], end: Game) -> Bool {
+  last = turns.last() else return identical(end, start)
+  robots.has(last.name) and any earlier: Game {
+    led_to(start, robots, turns[..turns.size - 1], earlier) and is_fair_turn(earlier, last, end)
+  }
+}
+
+// The player whose turn it was made the best choice for their own hand and ending. It had the
+// effect that it has for a person, and `turn` reports it truly.
+spec fn is_fair_turn(before: Game, turn: Turn, after: Game) -> Bool {
+  seat = before.whose_turn() else return false
+  secrets = before.secrets_of(seat)
+  turn.name == before.names[seat]
+    and if turn.insertion is some(insertion) {
+      any move: Move {
+        is_best_choice(before.ride.scenes, secrets, move)
+          and move.position == insertion.position
+          and secrets.hand.get(move.card) == insertion.scene
+          and identical(before.after_play(move.card, move.position), some(after))
+      }
+    } else {
+      is_best_choice(before.ride.scenes, secrets, none) and after.follows_pass(before)
+    }
+}
 
 // No move that fits is worth more, and any that's worth as much has a higher place, or the same
 // place and a later card. A pass is right only if every move that fits would lose ground.

@@ -1,4 +1,6 @@
+import random
 import ./deck
+import ./dice { Dice }
 import ./endings
 
 fn card(title: Str) -> Scene {
@@ -45,4 +47,55 @@ test "a robot with nothing to lose plays any card that fits, and passes if none 
     == "The Fire Drill as scene 1"
   expect choice([], "Frogs' Legs for Supper", ["The Stray Goat", "The Cannonball"]) == "pass"
   expect choice([], "Frogs' Legs for Supper", []) == "pass"
+}
+
+// The rule in the ticket's words, by way of what `try` would show a person in that seat.
+fn plain_choice(game: Game, seat: Int) -> Move? {
+  wishes = game.secrets_of(seat).ending.facts
+  var moves = List<(Int, Int, Int)>()
+  for card in 0..game.secrets_of(seat).hand.size {
+    for position in 0..=game.ride.scenes.size {
+      castle = (game.preview(seat, card, position) catch _ { continue }).castle_at_end()
+      moves.push((-wishes.count(fact => castle.facts.has(fact)), position, card))
+    }
+  }
+
+  (lost, position, card) = try moves.sorted().first()
+  if -lost < wishes.count(fact => game.ride.castle_at_end().facts.has(fact)) { return none }
+  Move { card, position }
+}
+
+type Players = Int where 3 <= it <= 6
+
+// Any of the seats may be robots, even all of them. The others always pass.
+test "robots take all their own turns as the rule says, and nobody else's" (
+  players: Players,
+  seed: u32,
+) {
+  var rng = random.new(seed)
+  names = List.filled_by(players, seat => "player{seat}")
+  robots = names.filter(_ => rng.below(4) > 0)
+  var game = Game.deal(names, rng.sample(deck.scenes, 42), rng.sample(endings.all, players))
+  while not game.is_over() {
+    var model = copy game, expected = List<Text>()
+    with Random = Dice { rng: random.stream(seed, game.turns_taken) } {
+      while model.whose_turn() is some(seat) and robots.has(names[seat]) {
+        if plain_choice(model, seat) is some(Move { card, position }) {
+          title = model.secrets_of(seat).hand[card].title
+          expected.push("\n{names[seat]} inserts {title} as scene {position + 1}.")
+          model.play(seat, card, position)
+        } else {
+          expected.push("\n{names[seat]} passes, and takes a new hand.")
+          model.pass(seat)
+        }
+      }
+    }
+
+    turns = with Random = Dice { rng: random.stream(seed, game.turns_taken) } {
+      take_turns(edit game, robots)
+    }
+
+    expect turns.map(turn => turn.line()) == expected and game == model
+    if game.whose_turn() is some(seat) { game.pass(seat) }
+  }
 }
