@@ -20,6 +20,7 @@ pub type Command =
   | join(table_name: Name, name: Name)
   | rejoin(table_name: Name, key: Text)
   | leave
+  | robot
   | act(Action)
 
 // What a player can do at a table.
@@ -31,6 +32,7 @@ pub data Move { card: Int, position: Int }
 pub const help: Text = """
   Commands:
     join TABLE NAME   sit at a table, which is set up if it's new
+    robot             seat a computer player at your table
     start             deal a game, once 3 to 6 players are at the table
     ride              show the ride so far
     hand              show your cards and your secret ending
@@ -72,6 +74,7 @@ pub fn parse(line: [u8]) -> Command fails Refused {
     ("rules", []) => :rules
     ("quit", []) => :quit
     ("leave", []) => :leave
+    ("robot", []) => :robot
     ("start", []) => :act(:start)
     ("ride", []) => :act(:ride)
     ("hand", []) => :act(:hand)

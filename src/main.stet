@@ -10,9 +10,16 @@ import ./park { Shared }
 import ./party { Party }
 import ./talk
 
-// secrecy.stet has a proof for each of these four. Any other way to reach a player, or to read a
+// secrecy.stet has a proof for each of these. Any other way to reach a player, or to read a
 // player's secrets, needs one too. The stories that the park keeps have theirs.
-claim never uses Party.tell except [Party.join, Party.rejoin, Party.leave, Party.act]
+claim never uses Party.tell except [
+  Party.join,
+  Party.rejoin,
+  Party.leave,
+  Party.seat_robot,
+  Party.act,
+]
+
 claim never uses Game.secrets_of except [Party.rejoin, Party.act]
 
 data Options is cli.Cli {

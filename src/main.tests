@@ -82,12 +82,16 @@ test "of seven who join at once, six get a seat" with scenarios {
   })
 }
 
+fn too_few(seated: Str) -> Text {
+  hint = "Type robot to add a computer player."
+  "Refused: A game needs 3 to 6 players. At table castle: {seated}. {hint}\n"
+}
+
 test "a game needs three players, and closes the table to others" with scenarios {
   with_server(() => {
     _ = join("Ann")
     _ = join("Bob")
-    expect send("Bob", "start")
-      == "Refused: A game needs 3 to 6 players. At table castle: Ann, Bob.\n"
+    expect send("Bob", "start") == too_few("Ann, Bob")
     expect send("Bob", "hand") == "Refused: No game is being played. Type start to deal one.\n"
     expect join("Cy").ends_with("Type start when everyone is here.\n")
     expect send("Cy", "start").contains("Cy deals.")
@@ -434,6 +438,122 @@ test "a table is free as soon as everyone has left its game for good" with scena
   with_server(() => {
     for player in start_game() { _ = send(player, "leave") }
     expect join("Di").contains("At table castle: Di.\n")
+  })
+}
+
+const may_start = "Type start when everyone is here.\n"
+
+test "a robot takes the first free name, and sits down as a person does" with scenarios {
+  with_server(() => {
+    expect send("Ann", "robot").ends_with("Refused: You aren't at a table. Type join TABLE NAME.\n")
+    _ = join("Ann")
+    expect send("Ann", "start") == too_few("Ann")
+    _ = join("cog")
+    _ = receive("Ann")
+    news = "Dynamo (robot) sits down. At table castle: Ann, cog, Dynamo (robot).\n{may_start}"
+    expect send("Ann", "robot") == news and receive("cog") == news
+
+    for name in ["Gizmo", "Ratchet", "Sprocket"] {
+      expect send("Ann", "robot").starts_with("{name} (robot) sits down.")
+    }
+
+    expect send("Ann", "robot") == "Refused: That table is full.\n"
+    expect not send("Ann", "start").contains("(robot)")
+    expect send("Ann", "robot") == "Refused: That table is in the middle of a game.\n"
+  })
+}
+
+test "robots keep no table open" with scenarios {
+  with_server(() => {
+    _ = join("Ann")
+    expect send("Ann", "robot") == "Cog (robot) sits down. At table castle: Ann, Cog (robot).\n"
+    _ = send("Ann", "robot")
+    is_playing = each(false, true)
+    if is_playing { _ = send("Ann", "start") }
+    _ = send("Ann", if is_playing { "leave" } else { each("leave", "quit") })
+    expect join("Di").contains("Di sits down. At table castle: Di.\n")
+  })
+}
+
+// Sets up the table and deals, again and again until the order of play is this one. Returns each
+// person's rejoin line, and what Ann read of the deal.
+fn deal_in_order(people: [Str], order: Str) -> (List<Text>, Text) {
+  for _ in 0..200 {
+    rejoins = people.map(person => rejoin_line(join(person)))
+    for _ in people.size..3 { _ = send("Ann", "robot") }
+    _ = receive("Ann")
+    deal = send("Ann", "start")
+    for person in people { _ = receive(person) }
+    if deal.contains("The order of play is {order}.") { return (rejoins, deal) }
+    for person in people { _ = send(person, "leave") }
+  }
+
+  panic("the order was never {order}")
+}
+
+// The reply has to begin with one move for each of these players. Returns what follows those.
+fn after_moves(reply: Str, movers: [Str]) -> Text {
+  var rest: Text = reply
+  for name in movers {
+    (line, after) = rest.trim_prefix("\n").cut('\n')
+    expect line == "{name} passes, and takes a new hand." or line.starts_with("{name} inserts ")
+    rest = after else panic("something follows {line}")
+  }
+
+  rest
+}
+
+// What a person is shown when their turn comes.
+fn prompt(player: Str) -> Text { "\n{send(player, "ride")}\n{send(player, "hand")}" }
+
+test "one person plays a whole game with two robots, and then another" with scenarios {
+  with_server(() => {
+    (rejoins, deal) = deal_in_order(["Ann"], "Cog, Ann, Dynamo")
+    moves = deal.trim_prefix("\nAnn deals. The order of play is Cog, Ann, Dynamo.\n")
+    expect after_moves(moves, ["Cog"]) == prompt("Ann")
+    expect deal.contains("Round 1 of 4: Ann to play.")
+
+    shown = after_moves(send("Ann", "pass"), ["Ann", "Dynamo", "Cog"])
+    expect shown == prompt("Ann") and shown.contains("Round 2 of 4: Ann to play.")
+
+    close("Ann")
+    wait(10m)
+    expect join("Di").ends_with("Refused: That table is in the middle of a game.\n")
+    connect("Ann")
+    expect send("Ann", rejoins[0]) == "Ann is back.\n{shown}"
+
+    for _ in 0..2 {
+      expect after_moves(take_turn("Ann"), ["Ann", "Dynamo", "Cog"]) == prompt("Ann")
+    }
+
+    story = after_moves(take_turn("Ann"), ["Ann", "Dynamo"])
+    expect story == "\n{send("Ann", "ride")}\nType start to play again.\n"
+    for name in ["Cog", "Ann", "Dynamo"] { expect story.count("\n{name} wanted ") == 1 }
+
+    order = between(send("Ann", "start"), "The order of play is ", ".")
+    expect order.split_text(", ").list().sorted() == ["Ann", "Cog", "Dynamo"]
+  })
+}
+
+test "a robot never skips someone who's cut off" with scenarios {
+  with_server(() => {
+    _ = deal_in_order(["Ann", "Bea"], "Ann, Cog, Bea")
+    close("Bea")
+    wait(1s)
+    _ = receive("Ann")
+    shown = after_moves(send("Ann", "pass"), ["Ann", "Cog"])
+    expect shown == "\n{send("Ann", "ride")}Bea isn't here. Type skip to move on.\n"
+    wait(1h)
+    expect send("Ann", "skip") == "\nAnn skips Bea's turn.\n{prompt("Ann")}"
+  })
+}
+
+test "a robot moves after a skip" with scenarios {
+  with_server(() => {
+    _ = deal_in_order(["Ann", "Cy"], "Cy, Cog, Ann")
+    wait(2m)
+    reply = send("Ann", "skip").trim_prefix("\nAnn skips Cy's turn.\n")
+    expect after_moves(reply, ["Cog"]) == prompt("Ann")
   })
 }
 

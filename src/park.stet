@@ -9,7 +9,7 @@ import ./party { Party, no_such_seat }
 
 pub const max_outbox_size = 64 << 10  // A guest who falls further behind than this is disconnected.
 const max_deserted = 5000  // Every other table has a guest, so the listener limits those.
-const holding_time = 30m  // How long a game keeps its table's name with all of its players cut off.
+const holding_time = 30m  // How long a game keeps its table's name with all of its people cut off.
 const mail_arrived = tasks.Notify.new()
 
 // What a guest has yet to be sent. If `is_last` is set, the connection ends after that.
@@ -129,6 +129,12 @@ pub fn Park.leave(edit self, edit tx: Tx, guest: GuestId) {
   @tell(edit tx, guest, "You leave table {table_name}.")
 }
 
+pub fn Park.seat_robot(edit self, edit tx: Tx, guest: GuestId) {
+  var mail = List<Letter>()
+  @parties.at_to_edit(@table_of(guest)).seat_robot(edit mail, Clock.monotonic())
+  @deliver(edit tx, mail)
+}
+
 pub fn Park.act(edit self, edit tx: Tx, guest: GuestId, action: Action) {
   table_name = @table_of(guest)
   now = Clock.monotonic()
@@ -164,7 +170,7 @@ fn Park.unseat(edit self, edit tx: Tx, guest: GuestId, is_for_good: Bool) {
   @deliver(edit tx, mail)
 }
 
-// Keeps a game whose players are all cut off. It may replace the one that was deserted first.
+// Keeps a game whose people are all cut off. It may replace the one that was deserted first.
 fn Park.hold_table(edit self, table_name: Str) {
   if @deserted_since.size() >= max_deserted {
     oldest = @deserted_since.keys().min_by(each => @deserted_since.at(each))

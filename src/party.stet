@@ -10,6 +10,7 @@ import ./endings
 import ./game { Foul, Game, max_players, min_players, shuffled }
 import ./mail { GuestId, Letter, Refused, inbox }
 import ./ride { Break }
+import ./robot
 import ./show
 import ./story
 
@@ -21,19 +22,27 @@ const join_limit = BucketLimit { n: 10, per: 1m, burst: 30 }
 const rejoin_limit = BucketLimit { n: 10, per: 1m, burst: 5 }
 
 // During a game, a seat outlasts its guest. It's `away` if the connection was lost, and then the
-// key brings its player back. It's `gone` if the player gave it up.
-type Presence = here(GuestId) | away | gone
+// key brings its player back. It's `gone` if the player gave it up. A robot has no guest, and
+// its key is empty and opens nothing.
+type Presence = here(GuestId) | away | gone | robot
 
 data Member { name: Name, key: Text, presence: Presence, rejoins: Bucket }
 
-fn Member.answers_to(self, key: Str) -> Bool {
-  @presence is not :gone and sha256.constant_time_eq(@key, key)
+fn Member.is_person(self) -> Bool { @presence is :here(_) | :away }
+
+fn Member.is_robot(self) -> Bool { @presence is :robot }
+
+fn Member.answers_to(self, key: Str) -> Bool { @is_person() and sha256.constant_time_eq(@key, key) }
+
+fn Member.label(self) -> Text {
+  if @is_robot() { "{@name} (robot)" } else { @name }
 }
 
 pub type Party {
   table_name: Name,
-  members: List<Member> = [],
+  members: List<Member> = [],  // in the order that they sat down
   game: Game? = none,
+  robot_turns: List<robot.Turn> = [],  // those that followed the last deal or person's move
   turn_began: MonotonicTime,
   joins: Bucket,
 }
@@ -47,15 +56,20 @@ pub type Party {
   claim every method except [act, start, play, pass, skip, announce_turn, running_game] {
     identical(@game, old @game) and @turn_began == old @turn_began
   }
+  // A game never waits for a robot. This one method only lends the game to the others.
+  claim every method except [running_game] {
+    (old self).waits_for_robot() or not @waits_for_robot()
+  }
 
 pub fn Party.new(take table_name: Name, now: MonotonicTime) -> Party {
   claim every name: Name { result.has_seat_for(name, now) }
+  claim not result.waits_for_robot()
 
   Party { table_name, turn_began: now, joins: Bucket.full(join_limit, now) }
 }
 
-// Nobody is here, and nobody can come back.
-pub fn Party.is_abandoned(self) -> Bool { @members.all(member => member.presence is :gone) }
+// Nobody is here, and nobody can come back. Robots don't count.
+pub fn Party.is_abandoned(self) -> Bool { not @members.any(member => member.is_person()) }
 
 pub fn Party.has_guests(self) -> Bool { @members.any(member => member.presence is :here(_)) }
 
@@ -82,7 +96,7 @@ pub fn Party.keys_in_play(self) -> List<Text> {
   }
 
   if not @is_playing() { return [] }
-  @members.filter(member => member.presence is not :gone).map(member => member.key)
+  @members.filter(member => member.is_person()).map(member => member.key)
 }
 
 // The story and verdicts as the table read them, from the end of a game until the next deal.
@@ -119,27 +133,70 @@ pub fn Party.join(
     }
   }
 
-  if @is_playing() {
-    fail Refused { why: "That table is in the middle of a game." }
-  }
-
-  if @members.size >= max_players { fail Refused { why: "That table is full." } }
-  if @members.any(member => member.name.equals_no_case_ascii(name)) {
+  @check_between_games()
+  if @members.size >= max_players { fail table_is_full() }
+  if @has_member_called(name) {
     fail Refused { why: "Someone at that table is already called {name}." }
   }
 
   @joins = after_arrival(@joins, join_limit, now)
-  key = codec.hex(Random.bytes(16))
-  @members.push(Member {
-    name,
-    key,
-    presence: :here(guest),
-    rejoins: Bucket.full(rejoin_limit, now),
-  })
+  @sit_down(edit mail, name, codec.hex(Random.bytes(16)), :here(guest), now)
+}
 
-  @tell_all(edit mail, "{name} sits down. {@roll_call()}")
-  @tell(edit mail, name, "If you're cut off during a game, connect again and type:")
-  @tell(edit mail, name, "  rejoin {@table_name} {key}")
+pub fn Party.seat_robot(edit self, edit mail: List<Letter>, now: MonotonicTime) {
+  claim succeeds
+    == (not (old self).is_playing()
+      and (old @members).size < 6
+      and (old @joins).remaining(join_limit, now) > 0)
+  claim if fails { identical(self, old self) and mail == old mail }
+
+  // Everyone keeps their seat, and the robot's name is like nobody else's.
+  claim if succeeds {
+    @members.last() is some(added)
+      and @members == old @members + [added]
+      and added.presence is :robot
+      and every member in old @members { not member.name.equals_no_case_ascii(added.name) }
+  }
+
+  @check_between_games()
+  if @members.size >= max_players { fail table_is_full() }
+  name = robot.names.first_where(each => not @has_member_called(each))
+    else panic("there are as many names as seats")
+  @joins = after_arrival(@joins, join_limit, now)
+  @sit_down(edit mail, name, "", :robot, now)
+}
+
+fn Party.check_between_games(self) {
+  if @is_playing() {
+    fail Refused { why: "That table is in the middle of a game." }
+  }
+}
+
+fn table_is_full() -> Refused { Refused { why: "That table is full." } }
+
+fn Party.has_member_called(self, name: Str) -> Bool {
+  @members.any(member => member.name.equals_no_case_ascii(name))
+}
+
+fn Party.sit_down(
+  edit self,
+  edit mail: List<Letter>,
+  name: Name,
+  key: Text,
+  presence: Presence,
+  now: MonotonicTime,
+) {
+  proved require not @is_playing() and @members.size < max_players and not @has_member_called(name)
+  proved require presence is not :here(guest) or not @has_guest(guest)
+
+  member = Member { name, key, presence, rejoins: Bucket.full(rejoin_limit, now) }
+  @members.push(member)
+  @tell_all(edit mail, "{member.label()} sits down. {@roll_call()}")
+  if member.is_person() {
+    @tell(edit mail, name, "If you're cut off during a game, connect again and type:")
+    @tell(edit mail, name, "  rejoin {@table_name} {key}")
+  }
+
   if @members.size >= min_players { @tell_all(edit mail, "Type start when everyone is here.") }
 }
 
@@ -158,7 +215,7 @@ pub fn Party.rejoin(
   claim if succeeds {
     any at, member in old @members {
       member.key == key
-        and member.presence is not :gone
+        and member.presence is :here(_) | :away
         and @members == (old @members).with_item_at(at, Member {
           ..member,
           presence: :here(guest),
@@ -268,19 +325,23 @@ pub fn Party.act(
     succeeds == (before.is_turn_of(guest) and before.after_play(move) is not none)
   }
 
-  // A move is made for the seat whose turn it is.
-  claim if succeeds and action is :play(move) { identical(@game, before.after_play(move)) }
+  // A move is made for the seat whose turn it is, and then only robots move.
+  claim if succeeds and action is :play(move) {
+    before.after_play(move) is some(moved) and @has_let_robots_play(moved)
+  }
+
   claim if succeeds and action is :pass | :skip {
-    @game is some(game) and before.game is some(was) and game.follows_pass(was)
+    before.game is some(was)
+      and any moved: Game { moved.follows_pass(was) and @has_let_robots_play(moved) }
   }
 
   claim if succeeds and action is :play(_) | :pass | :skip {
-    @turns_taken() == before.turns_taken() + 1
+    @turns_taken() == before.turns_taken() + 1 + @robot_turns.size
   }
 
   // A step toward the proofs in secrecy.stet.
   claim if succeeds and changes_turn {
-    @has_announced(old mail, mail, @headline(before, guest, action))
+    @has_announced(old mail, mail, @headline(before, guest, action), is_deal: action is :start)
   }
 
   name = @members[@position_of(guest)].name
@@ -313,11 +374,14 @@ table explain(foul: Foul) -> Str {
 fn Party.start(edit self, edit mail: List<Letter>, dealer: Str, now: MonotonicTime) {
   claim if succeeds { @has_kept_seats(old @members) }
   claim if succeeds {
-    @game is some(game) and @has_announced(old mail, mail, show.dealt(dealer, game.names))
+    @game is some(game)
+      and @has_announced(old mail, mail, show.dealt(dealer, game.names), is_deal: true)
   }
 
   claim if succeeds {
-    @game is some(game) and game.turns_taken == 0 and game.ride.scenes.is_empty()
+    any dealt: Game {
+      dealt.turns_taken == 0 and dealt.ride.scenes.is_empty() and @has_let_robots_play(dealt)
+    }
   }
 
   claim succeeds == (not (old self).is_playing() and (old @members).size >= 3)
@@ -325,14 +389,17 @@ fn Party.start(edit self, edit mail: List<Letter>, dealer: Str, now: MonotonicTi
 
   if @is_playing() { fail Refused { why: "The game has already started." } }
   if @members.size < min_players {
-    fail Refused { why: "A game needs {min_players} to {max_players} players. {@roll_call()}" }
+    hint = "Type robot to add a computer player."
+    fail Refused {
+      why: "A game needs {min_players} to {max_players} players. {@roll_call()} {hint}",
+    }
   }
 
   names: List<Text> = shuffled(@members.map(member => member.name))
   game = Game.deal(names, shuffled(deck.scenes), shuffled(endings.all))
   @game = game
   @tell_all(edit mail, show.dealt(dealer, game.names))
-  @announce_turn(edit mail, now)
+  @announce_turn(edit mail, now, is_deal: true)
 }
 
 fn Party.preview(self, name: Str, move: Move) -> Text {
@@ -345,12 +412,7 @@ fn Party.preview(self, name: Str, move: Move) -> Text {
 fn Party.play(edit self, edit mail: List<Letter>, name: Str, move: Move, now: MonotonicTime) {
   claim if succeeds { @has_kept_seats(old @members) }
   claim if succeeds {
-    @game is some(game)
-      and @has_announced(
-        old mail,
-        mail,
-        show.inserted(name, game.ride.scenes[move.position], move.position),
-      )
+    @has_announced(old mail, mail, @insertion_line(name, move.position), is_deal: false)
   }
 
   seat = @seat_of(name)
@@ -362,7 +424,9 @@ fn Party.play(edit self, edit mail: List<Letter>, name: Str, move: Move, now: Mo
 
 fn Party.pass(edit self, edit mail: List<Letter>, name: Str, now: MonotonicTime) {
   claim if succeeds { @has_kept_seats(old @members) }
-  claim if succeeds { @has_announced(old mail, mail, show.passed(name)) }
+  claim if succeeds {
+    @has_announced(old mail, mail, show.passed(name), is_deal: false)
+  }
 
   seat = @seat_of(name)
   @running_game().pass(seat)
@@ -375,7 +439,7 @@ fn Party.skip(edit self, edit mail: List<Letter>, name: Str, now: MonotonicTime)
   claim if succeeds {
     old @game is some(game)
       and game.whose_turn() is some(seat)
-      and @has_announced(old mail, mail, show.skipped(name, game.names[seat]))
+      and @has_announced(old mail, mail, show.skipped(name, game.names[seat]), is_deal: false)
   }
 
   seat = @running_game().whose_turn() else panic("a running game has a turn")
@@ -394,32 +458,46 @@ fn Party.skip(edit self, edit mail: List<Letter>, name: Str, now: MonotonicTime)
   @announce_turn(edit mail, now)
 }
 
-// Prompts the next player, or runs the ride if that was the last turn.
-fn Party.announce_turn(edit self, edit mail: List<Letter>, now: MonotonicTime) {
-  claim identical(@game, old @game)
+// Moves for the robots, and then prompts the next person, or runs the ride if the game is over.
+fn Party.announce_turn(
+  edit self,
+  edit mail: List<Letter>,
+  now: MonotonicTime,
+  is_deal: Bool = false,
+) {
+  claim old @game is some(moved) and @has_let_robots_play(moved)
+  claim @game is some(game)
+    and old @game is some(moved)
+    and game.turns_taken == moved.turns_taken + @robot_turns.size
+    and robot.row_before(game.ride.scenes, @robot_turns) == moved.ride.scenes
+  claim not @waits_for_robot()
   claim if @is_playing() { @turn_began == now }
   claim @has_kept_seats(old @members)
   claim every guest: GuestId { @has_guest(guest) == (old self).has_guest(guest) }
-  claim @turn_news() returns _ and mail == old mail + @turn_news()
+  claim @turn_news(is_deal) returns _ and mail == old mail + @turn_news(is_deal)
 
+  robots = @robot_names()
+  edit game = @game else panic("a game was dealt")
+  @robot_turns = robot.take_turns(edit game, robots)
   if @is_playing() {
     @turn_began = now
   } else {
-    @members.retain(member => member.presence is :here(_))
+    @members.retain(member => member.presence is :here(_) | :robot)
   }
 
-  mail.append(@turn_news())
+  mail.append(@turn_news(is_deal))
 }
 
-fn Party.turn_news(self) -> List<Letter> {
+fn Party.turn_news(self, is_deal: Bool) -> List<Letter> {
   game = @game else panic("a game was dealt")
   var mail = List<Letter>()
+  if not @robot_turns.is_empty() { @tell_all(edit mail, robot.lines(@robot_turns)) }
   @tell_all(edit mail, "\n{overview(game)}")
   if game.whose_turn() is some(seat) {
     name = game.names[seat]
     if not @is_here(name) { @tell_all(edit mail, show.may_skip(name)) }
     @tell(edit mail, name, "\n{private_view(game, seat)}")
-    if game.turns_taken == 0 { mail.append(@first_hands(game)) }
+    if is_deal { mail.append(@first_hands(game)) }
   } else {
     @tell_all(edit mail, "\nType start to play again.")
   }
@@ -427,13 +505,14 @@ fn Party.turn_news(self) -> List<Letter> {
   mail
 }
 
-// The first player's cards come with the turn, so this is for the others.
+// The first person's cards come with the turn, and only robots sit before them, so this is for
+// those who sit after.
 fn Party.first_hands(self, game: Game) -> List<Letter> {
   proved require game.names.all_distinct(name => name)
   claim @has_sent_hands(result, game, game.names.size)
 
   var mail = List<Letter>()
-  for seat in 1..game.names.size {
+  for seat in game.turns_taken + 1..game.names.size {
     @tell(edit mail, game.names[seat], "\n{private_view(game, seat)}")
   }
 
@@ -492,11 +571,19 @@ fn Party.is_here(self, name: Str) -> Bool {
 
 // The players who are away or have left, in the order of play.
 fn Party.missing_from(self, game: Game) -> List<Text> {
-  game.names.filter(name => not @is_here(name))
+  game.names.filter(name => @is_missing(name))
+}
+
+fn Party.is_missing(self, name: Str) -> Bool {
+  @members.any(member => member.name == name and member.presence is :away | :gone)
+}
+
+fn Party.robot_names(self) -> List<Text> {
+  @members.filter(member => member.is_robot()).map(member => member.name)
 }
 
 fn Party.roll_call(self) -> Text {
-  "At table {@table_name}: {@members.map(member => member.name).join(", ")}."
+  "At table {@table_name}: {@members.map(member => member.label()).join(", ")}."
 }
 
 fn Party.tell(self, edit mail: List<Letter>, name: Str, text: Str) {
@@ -553,15 +640,15 @@ pub spec fn Party.gives_seat_back(self, key: Str, now: MonotonicTime) -> Bool {
   @seat_with_key(key) is some(at) and @members[at].rejoins.remaining(rejoin_limit, now) > 0
 }
 
-// No key has changed, nor who is here. Only the end of a game takes seats, and only from the
-// absent.
+// No key has changed, nor who is here. Only the end of a game takes seats, and only from absent
+// people.
 spec fn Party.has_kept_seats(self, before: [Member]) -> Bool {
   if @is_playing() { return @members == before }
-  @members == before.filter(member => member.presence is :here(_))
+  @members == before.filter(member => member.presence is :here(_) | :robot)
 }
 
 spec fn Party.seat_with_key(self, key: Str) -> Int? {
-  @members.find_where(member => member.key == key and member.presence is not :gone)
+  @members.find_where(member => member.key == key and member.presence is :here(_) | :away)
 }
 
 spec fn Party.is_seated_as(self, guest: GuestId, name: Str) -> Bool {
@@ -576,11 +663,20 @@ spec fn Party.is_waiting_for(self, member: Member) -> Bool {
   @game is some(game) and game.whose_turn() is some(seat) and game.names[seat] == member.name
 }
 
+spec fn Party.waits_for_robot(self) -> Bool {
+  any member in @members { @is_waiting_for(member) and member.presence is :robot }
+}
+
+// The game is what the robots' turns made of `moved`.
+spec fn Party.has_let_robots_play(self, moved: Game) -> Bool {
+  @game is some(game) and robot.led_to(moved, @robot_names(), @robot_turns, game)
+}
+
 spec fn Party.may_skip(self, guest: GuestId, now: MonotonicTime) -> Bool {
   any slow in @members {
     @is_waiting_for(slow)
       and slow.presence != :here(guest)
-      and (slow.presence is :away | :gone or now - @turn_began >= 2m)
+      and (slow.presence is not :here(_) or now - @turn_began >= 2m)
   }
 }
 

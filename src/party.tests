@@ -454,3 +454,38 @@ test "at the deal, each player is sent the order, the ride and their own cards" 
     ]
   }
 }
+
+type Robots = Int where 0 <= it < max_players
+
+// Guest 0 is always a person.
+fn mixed_party(players: Players, robots: Robots) -> Party {
+  var party = seated_party(max(players - robots, 1)), mail = List<Letter>()
+  while party.members.size < players { party.seat_robot(edit mail, Clock.monotonic()) }
+  party
+}
+
+test "at a deal with robots, each person is sent their moves, one ride and one hand" (
+  players: Players,
+  robots: Robots,
+  seed: u32,
+) {
+  var party = mixed_party(players, robots)
+  mail = with Random = Dice { rng: random.new(seed) } { party.send(0, "start") }
+  order = party.running_game().names
+  first = order.find_where(name => name.starts_with("player")) else panic("a person plays")
+  for guest in 0..max(players - robots, 1) {
+    view =
+      "\n{read_by(party.send(guest, "ride"), guest)}\n\n{read_by(party.send(guest, "hand"), guest)}"
+    expect view.contains(": {order[first]} to play.")
+    news = read_by(mail, guest).strip_suffix(view) else panic("the ride and the hand come last")
+    expect news.lines().filter(line => line != "").map(line => line.cut(' ').0)
+      == ["player0"] + order[..first].map(name => name[..])
+  }
+}
+
+test "no key opens a robot's seat, or is kept for its story" {
+  var party = mixed_party(3, 2), mail = List<Letter>()
+  _ = party.send(0, "start")
+  expect party.keys_in_play() == [party.members[0].key]
+  expect party.rejoin(edit mail, 9, party.members[1].key, Clock.monotonic()) fails Refused { .. }
+}

@@ -1,15 +1,20 @@
 // The computer players: how one chooses its move, and how they take their turns.
-import ./command { Move }
+import ./command { Move, Name }
 import ./endings { Ending }
 import ./game { Game, Secrets, with_scene }
 import ./ride { Ride, Scene, is_true_before, makes_sense }
 import ./show
 
+// There's one for each seat, so some name is always free.
+pub const names: List<Name> = ["Cog", "Dynamo", "Gizmo", "Ratchet", "Sprocket", "Widget"]
+
 // What the whole table sees of a robot's turn. Without an insertion, it passed.
 pub data Turn { name: Text, insertion: Insertion? }
 pub data Insertion { scene: Scene, position: Int }
 
-pub fn Turn.line(self) -> Text {
+pub fn lines(turns: [Turn]) -> Text { turns.map(turn => turn.line()).join("\n") }
+
+fn Turn.line(self) -> Text {
   Insertion { scene, position } = @insertion else return show.passed(@name)
   show.inserted(@name, scene, position)
 }
@@ -20,10 +25,12 @@ pub fn take_turns(edit game: Game, robots: [Text]) -> List<Turn> {
   claim led_to(old game, robots, result, game)
   claim game.names == (old game).names
   claim game.turns_taken == (old game).turns_taken + result.size
+  claim row_before(game.ride.scenes, result) == (old game).ride.scenes
 
   var turns = List<Turn>()
   while game.whose_turn() is some(seat) and robots.has(game.names[seat]) {
     invariant led_to(old game, robots, turns, game)
+    invariant row_before(game.ride.scenes, turns) == (old game).ride.scenes
 
     turns.push(take_turn(edit game, seat))
   }
@@ -105,6 +112,17 @@ pub spec fn led_to(start: Game, robots: [Text], turns: [Turn], end: Game) -> Boo
   robots.has(last.name) and any earlier: Game {
     led_to(start, robots, turns[..turns.size - 1], earlier) and is_fair_turn(earlier, last, end)
   }
+}
+
+// The row without the scenes that these turns put in it.
+pub spec fn row_before(row: [Scene], turns: [Turn]) -> [Scene] {
+  last = turns.last() else return row
+  earlier = turns[..turns.size - 1]
+  if last.insertion is some(insertion) and 0 <= insertion.position < row.size {
+    return row_before(row.without(insertion.position), earlier)
+  }
+
+  row_before(row, earlier)
 }
 
 // The player whose turn it was made the best choice for their own hand and ending. It had the

@@ -73,19 +73,19 @@ test "robots take all their own turns as the rule says, and nobody else's" (
   seed: u32,
 ) {
   var rng = random.new(seed)
-  names = List.filled_by(players, seat => "player{seat}")
-  robots = names.filter(_ => rng.below(4) > 0)
-  var game = Game.deal(names, rng.sample(deck.scenes, 42), rng.sample(endings.all, players))
+  seated = List.filled_by(players, seat => "player{seat}")
+  robots = seated.filter(_ => rng.below(4) > 0)
+  var game = Game.deal(seated, rng.sample(deck.scenes, 42), rng.sample(endings.all, players))
   while not game.is_over() {
     var model = copy game, expected = List<Text>()
     with Random = Dice { rng: random.stream(seed, game.turns_taken) } {
-      while model.whose_turn() is some(seat) and robots.has(names[seat]) {
+      while model.whose_turn() is some(seat) and robots.has(seated[seat]) {
         if plain_choice(model, seat) is some(Move { card, position }) {
           title = model.secrets_of(seat).hand[card].title
-          expected.push("\n{names[seat]} inserts {title} as scene {position + 1}.")
+          expected.push("\n{seated[seat]} inserts {title} as scene {position + 1}.")
           model.play(seat, card, position)
         } else {
-          expected.push("\n{names[seat]} passes, and takes a new hand.")
+          expected.push("\n{seated[seat]} passes, and takes a new hand.")
           model.pass(seat)
         }
       }

@@ -11,6 +11,7 @@ spec fn Party.looks_like(self, other: Party, viewer: GuestId) -> Bool {
   @table_name == other.table_name
     and @turn_began == other.turn_began
     and @joins == other.joins
+    and @robot_turns == other.robot_turns
     and @members.size == other.members.size
     and (every at, member in @members {
       member.name == other.members[at].name
@@ -72,6 +73,14 @@ pub fn join_keeps_secrets(trial: Trial, name: Name) -> ProofOnly<Bool> fails not
   (first, second) =
     trial.run((edit party, edit mail) => party.join(edit mail, trial.sender, name, trial.now))
   prove if trial.looks_alike(first, second) { first.refusal == second.refusal }
+  proof views_agree(first.after, second.after, trial.viewer)
+  proof_only(trial.leaks_nothing(first, second))
+}
+
+pub fn robot_keeps_secrets(trial: Trial) -> ProofOnly<Bool> fails nothing {
+  claim result
+
+  (first, second) = trial.run((edit party, edit mail) => party.seat_robot(edit mail, trial.now))
   proof views_agree(first.after, second.after, trial.viewer)
   proof_only(trial.leaks_nothing(first, second))
 }
@@ -215,12 +224,18 @@ fn skip_keeps_secrets(trial: Trial) -> ProofOnly<Bool> fails nothing {
 // The rest are steps toward those proofs.
 
 // Everyone was sent the headline and then the news of the turn, and nothing else.
-spec fn Party.has_announced(self, old_mail: [Letter], mail: [Letter], headline: Text) -> Bool {
-  @turn_news() returns _ and every viewer: GuestId {
+spec fn Party.has_announced(
+  self,
+  old_mail: [Letter],
+  mail: [Letter],
+  headline: Text,
+  is_deal: Bool,
+) -> Bool {
+  @turn_news(is_deal) returns _ and every viewer: GuestId {
     inbox(mail, viewer)
       == inbox(old_mail, viewer)
         + (if @has_guest(viewer) { [headline] } else { [] })
-        + inbox(@turn_news(), viewer)
+        + inbox(@turn_news(is_deal), viewer)
   }
 }
 
@@ -230,11 +245,7 @@ spec fn Party.headline(self, before: Party, guest: GuestId, action: Action) -> T
   game = @game else return ""
   match action {
     :start => show.dealt(name, game.names)
-    :play(move) => if game.ride.scenes.get(move.position) is some(scene) {
-      show.inserted(name, scene, move.position)
-    } else {
-      ""
-    }
+    :play(move) => @insertion_line(name, move.position)
     :pass => show.passed(name)
     :skip => if before.game is some(was) and was.whose_turn() is some(seat) {
       show.skipped(name, was.names[seat])
@@ -245,24 +256,33 @@ spec fn Party.headline(self, before: Party, guest: GuestId, action: Action) -> T
   }
 }
 
+// The scene that a person played is found without looking at their hand.
+spec fn Party.insertion_line(self, name: Text, position: Int) -> Text {
+  game = @game else return ""
+  scene = robot.row_before(game.ride.scenes, @robot_turns).get(position) else return ""
+  show.inserted(name, scene, position)
+}
+
 spec fn Party.name_of(self, guest: GuestId) -> Text {
   at = @members.find_where(member => member.presence == :here(guest)) else return ""
   @members[at].name
 }
 
-// Those in seats 1 up to `end` were each sent their own hand, and nobody was sent anything else.
+// Those after the turn, up to `end`, were each sent their own hand, and nobody was sent anything
+// else.
 spec fn Party.has_sent_hands(self, mail: [Letter], game: Game, end: Int) -> Bool {
   every viewer: GuestId {
     (every seat, name in game.names {
-      if 1 <= seat < end and @is_seated_as(viewer, name) {
+      if game.turns_taken < seat < end and @is_seated_as(viewer, name) {
         private_view(game, seat) returns _
           and inbox(mail, viewer) == ["\n{private_view(game, seat)}"]
       } else {
         true
       }
     })
-      and (inbox(mail, viewer).is_empty()
-        or any seat, name in game.names { 1 <= seat < end and @is_seated_as(viewer, name) })
+      and (inbox(mail, viewer).is_empty() or any seat, name in game.names {
+        game.turns_taken < seat < end and @is_seated_as(viewer, name)
+      })
   }
 }
 
@@ -276,7 +296,7 @@ proof fn overviews_agree(ours: Game, theirs: Game) {
 
 proof fn views_agree(one: Party, other: Party, viewer: GuestId) {
   claim if one.looks_like(other, viewer) {
-    one.members.map(member => member.name) == other.members.map(member => member.name)
+    one.members.map(member => member.label()) == other.members.map(member => member.label())
       and one.has_guest(viewer) == other.has_guest(viewer)
       and every name: Text {
         one.is_here(name) == other.is_here(name)
@@ -304,15 +324,15 @@ proof fn catch_ups_agree(one: Party, other: Party, viewer: GuestId) {
 
   views_agree(one, other, viewer)
   if one.looks_like(other, viewer) and one.game is some(ours) and other.game is some(theirs) {
-    filter_same(ours.names, name => not one.is_here(name), name => not other.is_here(name))
+    filter_same(ours.names, name => one.is_missing(name), name => other.is_missing(name))
     prove one.missing_from(ours) == other.missing_from(theirs)
   }
 }
 
-proof fn news_agree(one: Party, other: Party, viewer: GuestId) {
+proof fn news_agree(one: Party, other: Party, viewer: GuestId, is_deal: Bool) {
   claim if one.looks_like(other, viewer)
-      and one.turn_news() returns first
-      and other.turn_news() returns second {
+      and one.turn_news(is_deal) returns first
+      and other.turn_news(is_deal) returns second {
     inbox(first, viewer) == inbox(second, viewer)
   }
 
@@ -342,12 +362,12 @@ proof fn announcements_agree(trial: Trial, first: Run, second: Run, action: Acti
   spec one_headline = first.after.headline(trial.one, trial.sender, action)
   spec other_headline = second.after.headline(trial.other, trial.sender, action)
   claim if trial.looks_alike(first, second)
-      and first.after.has_announced([], first.mail, one_headline)
-      and second.after.has_announced([], second.mail, other_headline) {
+      and first.after.has_announced([], first.mail, one_headline, is_deal: action is :start)
+      and second.after.has_announced([], second.mail, other_headline, is_deal: action is :start) {
     inbox(first.mail, trial.viewer) == inbox(second.mail, trial.viewer)
   }
 
-  news_agree(first.after, second.after, trial.viewer)
+  news_agree(first.after, second.after, trial.viewer, is_deal: action is :start)
   views_agree(first.after, second.after, trial.viewer)
   prove if trial.looks_alike(first, second) {
     trial.one.name_of(trial.sender) == trial.other.name_of(trial.sender)

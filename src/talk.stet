@@ -76,6 +76,7 @@ fn carry_out(edit state: Park, edit tx: Tx, guest: GuestId, request: Command) {
     :join(table_name, name) => state.join(edit tx, guest, table_name, name)
     :rejoin(table_name, key) => state.rejoin(edit tx, guest, table_name, key)
     :leave => state.leave(edit tx, guest)
+    :robot => state.seat_robot(edit tx, guest)
     :act(action) => state.act(edit tx, guest, action)
   }
 }
