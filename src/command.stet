@@ -21,6 +21,7 @@ pub type Command =
   | rejoin(table_name: Name, key: Text)
   | leave
   | robot
+  | dismiss(Name)
   | act(Action)
 
 // What a player can do at a table.
@@ -33,6 +34,7 @@ pub const help: Text = """
   Commands:
     join TABLE NAME   sit at a table, which is set up if it's new
     robot             seat a computer player at your table
+    dismiss NAME      send that robot away
     start             deal a game, once 3 to 6 players are at the table
     ride              show the ride so far
     hand              show your cards and your secret ending
@@ -86,6 +88,8 @@ pub fn parse(line: [u8]) -> Command fails Refused {
     ("join", _) => fail Refused { why: "Type join TABLE NAME, as in: join castle Ann" }
     ("rejoin", [table_name, key]) => :rejoin(parse_name(table_name.lower_ascii()), key)
     ("rejoin", _) => fail Refused { why: "Type rejoin TABLE KEY, with the key that join gave you." }
+    ("dismiss", [name]) => :dismiss(parse_name(name))
+    ("dismiss", _) => fail Refused { why: "Type dismiss NAME, as in: dismiss Cog" }
     else => fail Refused { why: "That isn't a command. Type help for the list." }
   }
 }
@@ -114,6 +118,10 @@ expect parse("join castle \u{1b}[2J") fails Refused { .. }
 expect parse("join castle") fails Refused { .. }
 expect parse("Rejoin Castle 0f") == :rejoin("castle", "0f")
 expect parse("rejoin castle") fails Refused { .. }
+expect parse("Robot") == :robot
+expect parse("Dismiss COG") == :dismiss("COG")
+expect parse("dismiss") fails Refused { .. }
+expect parse("dismiss \u{1b}[2J") fails Refused { .. }
 expect parse([0xff]) fails Refused { .. }
 expect parse("play B 12") == :act(:play(Move { card: 1, position: 11 }))
 expect parse("try e 1") == :act(:preview(Move { card: 4, position: 0 }))

@@ -17,6 +17,7 @@ claim never uses Party.tell except [
   Party.rejoin,
   Party.leave,
   Party.seat_robot,
+  Party.dismiss,
   Party.act,
 ]
 

@@ -463,6 +463,69 @@ test "a robot takes the first free name, and sits down as a person does" with sc
   })
 }
 
+test "only a robot can be dismissed, and only between games" with scenarios {
+  with_server(() => {
+    for player in ["Ann", "cog"] { _ = join(player) }
+    _ = send("Ann", "robot")
+    _ = receive("cog")
+    for name in ["cog", "Ann", "GIZMO"] {
+      expect send("Ann", "dismiss {name}") == "Refused: No robot at this table is called {name}.\n"
+    }
+
+    news = "Dynamo (robot) leaves. At table castle: Ann, cog.\n"
+    expect send("Ann", "dismiss DYNAMO") == news and receive("cog") == news
+
+    _ = send("Ann", "robot\nstart")
+    for name in ["Dynamo", "Gizmo"] {
+      expect send("Ann", "dismiss {name}") == "Refused: That table is in the middle of a game.\n"
+    }
+  })
+}
+
+test "a robot gives up its seat to a person, unless the join is refused" with scenarios {
+  with_server(() => {
+    _ = join("Ann")
+    expect send("Ann", "robot\n".repeat(5)).count("(robot) sits down.") == 5
+    expect send("Ann", "robot") == "Refused: That table is full.\n"
+    for name in ["gizmo", "Sprocket"] {
+      expect join(name).ends_with("Refused: Someone at that table is already called {name}.\n")
+    }
+
+    expect receive("Ann") == ""
+    seated = "At table castle: Ann, Cog (robot), Dynamo (robot), Gizmo (robot), Ratchet (robot)"
+    connect("Bea")
+    expect join("Bea").starts_with("Bea sits down. {seated}, Bea.\nIf you're cut off")
+    expect receive("Ann")
+      == "Sprocket (robot) leaves. {seated}.\nBea sits down. {seated}, Bea.\n{may_start}"
+
+    // The newest robot needn't be the last player, or have the last name.
+    _ = send("Ann", "dismiss Cog\nrobot")
+    for player in ["Cy", "Ed"] { _ = join(player) }
+    expect send("Ann", "")
+        .lines()
+        .filter(line => line.contains(" leaves."))
+        .map(line => line.cut(' ').0)
+      == ["Cog", "Ratchet"]
+
+    for player in ["Ann", "Bea", "Cy", "Ed"] { _ = send(player, "quit") }
+    expect join("Di").contains("Di sits down. At table castle: Di.\n")
+  })
+}
+
+test "of six who join at once, five get a seat, however many robots are asked for" with scenarios {
+  with_server(() => {
+    _ = join("Ann")
+    replies = simulate(only: [], () => tasks.map_index(7, i => {
+      if i == 6 { send("Ann", "robot\n".repeat(8)) } else { join("p{i}") }
+    }))
+
+    expect replies[..6].count(reply => reply.contains("rejoin castle")) == 5
+    expect replies[..6].count(reply => reply.ends_with("Refused: That table is full.\n")) == 1
+    order = between(send("Ann", "start"), "The order of play is ", ".").split_text(", ").list()
+    expect order.count(name => name.starts_with("p")) == 5 and order.has("Ann")
+  })
+}
+
 test "robots keep no table open" with scenarios {
   with_server(() => {
     _ = join("Ann")

@@ -135,6 +135,12 @@ pub fn Park.seat_robot(edit self, edit tx: Tx, guest: GuestId) {
   @deliver(edit tx, mail)
 }
 
+pub fn Park.dismiss(edit self, edit tx: Tx, guest: GuestId, name: Name) {
+  var mail = List<Letter>()
+  @parties.at_to_edit(@table_of(guest)).dismiss(edit mail, name)
+  @deliver(edit tx, mail)
+}
+
 pub fn Park.act(edit self, edit tx: Tx, guest: GuestId, action: Action) {
   table_name = @table_of(guest)
   now = Clock.monotonic()

@@ -117,12 +117,12 @@ pub fn Party.join(
   claim succeeds == (old self).has_seat_for(name, now)
   claim if fails { identical(self, old self) and mail == old mail }
 
-  // The new member's key is 16 fresh random bytes.
+  // The new member's key is 16 fresh random bytes. Nobody leaves but a robot at a table of six.
   claim if succeeds {
     any Random.bytes(size) returned drawn {
       size == 16
         and @members
-          == old @members + [
+          == with_room(old @members) + [
             Member {
               name,
               key: codec.hex(drawn),
@@ -134,12 +134,17 @@ pub fn Party.join(
   }
 
   @check_between_games()
-  if @members.size >= max_players { fail table_is_full() }
+  newest_robot = @members.find_last_where(member => member.is_robot())
+  if @members.size >= max_players and newest_robot is none { fail table_is_full() }
   if @has_member_called(name) {
     fail Refused { why: "Someone at that table is already called {name}." }
   }
 
   @joins = after_arrival(@joins, join_limit, now)
+  if @members.size >= max_players and newest_robot is some(position) {
+    @free_seat(edit mail, position)
+  }
+
   @sit_down(edit mail, name, codec.hex(Random.bytes(16)), :here(guest), now)
 }
 
@@ -164,6 +169,22 @@ pub fn Party.seat_robot(edit self, edit mail: List<Letter>, now: MonotonicTime) 
     else panic("there are as many names as seats")
   @joins = after_arrival(@joins, join_limit, now)
   @sit_down(edit mail, name, "", :robot, now)
+}
+
+pub fn Party.dismiss(edit self, edit mail: List<Letter>, name: Name) {
+  spec found = (old @members).find_where(
+    member => member.presence is :robot and member.name.equals_no_case_ascii(name)
+  )
+  claim succeeds == (not (old self).is_playing() and found is not none)
+  claim if fails { identical(self, old self) and mail == old mail }
+  claim if succeeds and found is some(at) { @members == (old @members).without(at) }
+  claim @joins == old @joins
+
+  @check_between_games()
+  position = @members.find_where(
+    member => member.is_robot() and member.name.equals_no_case_ascii(name)
+  ) else fail Refused { why: "No robot at this table is called {name}." }
+  @free_seat(edit mail, position)
 }
 
 fn Party.check_between_games(self) {
@@ -198,6 +219,13 @@ fn Party.sit_down(
   }
 
   if @members.size >= min_players { @tell_all(edit mail, "Type start when everyone is here.") }
+}
+
+fn Party.free_seat(edit self, edit mail: List<Letter>, position: Int) {
+  proved require not @is_playing()
+
+  member = @members.remove(position)
+  @tell_all(edit mail, "{member.label()} leaves. {@roll_call()}")
 }
 
 // Gives the guest the seat that has this key. The server may not have noticed yet that its old
@@ -292,8 +320,7 @@ pub fn Party.leave(edit self, edit mail: List<Letter>, guest: GuestId, is_for_go
     news = if is_for_good { "leaves the game" } else { "is away" }
     @tell_all(edit mail, "{name} {news}. Type skip to pass for them on their turn.")
   } else {
-    _ = @members.remove(position)
-    @tell_all(edit mail, "{name} leaves. {@roll_call()}")
+    @free_seat(edit mail, position)
   }
 }
 
@@ -632,8 +659,14 @@ spec fn are_distinct(members: [Member]) -> Bool {
 pub spec fn Party.has_seat_for(self, name: Name, now: MonotonicTime) -> Bool {
   not @is_playing()
     and @joins.remaining(join_limit, now) > 0
-    and @members.size < 6
+    and (@members.size < 6 or any member in @members { member.presence is :robot })
     and every member in @members { not member.name.equals_no_case_ascii(name) }
+}
+
+// A table of six loses its newest robot.
+spec fn with_room(members: [Member]) -> [Member] {
+  newest = members.find_last_where(member => member.presence is :robot) else return members
+  if members.size < 6 { members } else { members.without(newest) }
 }
 
 pub spec fn Party.gives_seat_back(self, key: Str, now: MonotonicTime) -> Bool {

@@ -116,6 +116,36 @@ test "six players can each sit down five times at once, and then one more every 
   expect party.join(edit mail, 1, "Bob", now + 6s) fails Refused { .. }
 }
 
+test "a robot uses one of the table's joins, and dismissing it uses none" {
+  now = Clock.monotonic()
+  var party = Party("castle", now), mail = List<Letter>()
+  party.join(edit mail, 0, "Ann", now)
+  for _ in 0..29 {
+    party.seat_robot(edit mail, now)
+    party.dismiss(edit mail, "Cog")
+  }
+
+  expect party.seat_robot(edit mail, now) fails Refused { why } and why == too_often
+  party.seat_robot(edit mail, now + 6s)
+}
+
+test "a join that comes too soon unseats no robot, and one that unseats a robot counts once" {
+  now = Clock.monotonic()
+  var party = Party("castle", now), mail = List<Letter>()
+  party.join(edit mail, 0, "Ann", now)
+  for count in 0..29 {
+    if count >= 5 { party.dismiss(edit mail, "Cog") }
+    party.seat_robot(edit mail, now)
+  }
+
+  before = party.seats()
+  mail.clear()
+  expect party.seat_robot(edit mail, now) fails Refused { why: "That table is full." }
+  expect party.join(edit mail, 1, "Bea", now) fails Refused { why } and why == too_often
+  expect party.seats() == before and mail.is_empty()
+  for guest in 1..3 { party.join(edit mail, guest, "player{guest}", now + 12s) }
+}
+
 test "a seat can be taken back five times at once, whatever others have tried" {
   var party = rigged_party(), mail = List<Letter>()
   now = Clock.monotonic()

@@ -85,6 +85,14 @@ pub fn robot_keeps_secrets(trial: Trial) -> ProofOnly<Bool> fails nothing {
   proof_only(trial.leaks_nothing(first, second))
 }
 
+pub fn dismiss_keeps_secrets(trial: Trial, name: Name) -> ProofOnly<Bool> fails nothing {
+  claim result
+
+  (first, second) = trial.run((edit party, edit mail) => party.dismiss(edit mail, name))
+  proof views_agree(first.after, second.after, trial.viewer)
+  proof_only(trial.leaks_nothing(first, second))
+}
+
 // A guest who types a seat's key may learn that it's right, even if they're told to wait.
 pub fn rejoin_keeps_secrets(trial: Trial, key: Text) -> ProofOnly<Bool> fails nothing {
   claim result

@@ -77,6 +77,7 @@ fn carry_out(edit state: Park, edit tx: Tx, guest: GuestId, request: Command) {
     :rejoin(table_name, key) => state.rejoin(edit tx, guest, table_name, key)
     :leave => state.leave(edit tx, guest)
     :robot => state.seat_robot(edit tx, guest)
+    :dismiss(name) => state.dismiss(edit tx, guest, name)
     :act(action) => state.act(edit tx, guest, action)
   }
 }
