@@ -21,7 +21,7 @@ claim never uses Party.tell except [
   Party.act,
 ]
 
-claim never uses Game.secrets_of except [Party.rejoin, Party.act]
+claim never uses Game.secrets_of except [Party.rejoin, Party.leave, Party.act]
 
 data Options is cli.Cli {
   listen: net.Address,  // where players connect

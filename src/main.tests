@@ -170,11 +170,11 @@ test "a slow player can be skipped after two minutes of their own turn" with sce
   })
 }
 
-test "one player can finish a game that the others have left" with scenarios {
+test "one player can finish a game whose others are cut off or have quit" with scenarios {
   with_server(() => {
     [first, second, third] = start_game() else panic("three play")
     close(first)
-    _ = send(third, "leave")
+    _ = send(third, "quit")
     var last = ""
     for _ in 0..4 {
       expect send(second, "skip").contains("Your turn, {second}.")
@@ -617,6 +617,95 @@ test "a robot moves after a skip" with scenarios {
     wait(2m)
     reply = send("Ann", "skip").trim_prefix("\nAnn skips Cy's turn.\n")
     expect after_moves(reply, ["Cog"]) == prompt("Ann")
+  })
+}
+
+const stands_in = "leaves the game. A robot plays on for them.\n"
+
+test "a robot plays on for a player who leaves, until the game ends" with scenarios {
+  with_server(() => {
+    (rejoins, _) = deal_in_order(["Ann", "Bea", "Cy"], "Ann, Bea, Cy")
+    ending = between(send("Bea", "hand"), "Your secret ending: ", "\n")
+    expect send("Bea", "leave") == "You leave table castle.\n"
+    for player in ["Ann", "Cy"] { expect receive(player) == "Bea {stands_in}" }
+    expect send("Bea", rejoins[1]) == no_seat
+
+    close("Cy")
+    connect("Cy")
+    expect send("Cy", rejoins[2]) == "Cy is back.\n{prompt("Cy")}"
+
+    var last = ""
+    for _ in 0..4 {
+      _ = take_turn("Ann")
+      expect after_moves(receive("Cy"), ["Ann", "Bea"]) == prompt("Cy")
+      last = take_turn("Cy")
+    }
+
+    expect last.contains("\nBea wanted {ending}\n")
+    expect send("Cy", "start") == too_few("Ann, Cy")
+    expect send("Bea", rejoins[1]) == no_seat
+  })
+}
+
+test "a stand-in moves at once, and only its move restarts the two minutes" with scenarios {
+  with_server(() => {
+    _ = join("Di")
+    [first, second, third, fourth] = start_game() else panic("four play")
+    wait(100s)
+    _ = receive(fourth)
+    _ = send(first, "leave")
+    shown = after_moves(receive(fourth).trim_prefix("{first} {stands_in}"), [first])
+    expect shown == "\n{send(fourth, "ride")}" and shown.ends_with("{second} to play.\n")
+
+    wait(100s)
+    _ = send(third, "leave")
+    expect send(fourth, "skip").starts_with("{third} {stands_in}Refused: {second} may think")
+    wait(20s)
+    reply = send(fourth, "skip").trim_prefix("\n{fourth} skips {second}'s turn.\n")
+    expect after_moves(reply, [third]) == prompt(fourth)
+  })
+}
+
+test "a stand-in can end the game, and those who are cut off get its story" with scenarios {
+  with_server(() => {
+    (rejoins, _) = deal_in_order(["Ann", "Bea", "Cy"], "Ann, Bea, Cy")
+    for turn in 0..11 { _ = take_turn(["Ann", "Bea", "Cy"][turn % 3]) }
+    for player in ["Ann", "Bea"] { close(player) }
+    wait(1s)
+    _ = receive("Cy")
+    expect send("Cy", "leave") == "You leave table castle.\n"
+
+    for player in ["Ann", "Bea"] { connect(player) }
+    story = send("Ann", rejoins[0])
+    expect story.starts_with("Hold tight!") and story.ends_with(game_over)
+    for name in ["Ann", "Bea", "Cy"] { expect story.count("\n{name} wanted ") == 1 }
+    expect send("Bea", rejoins[1]) == story
+    expect send("Cy", rejoins[2]) == no_seat
+    expect join("Di").contains("Di sits down. At table castle: Di.\n")
+  })
+}
+
+test "a stand-in plays on for a table whose other people are all cut off" with scenarios {
+  with_server(() => {
+    (rejoins, _) = deal_in_order(["Ann", "Bea"], "Bea, Cog, Ann")
+    close("Ann")
+    wait(1s)
+    _ = send("Bea", "leave")
+    expect join("Di").ends_with("Refused: That table is in the middle of a game.\n")
+    connect("Ann")
+    shown = send("Ann", rejoins[0])
+    expect shown == "Ann is back.\n{prompt("Ann")}" and shown.contains("Round 1 of 4: Ann to play.")
+  })
+}
+
+test "a leave and a skip at once take the turn just once" with scenarios {
+  with_server(() => {
+    _ = deal_in_order(["Ann", "Bea", "Cy"], "Bea, Ann, Cy")
+    wait(2m)
+    lines = [("Bea", "leave"), ("Cy", "skip")]
+    _ = simulate(only: [], () => tasks.map(lines, ((player, line)) => send(player, line)))
+    news = receive("Ann")
+    expect news.count("Round 1 of 4: Ann to play.") == 1 and news.count("Round ") == 1
   })
 }
 

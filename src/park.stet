@@ -150,11 +150,15 @@ pub fn Park.act(edit self, edit tx: Tx, guest: GuestId, action: Action) {
   // The last turn takes the seats of those who are away, so their keys have to be read first.
   keys = party.keys_in_play()
   party.act(edit mail, guest, action, now)
-  if not keys.is_empty() and party.finished_story() is some(story) {
+  @keep_any_story(table_name, keys, now)
+  @deliver(edit tx, mail)
+}
+
+// Keeps the story if the game that these keys were in has just ended.
+fn Park.keep_any_story(edit self, table_name: Str, keys: [Text], now: MonotonicTime) {
+  if not keys.is_empty() and @parties.at(table_name).finished_story() is some(story) {
     @archive.keep(table_name, keys, story, now)
   }
-
-  @deliver(edit tx, mail)
 }
 
 fn Park.table_of(self, guest: GuestId) -> Name {
@@ -166,10 +170,15 @@ fn Park.unseat(edit self, edit tx: Tx, guest: GuestId, is_for_good: Bool) {
   table_name = @guests.at_to_edit(guest).table_name.take() else return
   var mail = List<Letter>()
   edit party = @parties.at_to_edit(table_name)
-  party.leave(edit mail, guest, is_for_good)
-  if party.is_abandoned() {
+  now = Clock.monotonic()
+
+  // A robot that stands in for the guest may take the last turn.
+  keys = party.keys_in_play(leaver: guest)
+  party.leave(edit mail, guest, is_for_good, now)
+  @keep_any_story(table_name, keys, now)
+  if @parties.at(table_name).is_abandoned() {
     @clear_table(table_name)
-  } else if not party.has_guests() {
+  } else if not @parties.at(table_name).has_guests() {
     @hold_table(table_name)
   }
 

@@ -169,15 +169,18 @@ fn Crowd.act(edit self, guest: GuestId, action: Action) -> Map<GuestId, Text>? {
   }
 
   if sent[guest].cut_text("\nType start to play again.") is (news, some(_)) {
-    story = news[news.find_bytes("Hold tight!") else panic("the story is told")..]
-    for seat in @playing {
-      if seat.0 == table_name { @finished[seat] = (story, Clock.monotonic()) }
-    }
-
-    @playing.retain(seat => seat.0 != table_name)
+    @note_end(table_name, news[news.find_bytes("Hold tight!") else panic("the story is told")..])
   }
 
   sent
+}
+
+fn Crowd.note_end(edit self, table_name: Name, story: Text) {
+  for seat in @playing {
+    if seat.0 == table_name { @finished[seat] = (story, Clock.monotonic()) }
+  }
+
+  @playing.retain(seat => seat.0 != table_name)
 }
 
 fn Crowd.join(edit self, guest: GuestId, table_name: Name) -> Map<GuestId, Text>? {
@@ -203,7 +206,13 @@ fn Crowd.rejoin(edit self, guest: GuestId, seat: (Name, Text)) -> Map<GuestId, T
 }
 
 fn Crowd.leave(edit self, guest: GuestId) -> Map<GuestId, Text>? {
-  if @sitting.swap_remove(guest) is some(seat) { @playing.swap_remove(seat) }
+  if @sitting.swap_remove(guest) is some(seat) and @playing.swap_remove(seat) {
+    // A stand-in may end the game with nobody there to read the story, so ask a copy of the table.
+    var party = copy @park.parties.at(seat.0), mail = List<Letter>()
+    party.leave(edit mail, guest, is_for_good: true, Clock.monotonic())
+    if party.finished_story() is some(story) { @note_end(seat.0, "{story}\n") }
+  }
+
   @try_change((edit park, edit tx) => park.leave(edit tx, guest))
 }
 

@@ -22,15 +22,15 @@ const join_limit = BucketLimit { n: 10, per: 1m, burst: 30 }
 const rejoin_limit = BucketLimit { n: 10, per: 1m, burst: 5 }
 
 // During a game, a seat outlasts its guest. It's `away` if the connection was lost, and then the
-// key brings its player back. It's `gone` if the player gave it up. A robot has no guest, and
-// its key is empty and opens nothing.
-type Presence = here(GuestId) | away | gone | robot
+// key brings its player back. If the player gave it up, a robot is its `stand_in` until the game
+// ends. A `robot` had no guest, and its key is empty. No key opens a robot's seat of either kind.
+type Presence = here(GuestId) | away | stand_in | robot
 
 data Member { name: Name, key: Text, presence: Presence, rejoins: Bucket }
 
 fn Member.is_person(self) -> Bool { @presence is :here(_) | :away }
 
-fn Member.is_robot(self) -> Bool { @presence is :robot }
+fn Member.is_robot(self) -> Bool { not @is_person() }
 
 fn Member.answers_to(self, key: Str) -> Bool { @is_person() and sha256.constant_time_eq(@key, key) }
 
@@ -52,8 +52,9 @@ pub type Party {
   claim if @game is some(game) and not game.is_over() {
     is_permutation(game.names, @members.map(member => member.name))
   }
-  // Only a deal or a move changes the game or restarts the two minutes. Coming and going can't.
-  claim every method except [act, start, play, pass, skip, announce_turn, running_game] {
+  // Only a deal or a move changes the game or restarts the two minutes. Coming and going can't,
+  // except that a stand-in moves at once.
+  claim every method except [leave, act, start, play, pass, skip, announce_turn, running_game] {
     identical(@game, old @game) and @turn_began == old @turn_began
   }
   // A game never waits for a robot. This one method only lends the game to the others.
@@ -89,14 +90,23 @@ pub fn Party.has_seat_with(self, key: Str) -> Bool {
   @members.any(member => member.answers_to(key))
 }
 
-// The keys of those who will have finished the game if it ends now. Between games, there are none.
-pub fn Party.keys_in_play(self) -> List<Text> {
+// The keys of those who will have finished the game if it ends now, or as `leaver` leaves. Between
+// games, there are none.
+pub fn Party.keys_in_play(self, leaver: GuestId? = none) -> List<Text> {
   claim every key: Text {
-    result.has(key) == (@is_playing() and @seat_with_key(key) is not none)
+    result.has(key)
+      == (@is_playing() and any member in @members {
+        member.key == key
+          and (member.presence is :away or (member.presence is :here(guest) and leaver != guest))
+      })
   }
 
   if not @is_playing() { return [] }
-  @members.filter(member => member.is_person()).map(member => member.key)
+  @members
+    .filter(
+      member => member.is_person() and not (member.presence is :here(guest) and leaver == guest)
+    )
+    .map(member => member.key)
 }
 
 // The story and verdicts as the table read them, from the end of a game until the next deal.
@@ -297,30 +307,62 @@ fn in_seconds(time: Duration) -> Text {
 
 pub fn no_such_seat() -> Refused { Refused { why: "No seat at that table has that key." } }
 
-pub fn Party.leave(edit self, edit mail: List<Letter>, guest: GuestId, is_for_good: Bool) {
+pub fn Party.leave(
+  edit self,
+  edit mail: List<Letter>,
+  guest: GuestId,
+  is_for_good: Bool,
+  now: MonotonicTime,
+) {
+  spec before = old self
+  spec hands_over_turn = is_for_good and before.is_turn_of(guest)
   claim not @has_guest(guest)
 
-  // Everyone else keeps their seat. During a game so does this player, with the same key.
-  claim every member in old @members { member.presence == :here(guest) or @members.has(member) }
-  claim if @is_playing() {
-    every at, member in old @members {
+  // Everyone else keeps their seat. During a game so does this player, with the same key, and only
+  // one who leaves for good is replaced. But a stand-in's move may end the game.
+  claim if before.is_playing() {
+    every at, member in before.members {
       if member.presence == :here(guest) {
-        @members[at] == Member { ..member, presence: if is_for_good { :gone } else { :away } }
+        @has_kept_seats(
+          with_presence(before.members, at, if is_for_good { :stand_in } else { :away })
+        )
       }
     }
   }
 
-  // Between games, the seat is freed.
-  claim if not @is_playing() { @members.size == (old @members).size - 1 }
+  // Between games, the seat is freed, and no other.
+  claim if not before.is_playing() {
+    @members.size == before.members.size - 1
+      and every member in before.members { member.presence == :here(guest) or @members.has(member) }
+  }
+
+  // The game and its clock change only if a stand-in has the turn.
+  claim if not hands_over_turn {
+    identical(@game, before.game) and @turn_began == before.turn_began
+  }
+
+  claim if hands_over_turn and @is_playing() { @turn_began == now }
+  claim if hands_over_turn {
+    before.game is some(was)
+      and @has_let_robots_play(
+        was,
+        with_presence(before.members, before.position_of(guest), :stand_in),
+      )
+  }
 
   position = @position_of(guest)
   name = @members[position].name
-  if @is_playing() {
-    @members[position].presence = if is_for_good { :gone } else { :away }
-    news = if is_for_good { "leaves the game" } else { "is away" }
-    @tell_all(edit mail, "{name} {news}. Type skip to pass for them on their turn.")
-  } else {
-    @free_seat(edit mail, position)
+  if not @is_playing() { return @free_seat(edit mail, position) }
+  if not is_for_good {
+    @members[position].presence = :away
+    return @tell_all(edit mail, "{name} is away. Type skip to pass for them on their turn.")
+  }
+
+  // If this was the last person, nobody hears what follows, and the park clears the table.
+  @members[position].presence = :stand_in
+  @tell_all(edit mail, "{name} leaves the game. A robot plays on for them.")
+  if @game is some(game) and game.whose_turn() == seat_in(game, name) {
+    @announce_turn(edit mail, now)
   }
 }
 
@@ -354,12 +396,13 @@ pub fn Party.act(
 
   // A move is made for the seat whose turn it is, and then only robots move.
   claim if succeeds and action is :play(move) {
-    before.after_play(move) is some(moved) and @has_let_robots_play(moved)
+    before.after_play(move) is some(moved) and @has_let_robots_play(moved, before.members)
   }
 
   claim if succeeds and action is :pass | :skip {
-    before.game is some(was)
-      and any moved: Game { moved.follows_pass(was) and @has_let_robots_play(moved) }
+    before.game is some(was) and any moved: Game {
+      moved.follows_pass(was) and @has_let_robots_play(moved, before.members)
+    }
   }
 
   claim if succeeds and action is :play(_) | :pass | :skip {
@@ -407,7 +450,9 @@ fn Party.start(edit self, edit mail: List<Letter>, dealer: Str, now: MonotonicTi
 
   claim if succeeds {
     any dealt: Game {
-      dealt.turns_taken == 0 and dealt.ride.scenes.is_empty() and @has_let_robots_play(dealt)
+      dealt.turns_taken == 0
+        and dealt.ride.scenes.is_empty()
+        and @has_let_robots_play(dealt, old @members)
     }
   }
 
@@ -492,7 +537,7 @@ fn Party.announce_turn(
   now: MonotonicTime,
   is_deal: Bool = false,
 ) {
-  claim old @game is some(moved) and @has_let_robots_play(moved)
+  claim old @game is some(moved) and @has_let_robots_play(moved, old @members)
   claim @game is some(game)
     and old @game is some(moved)
     and game.turns_taken == moved.turns_taken + @robot_turns.size
@@ -503,9 +548,8 @@ fn Party.announce_turn(
   claim every guest: GuestId { @has_guest(guest) == (old self).has_guest(guest) }
   claim @turn_news(is_deal) returns _ and mail == old mail + @turn_news(is_deal)
 
-  robots = @robot_names()
   edit game = @game else panic("a game was dealt")
-  @robot_turns = robot.take_turns(edit game, robots)
+  @robot_turns = robot.take_turns(edit game, robot_names(@members))
   if @is_playing() {
     @turn_began = now
   } else {
@@ -596,17 +640,23 @@ fn Party.is_here(self, name: Str) -> Bool {
   @members.any(member => member.name == name and member.presence is :here(_))
 }
 
-// The players who are away or have left, in the order of play.
+// The players who are away, in the order of play.
 fn Party.missing_from(self, game: Game) -> List<Text> {
   game.names.filter(name => @is_missing(name))
 }
 
 fn Party.is_missing(self, name: Str) -> Bool {
-  @members.any(member => member.name == name and member.presence is :away | :gone)
+  @members.any(member => member.name == name and member.presence is :away)
 }
 
-fn Party.robot_names(self) -> List<Text> {
-  @members.filter(member => member.is_robot()).map(member => member.name)
+fn robot_names(members: [Member]) -> List<Text> {
+  claim every name: Text {
+    result.has(name) == any member in members {
+      member.name == name and member.presence is :robot | :stand_in
+    }
+  }
+
+  members.filter(member => member.is_robot()).map(member => member.name)
 }
 
 fn Party.roll_call(self) -> Text {
@@ -674,7 +724,7 @@ pub spec fn Party.gives_seat_back(self, key: Str, now: MonotonicTime) -> Bool {
 }
 
 // No key has changed, nor who is here. Only the end of a game takes seats, and only from absent
-// people.
+// people and stand-ins.
 spec fn Party.has_kept_seats(self, before: [Member]) -> Bool {
   if @is_playing() { return @members == before }
   @members == before.filter(member => member.presence is :here(_) | :robot)
@@ -697,12 +747,19 @@ spec fn Party.is_waiting_for(self, member: Member) -> Bool {
 }
 
 spec fn Party.waits_for_robot(self) -> Bool {
-  any member in @members { @is_waiting_for(member) and member.presence is :robot }
+  any member in @members {
+    @is_waiting_for(member) and member.presence is :robot | :stand_in
+  }
 }
 
-// The game is what the robots' turns made of `moved`.
-spec fn Party.has_let_robots_play(self, moved: Game) -> Bool {
-  @game is some(game) and robot.led_to(moved, @robot_names(), @robot_turns, game)
+// The game is what the robots among these members made of `moved`, by their own turns.
+spec fn Party.has_let_robots_play(self, moved: Game, members: [Member]) -> Bool {
+  @game is some(game) and robot.led_to(moved, robot_names(members), @robot_turns, game)
+}
+
+spec fn with_presence(members: [Member], at: Int, presence: Presence) -> [Member] {
+  member = members.get(at) else return members
+  members.with_item_at(at, Member { ..member, presence })
 }
 
 spec fn Party.may_skip(self, guest: GuestId, now: MonotonicTime) -> Bool {

@@ -107,7 +107,7 @@ test "six players can each sit down five times at once, and then one more every 
   for _ in 0..5 {
     for guest in 0..6 { party.join(edit mail, guest, "player{guest}", now) }
     expect party.join(edit mail, 6, "Eve", now) fails Refused { why: "That table is full." }
-    for guest in 0..6 { party.leave(edit mail, guest, is_for_good: true) }
+    for guest in 0..6 { party.leave(edit mail, guest, is_for_good: true, now) }
   }
 
   expect party.join(edit mail, 0, "Ann", now) fails Refused { why } and why == too_often
@@ -173,12 +173,13 @@ test "a player who comes back is told who isn't here, and that they can skip" {
   var party = Party("castle", now), mail = List<Letter>()
   for guest, name in ["Ann", "Cy", "Bea", "Di"] { party.join(edit mail, guest, name, now) }
   party.game = Game.deal(["Bea", "Ann", "Di", "Cy"], deck.scenes, endings.all)
-  party.leave(edit mail, 1, is_for_good: true)
-  for guest in [0, 2] { party.leave(edit mail, guest, is_for_good: false) }
+  has_cy_left = each(false, true)
+  party.leave(edit mail, 1, is_for_good: has_cy_left, now)
+  for guest in [0, 2] { party.leave(edit mail, guest, is_for_good: false, now) }
 
   mail.clear()
   _ = party.rejoin(edit mail, 9, party.members[0].key, now)
-  missing = "Not here: Bea, Cy.\nBea isn't here. Type skip to move on."
+  missing = "Not here: {if has_cy_left { "Bea" } else { "Bea, Cy" }}.\nBea isn't here. Type skip to move on."
   expect read_by(mail, 9).contains("Bea to play.\n{missing}\n\nYour hand")
   expect read_by(mail, 3) == "Ann is back."
   expect party.send(9, "skip")[0].text == "\nAnn skips Bea's turn."
@@ -301,7 +302,7 @@ test "after a pass or a skip, any card in the pile may be drawn, or not" (
   expect pile.size <= 5 or drawn.all((_, times) => times < 150)
 }
 
-// The order of play, the turn, and who is here, away or gone are all drawn.
+// The order of play, the turn, and who is here, away or replaced are all drawn.
 test "coming back shows the ride, who's missing and the hand, to that player alone" (
   players: Players,
   seed: u32,
@@ -318,8 +319,12 @@ test "coming back shows the ride, who's missing and the hand, to that player alo
   for seat, name in game.names {
     guest = party.guest_in(seat)
     if rng.below(2) == 0 {
-      party.leave(edit mail, guest, is_for_good: seat != returning and rng.below(2) == 0)
-      if seat != returning { missing.push(name) }
+      is_for_good = seat != returning and rng.below(2) == 0
+      party.leave(edit mail, guest, is_for_good, party.turn_began)
+      if seat != returning and not is_for_good { missing.push(name) }
+
+      // Stand-ins may finish the game. park.tests checks what a key gets then.
+      if not party.is_playing() { return }
     } else if seat != returning {
       listeners.push(guest)
     }
@@ -334,7 +339,7 @@ test "coming back shows the ride, who's missing and the hand, to that player alo
 
   var expected: List<Text> = [news, "", read_by(party.send(9, "ride"), 9)]
   if not missing.is_empty() { expected.push("Not here: {missing.join(", ")}.") }
-  awaited = game.names[game.turns_taken % players]
+  awaited = game.names[party.running_game().turns_taken % players]
   if missing.has(awaited) { expected.push("{awaited} isn't here. Type skip to move on.") }
   expected.append(["", read_by(party.send(9, "hand"), 9)])
   expect read_by(mail, 9) == expected.join("\n")
@@ -399,7 +404,9 @@ fn World.take_step(edit self, viewer: GuestId, player: GuestId, step: Step) -> B
       :move(line) => with Random = take dice {
         @party.act(edit mail, player, action_of(line), @now)
       }
-      :drop | :leave => @party.leave(edit mail, player, is_for_good: step is :leave)
+      :drop | :leave => with Random = take dice {
+        @party.leave(edit mail, player, is_for_good: step is :leave, @now)
+      }
       :rejoin => _ = @party.rejoin(edit mail, player, key, @now)
       :guess_key => _ = @party.rejoin(edit mail, player, "0".repeat(32), @now)
     }
@@ -438,7 +445,8 @@ fn World.random_step(self, player: GuestId, edit rng: random.Rng) -> Step {
 }
 
 // This needn't know how a leak would be worded. It plays a game, and then plays it again with other
-// keys, other endings and other cards in place of those that the viewer never saw.
+// keys, other endings and other cards in place of those that the viewer never saw. A stand-in's
+// moves depend on its own hand and ending, so it keeps those, and has to move as it did before.
 test "a player hears the same whatever the others' secrets are" (players: Players, seed: u32) {
   var rng = random.new(seed)
   viewer = rng.below(players)
@@ -446,10 +454,12 @@ test "a player hears the same whatever the others' secrets are" (players: Player
   dealt = rng.sample(endings.all, endings.all.size)
 
   var real = World(players, cards, dealt), steps = List<(GuestId, Step)>(), seen = Set<Text>()
+  var kept = Set.of([viewer])
   while real.party.is_playing() {
-    for scene in real.party.running_game().secrets_of(viewer).hand { seen.add(scene.title) }
     player = rng.below(players)
     step = real.random_step(player, edit rng)
+    if step is :leave { kept.add(player) }
+    for seat in kept { seen.extend(real.party.cards_in(seat)) }
     was_carried_out = real.take_step(viewer, player, step)
 
     // Another's refused play might be accepted with other cards, and then it's a different game.
@@ -462,7 +472,7 @@ test "a player hears the same whatever the others' secrets are" (players: Player
 
   other_cards = cards.map(card => if seen.has(card.title) { card } else { decoy() })
   other_endings =
-    List.filled_by(players, seat => dealt[if seat == viewer { seat } else { seat + 6 }])
+    List.filled_by(players, seat => dealt[if kept.has(seat) { seat } else { seat + 6 }])
   var other = World(players, other_cards, other_endings)
   for (player, step) in steps { _ = other.take_step(viewer, player, step) }
   expect other.heard == real.heard and not other.party.is_playing()

@@ -121,8 +121,9 @@ pub fn story_keeps_secrets(trial: Trial) -> ProofOnly<Bool> {
 pub fn leave_keeps_secrets(trial: Trial, is_for_good: Bool) -> ProofOnly<Bool> fails nothing {
   claim result
 
-  (first, second) =
-    trial.run((edit party, edit mail) => party.leave(edit mail, trial.sender, is_for_good))
+  (first, second) = trial.run(
+    (edit party, edit mail) => party.leave(edit mail, trial.sender, is_for_good, trial.now)
+  )
   proof views_agree(first.after, second.after, trial.viewer)
   proof_only(trial.leaks_nothing(first, second))
 }
