@@ -1,6 +1,7 @@
 import random
 import ./command { Action }
 import ./dice { Dice }
+import ./robot
 
 test "a table goes when its last player does" {
   var park = Park {}, tx = Tx.for_test()
@@ -112,6 +113,23 @@ test "reading a story again with ride pushes no other story out" {
   expect park.take_outbox(ann).text.starts_with("Hold tight!")
 }
 
+test "a game that its last person leaves keeps no table, and pushes no story out" {
+  var park = Park {}, tx = Tx.for_test()
+  key = park.finish_a_game("tower")
+  for _ in 1..5000 { park.archive.keep("other", [], "", Clock.monotonic()) }
+
+  ann = park.admit()
+  park.join(edit tx, ann, "castle", "Ann")
+  for _ in 0..2 { park.seat_robot(edit tx, ann) }
+  park.act(edit tx, ann, :start)
+  park.leave(edit tx, ann)
+  expect not park.take_outbox(ann).text.contains("The secret endings:")
+  expect park.parties.is_empty() and park.deserted_since.is_empty()
+
+  park.rejoin(edit tx, ann, "tower", key)
+  expect park.take_outbox(ann).text.starts_with("Hold tight!")
+}
+
 test "someone who sits alone at 5,000 tables can't keep others from opening one" {
   var park = Park {}, tx = Tx.for_test()
   for number in 0..5000 { park.join(edit tx, park.admit(), "t{number}", "Eve") }
@@ -216,6 +234,14 @@ fn Crowd.leave(edit self, guest: GuestId) -> Map<GuestId, Text>? {
   @try_change((edit park, edit tx) => park.leave(edit tx, guest))
 }
 
+fn Crowd.seat_robot(edit self, guest: GuestId) -> Map<GuestId, Text>? {
+  @try_change((edit park, edit tx) => park.seat_robot(edit tx, guest))
+}
+
+fn Crowd.dismiss(edit self, guest: GuestId, name: Name) -> Map<GuestId, Text>? {
+  @try_change((edit park, edit tx) => park.dismiss(edit tx, guest, name))
+}
+
 fn Crowd.reconnect(edit self, at: Int) -> Map<GuestId, Text>? {
   guest = replace(edit @guests[at], @park.admit())
   @sitting.swap_remove(guest)
@@ -226,7 +252,7 @@ fn Crowd.take_random_step(edit self, edit rng: random.Rng) {
   at = rng.below(@guests.size)
   guest = @guests[at]
   before = @sitting
-  sent = match rng.below(16) {
+  sent = match rng.below(19) {
     0..=3 => @join(guest, if rng.below(3) == 0 { "tower" } else { "castle" })
     4..=5 => @rejoin(guest, rng.choice(@keys.last_items(8)) else return)
     6 => @leave(guest)
@@ -235,6 +261,8 @@ fn Crowd.take_random_step(edit self, edit rng: random.Rng) {
     10 => @act(guest, :hand)
     11..=12 => @act(guest, :pass)
     13..=14 => @act(guest, :skip)
+    15..=16 => @seat_robot(guest)
+    17 => @dismiss(guest, robot.names[rng.below(2)])
     else => {
       _ = tasks.sleep(31m)
       return
@@ -256,7 +284,8 @@ fn Crowd.check_tables(self) {
   // A table that's listed as deserted may be cleared, so it has to be one with nobody at it.
   for table_name in ["castle", "tower"] {
     is_in_use = @sitting.any((_, seat) => seat.0 == table_name)
-    expect @park.parties.has(table_name) or not is_in_use
+    expect @park.parties.has(table_name)
+      == (is_in_use or @playing.any(seat => seat.0 == table_name))
     expect @park.deserted_since.has(table_name) == (@park.parties.has(table_name) and not is_in_use)
   }
 }
@@ -273,6 +302,7 @@ fn Crowd.can_finish_alone(take self, player: GuestId) -> Bool {
 }
 
 test "guests keep their seats, hear only their own table, and can always finish" (seed: u32) {
+  set_time_limit(120s)
   var rng = random.new(seed), crowd = Crowd {}
   crowd.guests = List.filled_by(7, _ => crowd.park.admit())
   for step in 0..200 {
@@ -341,7 +371,7 @@ test "nothing that others do in a minute fills half of a guest's outbox" (seed: 
   crowd.guests = List.filled_by(6, _ => crowd.park.admit())
   for guest in 0..3 { _ = crowd.join(guest, "castle") }
   if rng.below(2) == 0 { _ = crowd.act(1, :start) }
-  kinds = List.filled_by(1 + rng.below(6), _ => rng.below(7))
+  kinds = List.filled_by(1 + rng.below(6), _ => rng.below(9))
   var heard = 0
   for _ in 0..3000 {
     _ = tasks.sleep(20ms)
@@ -354,6 +384,8 @@ test "nothing that others do in a minute fills half of a guest's outbox" (seed: 
       3 => crowd.reconnect(at)
       4 => crowd.act(guest, :start)
       5 => crowd.act(guest, :pass)
+      6 => crowd.seat_robot(guest)
+      7 => crowd.dismiss(guest, robot.names[rng.below(2)])
       else => crowd.act(guest, :skip)
     }
 

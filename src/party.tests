@@ -356,11 +356,16 @@ test "coming back shows the ride, who's missing and the hand, to that player alo
 }
 
 // Every player tries every kind of command, in turn and out of it, until the game ends.
-test "nobody is sent another's cards or ending before the ride runs" (players: Players, seed: u32) {
-  var party = seated_party(players), rng = random.new(seed)
+test "nobody is sent another's cards or ending before the ride runs" (
+  players: Players,
+  robots: Robots,
+  seed: u32,
+) {
+  var party = mixed_party(players, robots), rng = random.new(seed)
   var mail = party.send(0, "start")
   while party.is_playing() {
     game = party.running_game()
+    expect game.names[game.turns_taken % players].starts_with("player")  // It's no robot's turn.
     for letter in mail {
       for seat, name in game.names {
         if name == "player{letter.to}" { continue }
@@ -370,7 +375,7 @@ test "nobody is sent another's cards or ending before the ride runs" (players: P
       }
     }
 
-    guest = rng.below(players)
+    guest = rng.below(max(players - robots, 1))
     move = "{Char(show.card_letters[rng.below(5)])} {1 + rng.below(game.ride.scenes.size + 1)}"
     lines: List<Text> = ["ride", "hand", "pass", "try {move}", "play {move}", "play {move}"]
     mail = party.send(guest, lines[rng.below(lines.size)]) catch Refused(refused) {
