@@ -4,7 +4,8 @@
 The players know only what the server prints. They work out for themselves whether each move fits
 and whose endings come true, and compare that with what the server says.
 
-PROGRAM and PORT say what to start and where. TABLES is how many games are played.
+PROGRAM and PORT say what to start and where. TABLES is how many games are played with
+robots, and how many without.
 """
 import asyncio
 import os
@@ -43,9 +44,9 @@ def run_ride(cards):
     return set(castle.items()), None
 
 
-def parse_hand(text):
+def parse_cards(text, last_heading="Fits at"):
     cards = []
-    for row in text.split("Fits at\n")[1].split("\n\n")[0].splitlines():
+    for row in text.split(f"{last_heading}\n")[1].split("\n\n")[0].splitlines():
         if row[1] != " ":
             runs = re.findall(r"(\d+)(?:-(\d+))?", row[70:])
             places = [n for low, high in runs for n in range(int(low), int(high or low) + 1)]
@@ -69,15 +70,18 @@ class Player:
     async def read_until(self, text):
         return (await self.reader.readuntil(text.encode())).decode()
 
+    def note_ending(self, text):
+        self.ending, facts = re.search(r"Your secret ending: (.*) \((.*)\)", text).groups()
+        self.wishes = {tuple(fact.split()) for fact in facts.split(" and ")}
+
     async def take_turn(self, ride, rng):
         """Tries every move that shouldn't fit, and then plays the best one that should."""
         text = await self.read_until("try CARD PLACE or pass.\n")
         text = text[text.rindex("Your hand") :]
-        self.ending, facts = re.search(r"Your secret ending: (.*) \((.*)\)", text).groups()
-        self.wishes = {tuple(fact.split()) for fact in facts.split(" and ")}
+        self.note_ending(text)
 
         moves = []
-        for letter, card in zip("abcde", parse_hand(text), strict=True):
+        for letter, card in zip("abcde", parse_cards(text), strict=True):
             for place in range(1, len(ride) + 2):
                 longer = ride[: place - 1] + [card] + ride[place - 1 :]
                 castle, refusal = run_ride(longer)
@@ -129,9 +133,55 @@ async def run_table(number):
     return story.count("It came true!")
 
 
+def robot_move(ride, hand, wishes):
+    """Returns the title and the place that a robot should choose, or two blanks for a pass."""
+    moves = []
+    for place in range(1, len(ride) + 2):
+        for card in hand:
+            castle, refusal = run_ride(ride[: place - 1] + [card] + ride[place - 1 :])
+            if not refusal:
+                moves.append((len(castle & wishes), card.title, str(place)))
+
+    count, *move = max(moves, key=lambda each: each[0], default=[-1])
+    return tuple(move) if count >= len(run_ride(ride)[0] & wishes) else ("", "")
+
+
+async def run_robot_table(number):
+    """Ann passes through a game with robots. Bea leaves it, so her stand-in's first hand is known."""
+    ann, bea = Player("Ann"), Player("Bea")
+    for player in ann, bea:
+        await player.connect()
+        player.send(f"join robots{number} {player.name}")
+        await player.read_until(f"{player.name} sits down.")
+
+    bea.send("robot\n" * (1 + number % 4) + "start\nleave")
+    deal = await bea.read_until("You leave table")
+    bea.note_ending(deal)
+    order = re.search(r"The order of play is (.*)\.", deal)[1].split(", ")
+
+    ann.send("pass\n" * ROUNDS[len(order)])
+    text = await ann.read_until("Type start to play again.\n")
+    moves = re.findall(r"^(\w+) (?:passes,|inserts (.*) as scene (\d+))", text, re.M)
+    assert [name for name, _, _ in moves] == order * ROUNDS[len(order)], text
+    assert "Refused" not in text and f"Bea wanted {bea.ending} (" in text, text
+
+    boards = [parse_cards(board, "Rolling back") for board in text.split("\nThe ride  ")[1:]]
+    cards = {card.title: card for board in boards for card in board}
+    ride = []
+    for _, title, place in moves[: order.index("Bea")]:
+        if title:
+            ride.insert(int(place) - 1, cards[title])
+
+    assert moves[order.index("Bea")][1:] == robot_move(ride, parse_cards(deal), bea.wishes), text
+    for player in ann, bea:
+        player.writer.close()
+    return text.count("It came true!")
+
+
 async def run_tables():
-    wins = await asyncio.wait_for(asyncio.gather(*map(run_table, range(TABLES))), 120)
-    print(f"{sum(wins)} endings came true in {TABLES} games")
+    games = [run(number) for number in range(TABLES) for run in (run_table, run_robot_table)]
+    wins = await asyncio.wait_for(asyncio.gather(*games), 120)
+    print(f"{sum(wins)} endings came true in {len(games)} games")
     assert sum(wins) > 0
 
 
