@@ -1,6 +1,6 @@
 # There and Back Story
 
-A storytelling card game for three to six players, served over plain TCP. Together you build a roller coaster that passes a row of castle scenes, stalls, and rolls back through them. Every scene has to make sense in both directions, and each of you is steering toward a secret ending.
+A storytelling card game for three to six players, of whom all but one may be robots, served over plain TCP. Together you build a roller coaster that passes a row of castle scenes, stalls, and rolls back through them. Every scene has to make sense in both directions, and each of you is steering toward a secret ending.
 
 ## Running it
 
@@ -12,6 +12,15 @@ Each player connects with a line-by-line client, such as `nc 127.0.0.1 9000`. To
 ## Playing
 
 Everyone types `join castle NAME`, with a name of their own, and then anyone types `start`. Any other word in place of `castle` is a separate table.
+
+To play alone, or to learn the game, seat two computer players:
+
+    join castle Ann
+    robot
+    robot
+    start
+
+Robots have hands and secret endings like yours, can't see anyone else's, and move at once. If a friend arrives at a full table between games, a robot makes room.
 
 Each player is dealt five scenes and a secret ending. A scene needs certain facts both times that the car passes it. It changes others, in one way going out and another rolling back:
 
@@ -33,16 +42,19 @@ Three players have four rounds, four or five have three, and six have two. Then 
 | `hand` | see your cards, where each one fits, and your ending |
 | `skip` | pass for a player who isn't here, or has had two minutes |
 | `rejoin TABLE KEY` | get your seat back after losing your connection, by the key that `join` gave you, or the story if you missed the end |
-| `leave` | give up your seat for good |
+| `leave` | give up your seat for good. During a game, a robot plays on for you |
+| `robot`, `dismiss NAME` | seat a computer player between games, or send one away |
 | `rules`, `help`, `quit` | read the rules, list the commands, or disconnect |
 
 ## Limits
 
 The pile is shuffled after each pass or skip, but a nearly empty pile can still make a guess certain. If it has five cards or fewer, then after your pass they're all cards that you gave up, and if the next player passes too, they take every one. That needs seven plays in a game of six, or twelve in a game of five. With six to nine in the pile, that player is sure to take some of yours, though you can't tell which.
 
+A robot doesn't bluff, so its moves hint at its ending. NOTES.md says how it chooses them.
+
 For 30 minutes after a game ends, your key gets you its story and verdicts, unless you typed `leave` before the end or your seat is in a new game. The server keeps the stories of the 5,000 newest games.
 
-It also keeps at most 5,000 deserted games, whose players are all cut off. Games aren't limited by address, since friends share addresses. So a flood of games can push out a deserted one or a kept story, even within its 30 minutes.
+It also keeps at most 5,000 deserted games, whose people are all cut off. Games aren't limited by address, since friends share addresses. So a flood of games can push out a deserted one or a kept story, even within its 30 minutes.
 
 ## What's proved, and what's tested
 
@@ -95,6 +107,7 @@ Only tested:
 | castle, ride | the facts, and the rule that a ride has to make sense |
 | deck, endings | the 42 scenes and 12 endings |
 | game | hands, turns and verdicts |
+| robot | how a computer player chooses and makes its moves |
 | show, story | the text of the board, and the narrator |
 | party, mail | one table's players, and who is told what |
 | secrecy | the proofs that a table tells nobody another's secrets |

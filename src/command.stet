@@ -42,11 +42,13 @@ pub const help: Text = """
     play CARD PLACE   insert a card: play b 2 makes your card b scene 2
     pass              spend your turn on a new hand
     skip              pass for a player who is away, or has had two minutes
-    leave             give up your seat for good
+    leave             give up your seat for good, to a robot if a game is on
     rejoin TABLE KEY  take your seat back after losing your connection
     rules             explain the game
     help              show this list
     quit              disconnect
+
+  To play alone, join a table, type robot twice, and then type start.
   """
 
 pub const rules: Text = """
@@ -63,6 +65,10 @@ pub const rules: Text = """
 
   After the last round, the ride runs. You win if both facts of your secret
   ending are true when the car is back at the station. Several players may win.
+
+  A game takes 3 to 6 players, and robots count. They play by the same rules,
+  and can't see your cards or ending. To play alone, type join TABLE NAME, then
+  robot twice, and then start.
 
   A tip: scene 1 has the last word, and its needs are hard for others to undo.
   """

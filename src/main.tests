@@ -526,6 +526,14 @@ test "of six who join at once, five get a seat, however many robots are asked fo
   })
 }
 
+test "help and rules tell a newcomer how to play alone" with scenarios {
+  with_server(() => {
+    advice = between(send("Ann", each("help", "rules")), "To play alone", ".")
+    expect ["join", "robot twice", "start"].all(step => advice.contains(step))
+    expect send("Ann", "join castle Ann\nrobot\nrobot\nstart").contains("Your turn, Ann.")
+  })
+}
+
 test "robots keep no table open" with scenarios {
   with_server(() => {
     _ = join("Ann")
