@@ -28,9 +28,13 @@ type Presence = here(GuestId) | away | stand_in | robot
 
 data Member { name: Name, key: Text, presence: Presence, rejoins: Bucket }
 
+fn Member.new(take name: Name, take key: Text, presence: Presence, now: MonotonicTime) -> Member {
+  Member { name, key, presence, rejoins: Bucket.full(rejoin_limit, now) }
+}
+
 fn Member.is_person(self) -> Bool { @presence is :here(_) | :away }
 
-fn Member.is_robot(self) -> Bool { not @is_person() }
+fn Member.is_robot(self) -> Bool { @presence is :robot }
 
 fn Member.answers_to(self, key: Str) -> Bool { @is_person() and sha256.constant_time_eq(@key, key) }
 
@@ -143,6 +147,9 @@ pub fn Party.join(
     }
   }
 
+  // A step toward the proofs in secrecy.stet.
+  claim if succeeds { @has_welcomed(old self, old mail, mail) }
+
   @check_between_games()
   newest_robot = @members.find_last_where(member => member.is_robot())
   if @members.size >= max_players and newest_robot is none { fail table_is_full() }
@@ -155,7 +162,8 @@ pub fn Party.join(
     @free_seat(edit mail, position)
   }
 
-  @sit_down(edit mail, name, codec.hex(Random.bytes(16)), :here(guest), now)
+  @members.push(Member(name, codec.hex(Random.bytes(16)), :here(guest), now))
+  mail.append(@arrival_news())
 }
 
 pub fn Party.seat_robot(edit self, edit mail: List<Letter>, now: MonotonicTime) {
@@ -178,7 +186,8 @@ pub fn Party.seat_robot(edit self, edit mail: List<Letter>, now: MonotonicTime) 
   name = robot.names.first_where(each => not @has_member_called(each))
     else panic("there are as many names as seats")
   @joins = after_arrival(@joins, join_limit, now)
-  @sit_down(edit mail, name, "", :robot, now)
+  @members.push(Member(name, "", :robot, now))
+  mail.append(@arrival_news())
 }
 
 pub fn Party.dismiss(edit self, edit mail: List<Letter>, name: Name) {
@@ -209,33 +218,35 @@ fn Party.has_member_called(self, name: Str) -> Bool {
   @members.any(member => member.name.equals_no_case_ascii(name))
 }
 
-fn Party.sit_down(
-  edit self,
-  edit mail: List<Letter>,
-  name: Name,
-  key: Text,
-  presence: Presence,
-  now: MonotonicTime,
-) {
-  proved require not @is_playing() and @members.size < max_players and not @has_member_called(name)
-  proved require presence is not :here(guest) or not @has_guest(guest)
-
-  member = Member { name, key, presence, rejoins: Bucket.full(rejoin_limit, now) }
-  @members.push(member)
-  @tell_all(edit mail, "{member.label()} sits down. {@roll_call()}")
+// Announces the member who has just sat down.
+fn Party.arrival_news(self) -> List<Letter> {
+  member = @members.last() else panic("someone has sat down")
+  var mail = List<Letter>()
+  @tell_all(edit mail, "{member.label()} sits down. {roll_call(@table_name, @members)}")
   if member.is_person() {
-    @tell(edit mail, name, "If you're cut off during a game, connect again and type:")
-    @tell(edit mail, name, "  rejoin {@table_name} {key}")
+    @tell(edit mail, member.name, "If you're cut off during a game, connect again and type:")
+    @tell(edit mail, member.name, "  rejoin {@table_name} {member.key}")
   }
 
   if @members.size >= min_players { @tell_all(edit mail, "Type start when everyone is here.") }
+  mail
 }
 
 fn Party.free_seat(edit self, edit mail: List<Letter>, position: Int) {
   proved require not @is_playing()
+  claim identical(self, Party { ..old self, members: @members })
+  claim @members == (old @members).without(position)
+  claim @has_told_all(old mail, mail, (old self).departure_line(position))
 
-  member = @members.remove(position)
-  @tell_all(edit mail, "{member.label()} leaves. {@roll_call()}")
+  line = @departure_line(position)
+  _ = @members.remove(position)
+  @tell_all(edit mail, line)
+}
+
+fn Party.departure_line(self, position: Int) -> Text {
+  var others = copy @members
+  leaver = others.remove(position)
+  "{leaver.label()} leaves. {roll_call(@table_name, others)}"
 }
 
 // Gives the guest the seat that has this key. The server may not have noticed yet that its old
@@ -350,19 +361,23 @@ pub fn Party.leave(
       )
   }
 
+  // A step toward the proofs in secrecy.stet.
+  claim @has_seen_off(before, guest, is_for_good, old mail, mail)
+
   position = @position_of(guest)
   name = @members[position].name
   if not @is_playing() { return @free_seat(edit mail, position) }
   if not is_for_good {
     @members[position].presence = :away
-    return @tell_all(edit mail, "{name} is away. Type skip to pass for them on their turn.")
+    return @tell_all(edit mail, show.away(name))
   }
 
   // If this was the last person, nobody hears what follows, and the park clears the table.
   @members[position].presence = :stand_in
-  @tell_all(edit mail, "{name} leaves the game. A robot plays on for them.")
   if @game is some(game) and game.whose_turn() == seat_in(game, name) {
-    @announce_turn(edit mail, now)
+    @announce_turn(edit mail, show.replaced(name), now)
+  } else {
+    @tell_all(edit mail, show.replaced(name))
   }
 }
 
@@ -409,7 +424,11 @@ pub fn Party.act(
     @turns_taken() == before.turns_taken() + 1 + @robot_turns.size
   }
 
-  // A step toward the proofs in secrecy.stet.
+  // Steps toward the proofs in secrecy.stet.
+  claim if action is :start and fails Refused(refused) {
+    before.reason_not_to_start() == refused.why
+  }
+
   claim if succeeds and changes_turn {
     @has_announced(old mail, mail, @headline(before, guest, action), is_deal: action is :start)
   }
@@ -457,21 +476,21 @@ fn Party.start(edit self, edit mail: List<Letter>, dealer: Str, now: MonotonicTi
   }
 
   claim succeeds == (not (old self).is_playing() and (old @members).size >= 3)
+  claim if fails Refused(refused) { (old self).reason_not_to_start() == refused.why }
   claim if fails { identical(self, old self) and mail == old mail } else { @turn_began == now }
 
-  if @is_playing() { fail Refused { why: "The game has already started." } }
-  if @members.size < min_players {
-    hint = "Type robot to add a computer player."
-    fail Refused {
-      why: "A game needs {min_players} to {max_players} players. {@roll_call()} {hint}",
-    }
-  }
-
+  if @reason_not_to_start() is some(why) { fail Refused { why } }
   names: List<Text> = shuffled(@members.map(member => member.name))
   game = Game.deal(names, shuffled(deck.scenes), shuffled(endings.all))
   @game = game
-  @tell_all(edit mail, show.dealt(dealer, game.names))
-  @announce_turn(edit mail, now, is_deal: true)
+  @announce_turn(edit mail, show.dealt(dealer, game.names), now, is_deal: true)
+}
+
+fn Party.reason_not_to_start(self) -> Text? {
+  if @is_playing() { return "The game has already started." }
+  if @members.size >= min_players { return none }
+  hint = "Type robot to add a computer player."
+  "A game needs {min_players} to {max_players} players. {roll_call(@table_name, @members)} {hint}"
 }
 
 fn Party.preview(self, name: Str, move: Move) -> Text {
@@ -490,8 +509,11 @@ fn Party.play(edit self, edit mail: List<Letter>, name: Str, move: Move, now: Mo
   seat = @seat_of(name)
   edit game = @running_game()
   game.play(seat, move.card, move.position)
-  @tell_all(edit mail, show.inserted(name, game.ride.scenes[move.position], move.position))
-  @announce_turn(edit mail, now)
+  @announce_turn(
+    edit mail,
+    show.inserted(name, game.ride.scenes[move.position], move.position),
+    now,
+  )
 }
 
 fn Party.pass(edit self, edit mail: List<Letter>, name: Str, now: MonotonicTime) {
@@ -502,8 +524,7 @@ fn Party.pass(edit self, edit mail: List<Letter>, name: Str, now: MonotonicTime)
 
   seat = @seat_of(name)
   @running_game().pass(seat)
-  @tell_all(edit mail, show.passed(name))
-  @announce_turn(edit mail, now)
+  @announce_turn(edit mail, show.passed(name), now)
 }
 
 fn Party.skip(edit self, edit mail: List<Letter>, name: Str, now: MonotonicTime) {
@@ -526,14 +547,15 @@ fn Party.skip(edit self, edit mail: List<Letter>, name: Str, now: MonotonicTime)
   }
 
   @running_game().pass(seat)
-  @tell_all(edit mail, show.skipped(name, slow))
-  @announce_turn(edit mail, now)
+  @announce_turn(edit mail, show.skipped(name, slow), now)
 }
 
-// Moves for the robots, and then prompts the next person, or runs the ride if the game is over.
+// Tells the table what was done, and moves for the robots. Then it prompts the next person, or runs
+// the ride if the game is over.
 fn Party.announce_turn(
   edit self,
   edit mail: List<Letter>,
+  headline: Text,
   now: MonotonicTime,
   is_deal: Bool = false,
 ) {
@@ -543,16 +565,16 @@ fn Party.announce_turn(
     and game.turns_taken == moved.turns_taken + @robot_turns.size
     and robot.row_before(game.ride.scenes, @robot_turns) == moved.ride.scenes
   claim not @waits_for_robot()
-  claim if @is_playing() { @turn_began == now }
+  claim @turn_began == now
   claim @has_kept_seats(old @members)
   claim every guest: GuestId { @has_guest(guest) == (old self).has_guest(guest) }
-  claim @turn_news(is_deal) returns _ and mail == old mail + @turn_news(is_deal)
+  claim @has_announced(old mail, mail, headline, is_deal)
 
+  @tell_all(edit mail, headline)
   edit game = @game else panic("a game was dealt")
   @robot_turns = robot.take_turns(edit game, robot_names(@members))
-  if @is_playing() {
-    @turn_began = now
-  } else {
+  @turn_began = now
+  if not @is_playing() {
     @members.retain(member => member.presence is :here(_) | :robot)
   }
 
@@ -649,6 +671,7 @@ fn Party.is_missing(self, name: Str) -> Bool {
   @members.any(member => member.name == name and member.presence is :away)
 }
 
+// The robots, with those that stand in.
 fn robot_names(members: [Member]) -> List<Text> {
   claim every name: Text {
     result.has(name) == any member in members {
@@ -656,11 +679,11 @@ fn robot_names(members: [Member]) -> List<Text> {
     }
   }
 
-  members.filter(member => member.is_robot()).map(member => member.name)
+  members.filter(member => not member.is_person()).map(member => member.name)
 }
 
-fn Party.roll_call(self) -> Text {
-  "At table {@table_name}: {@members.map(member => member.label()).join(", ")}."
+fn roll_call(table_name: Str, members: [Member]) -> Text {
+  "At table {table_name}: {members.map(member => member.label()).join(", ")}."
 }
 
 fn Party.tell(self, edit mail: List<Letter>, name: Str, text: Str) {
@@ -714,9 +737,12 @@ pub spec fn Party.has_seat_for(self, name: Name, now: MonotonicTime) -> Bool {
 }
 
 // A table of six loses its newest robot.
+spec fn robot_to_unseat(members: [Member]) -> Int? {
+  if members.size < 6 { none } else { members.find_last_where(member => member.presence is :robot) }
+}
+
 spec fn with_room(members: [Member]) -> [Member] {
-  newest = members.find_last_where(member => member.presence is :robot) else return members
-  if members.size < 6 { members } else { members.without(newest) }
+  if robot_to_unseat(members) is some(at) { members.without(at) } else { members }
 }
 
 pub spec fn Party.gives_seat_back(self, key: Str, now: MonotonicTime) -> Bool {

@@ -73,7 +73,7 @@ pub fn join_keeps_secrets(trial: Trial, name: Name) -> ProofOnly<Bool> fails not
   (first, second) =
     trial.run((edit party, edit mail) => party.join(edit mail, trial.sender, name, trial.now))
   prove if trial.looks_alike(first, second) { first.refusal == second.refusal }
-  proof views_agree(first.after, second.after, trial.viewer)
+  proof welcomes_agree(trial, first, second)
   proof_only(trial.leaks_nothing(first, second))
 }
 
@@ -81,7 +81,7 @@ pub fn robot_keeps_secrets(trial: Trial) -> ProofOnly<Bool> fails nothing {
   claim result
 
   (first, second) = trial.run((edit party, edit mail) => party.seat_robot(edit mail, trial.now))
-  proof views_agree(first.after, second.after, trial.viewer)
+  proof arrivals_agree(first.after, second.after, trial.viewer)
   proof_only(trial.leaks_nothing(first, second))
 }
 
@@ -89,6 +89,7 @@ pub fn dismiss_keeps_secrets(trial: Trial, name: Name) -> ProofOnly<Bool> fails 
   claim result
 
   (first, second) = trial.run((edit party, edit mail) => party.dismiss(edit mail, name))
+  proof departures_agree(trial.one, trial.other, trial.viewer)
   proof views_agree(first.after, second.after, trial.viewer)
   proof_only(trial.leaks_nothing(first, second))
 }
@@ -124,7 +125,7 @@ pub fn leave_keeps_secrets(trial: Trial, is_for_good: Bool) -> ProofOnly<Bool> f
   (first, second) = trial.run(
     (edit party, edit mail) => party.leave(edit mail, trial.sender, is_for_good, trial.now)
   )
-  proof views_agree(first.after, second.after, trial.viewer)
+  proof farewells_agree(trial, first, second, is_for_good)
   proof_only(trial.leaks_nothing(first, second))
 }
 
@@ -149,6 +150,7 @@ fn start_keeps_secrets(trial: Trial) -> ProofOnly<Bool> fails nothing {
   (first, second) =
     trial.run((edit party, edit mail) => party.act(edit mail, trial.sender, :start, trial.now))
   proof announcements_agree(trial, first, second, :start)
+  proof views_agree(trial.one, trial.other, trial.viewer)
   prove if trial.looks_alike(first, second) { (first.refusal is none) == (second.refusal is none) }
   prove if trial.looks_alike(first, second) and trial.viewer == trial.sender {
     first.refusal == second.refusal
@@ -232,6 +234,52 @@ fn skip_keeps_secrets(trial: Trial) -> ProofOnly<Bool> fails nothing {
 
 // The rest are steps toward those proofs.
 
+spec fn Party.has_told_all(self, old_mail: [Letter], mail: [Letter], text: Text) -> Bool {
+  every viewer: GuestId {
+    inbox(mail, viewer) == inbox(old_mail, viewer) + if @has_guest(viewer) { [text] } else { [] }
+  }
+}
+
+// Everyone was told of any robot that made room, and then of the arrival, and nothing else.
+spec fn Party.has_welcomed(self, before: Party, old_mail: [Letter], mail: [Letter]) -> Bool {
+  opaque
+  unseated = robot_to_unseat(before.members)
+  @arrival_news() returns _
+    and (unseated is not some(at) or before.departure_line(at) returns _)
+    and every viewer: GuestId {
+      inbox(mail, viewer)
+        == inbox(old_mail, viewer)
+          + (if unseated is some(at) and before.has_guest(viewer) {
+            [before.departure_line(at)]
+          } else {
+            []
+          })
+          + inbox(@arrival_news(), viewer)
+    }
+}
+
+// Everyone was told that the guest has gone, and of any stand-in's move, and nothing else.
+spec fn Party.has_seen_off(
+  self,
+  before: Party,
+  guest: GuestId,
+  is_for_good: Bool,
+  old_mail: [Letter],
+  mail: [Letter],
+) -> Bool {
+  opaque
+  at = before.members.find_where(member => member.presence == :here(guest)) else return false
+  name = before.members[at].name
+  if not before.is_playing() {
+    return before.departure_line(at) returns _
+      and @has_told_all(old_mail, mail, before.departure_line(at))
+  }
+
+  if not is_for_good { return @has_told_all(old_mail, mail, show.away(name)) }
+  if not before.is_turn_of(guest) { return @has_told_all(old_mail, mail, show.replaced(name)) }
+  @has_announced(old_mail, mail, show.replaced(name), is_deal: false)
+}
+
 // Everyone was sent the headline and then the news of the turn, and nothing else.
 spec fn Party.has_announced(
   self,
@@ -240,6 +288,7 @@ spec fn Party.has_announced(
   headline: Text,
   is_deal: Bool,
 ) -> Bool {
+  opaque
   @turn_news(is_deal) returns _ and every viewer: GuestId {
     inbox(mail, viewer)
       == inbox(old_mail, viewer)
@@ -320,6 +369,78 @@ proof fn views_agree(one: Party, other: Party, viewer: GuestId) {
   if one.game is some(ours) and other.game is some(theirs) { overviews_agree(ours, theirs) }
 }
 
+proof fn departures_agree(one: Party, other: Party, viewer: GuestId) {
+  claim if one.looks_like(other, viewer) {
+    every at in 0..one.members.size {
+      if one.departure_line(at) returns first and other.departure_line(at) returns second {
+        first == second
+      }
+    }
+  }
+
+  prove if one.looks_like(other, viewer) {
+    every at in 0..one.members.size {
+      one.members[at].label() == other.members[at].label()
+        and one.members.without(at).map(member => member.label())
+          == other.members.without(at).map(member => member.label())
+    }
+  }
+}
+
+proof fn arrivals_agree(one: Party, other: Party, viewer: GuestId) {
+  claim if one.looks_like(other, viewer)
+      and one.arrival_news() returns first
+      and other.arrival_news() returns second {
+    inbox(first, viewer) == inbox(second, viewer)
+  }
+
+  views_agree(one, other, viewer)
+}
+
+proof fn welcomes_agree(trial: Trial, first: Run, second: Run) {
+  claim if trial.looks_alike(first, second)
+      and first.after.has_welcomed(trial.one, [], first.mail)
+      and second.after.has_welcomed(trial.other, [], second.mail) {
+    inbox(first.mail, trial.viewer) == inbox(second.mail, trial.viewer)
+  }
+
+  views_agree(trial.one, trial.other, trial.viewer)
+  departures_agree(trial.one, trial.other, trial.viewer)
+  arrivals_agree(first.after, second.after, trial.viewer)
+  prove if trial.looks_alike(first, second) {
+    robot_to_unseat(trial.one.members) == robot_to_unseat(trial.other.members)
+  }
+}
+
+proof fn senders_agree(trial: Trial) {
+  claim if trial.one.looks_like(trial.other, trial.viewer) {
+    trial.one.name_of(trial.sender) == trial.other.name_of(trial.sender)
+      and trial.one.members.find_where(member => member.presence == :here(trial.sender))
+        == trial.other.members.find_where(member => member.presence == :here(trial.sender))
+      and trial.one.is_playing() == trial.other.is_playing()
+      and trial.one.is_turn_of(trial.sender) == trial.other.is_turn_of(trial.sender)
+  }
+}
+
+proof fn farewells_agree(trial: Trial, first: Run, second: Run, is_for_good: Bool) {
+  claim if trial.looks_alike(first, second)
+      and first.after.has_seen_off(trial.one, trial.sender, is_for_good, [], first.mail)
+      and second.after.has_seen_off(trial.other, trial.sender, is_for_good, [], second.mail) {
+    inbox(first.mail, trial.viewer) == inbox(second.mail, trial.viewer)
+  }
+
+  views_agree(first.after, second.after, trial.viewer)
+  senders_agree(trial)
+  departures_agree(trial.one, trial.other, trial.viewer)
+  headlines_suffice(
+    trial,
+    first,
+    second,
+    show.replaced(trial.one.name_of(trial.sender)),
+    is_deal: false,
+  )
+}
+
 proof fn catch_ups_agree(one: Party, other: Party, viewer: GuestId) {
   claim if one.looks_like(other, viewer) and one.game is some(ours) and other.game is some(theirs) {
     every name: Text {
@@ -367,6 +488,17 @@ proof fn news_agree(one: Party, other: Party, viewer: GuestId, is_deal: Bool) {
   }
 }
 
+proof fn headlines_suffice(trial: Trial, first: Run, second: Run, headline: Text, is_deal: Bool) {
+  claim if trial.looks_alike(first, second)
+      and first.after.has_announced([], first.mail, headline, is_deal)
+      and second.after.has_announced([], second.mail, headline, is_deal) {
+    inbox(first.mail, trial.viewer) == inbox(second.mail, trial.viewer)
+  }
+
+  news_agree(first.after, second.after, trial.viewer, is_deal)
+  views_agree(first.after, second.after, trial.viewer)
+}
+
 proof fn announcements_agree(trial: Trial, first: Run, second: Run, action: Action) {
   spec one_headline = first.after.headline(trial.one, trial.sender, action)
   spec other_headline = second.after.headline(trial.other, trial.sender, action)
@@ -376,8 +508,7 @@ proof fn announcements_agree(trial: Trial, first: Run, second: Run, action: Acti
     inbox(first.mail, trial.viewer) == inbox(second.mail, trial.viewer)
   }
 
-  news_agree(first.after, second.after, trial.viewer, is_deal: action is :start)
-  views_agree(first.after, second.after, trial.viewer)
+  headlines_suffice(trial, first, second, one_headline, is_deal: action is :start)
   prove if trial.looks_alike(first, second) {
     trial.one.name_of(trial.sender) == trial.other.name_of(trial.sender)
   }

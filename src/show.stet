@@ -64,6 +64,10 @@ pub fn passed(name: Str) -> Text { "\n{name} passes, and takes a new hand." }
 
 pub fn skipped(name: Str, slow: Str) -> Text { "\n{name} skips {slow}'s turn." }
 
+pub fn away(name: Str) -> Text { "{name} is away. Type skip to pass for them on their turn." }
+
+pub fn replaced(name: Str) -> Text { "{name} leaves the game. A robot plays on for them." }
+
 pub fn may_skip(absent: Str) -> Text { "{absent} isn't here. Type skip to move on." }
 
 pub fn breakage(broken: Break) -> Text {
