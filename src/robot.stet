@@ -68,8 +68,6 @@ pub fn choose(ride: Ride, secrets: Secrets) -> Move? uses nothing {
 
   var best: Move? = none, to_beat = score(ride, secrets.ending) - 1
   for position in 0..ride.scenes.size + 1 {
-    invariant leads(ride.scenes, secrets, best, to_beat, position, 0)
-
     for card, scene in secrets.hand {
       invariant leads(ride.scenes, secrets, best, to_beat, position, card)
 

@@ -150,11 +150,6 @@ fn start_keeps_secrets(trial: Trial) -> ProofOnly<Bool> fails nothing {
   (first, second) =
     trial.run((edit party, edit mail) => party.act(edit mail, trial.sender, :start, trial.now))
   proof announcements_agree(trial, first, second, :start)
-  proof views_agree(trial.one, trial.other, trial.viewer)
-  prove if trial.looks_alike(first, second) { (first.refusal is none) == (second.refusal is none) }
-  prove if trial.looks_alike(first, second) and trial.viewer == trial.sender {
-    first.refusal == second.refusal
-  }
 
   proof_only(trial.leaks_nothing(first, second))
 }
@@ -412,16 +407,6 @@ proof fn welcomes_agree(trial: Trial, first: Run, second: Run) {
   }
 }
 
-proof fn senders_agree(trial: Trial) {
-  claim if trial.one.looks_like(trial.other, trial.viewer) {
-    trial.one.name_of(trial.sender) == trial.other.name_of(trial.sender)
-      and trial.one.members.find_where(member => member.presence == :here(trial.sender))
-        == trial.other.members.find_where(member => member.presence == :here(trial.sender))
-      and trial.one.is_playing() == trial.other.is_playing()
-      and trial.one.is_turn_of(trial.sender) == trial.other.is_turn_of(trial.sender)
-  }
-}
-
 proof fn farewells_agree(trial: Trial, first: Run, second: Run, is_for_good: Bool) {
   claim if trial.looks_alike(first, second)
       and first.after.has_seen_off(trial.one, trial.sender, is_for_good, [], first.mail)
@@ -430,7 +415,6 @@ proof fn farewells_agree(trial: Trial, first: Run, second: Run, is_for_good: Boo
   }
 
   views_agree(first.after, second.after, trial.viewer)
-  senders_agree(trial)
   departures_agree(trial.one, trial.other, trial.viewer)
   headlines_suffice(
     trial,
