@@ -67,14 +67,20 @@ Proved of the ride and the game, for any deck:
 - An accepted move uses one turn, and changes nobody's ending and nobody else's hand.
 - The game gives no verdicts until its last round is over. Then each player's ending is judged true exactly when its facts hold at the end of the ride.
 
+Proved of a robot:
+- Its choice is just the one that NOTES.md describes, so it depends only on the ride and the robot's own hand and ending. It never chooses a card that would be refused, or that would set its ending back.
+- It moves only on its own turn, and its play or pass has the effect that a person's would.
+- No command leaves a game waiting for a robot.
+
 Proved of a table:
-- A table takes a new player exactly when it's between games, has fewer than six, has nobody of that name in any case, and hasn't been joined too often (see NOTES.md).
+- A table takes a new person exactly when it's between games, has fewer than six or has a robot, has nobody of that name in any case, and hasn't been joined too often (see NOTES.md). Only the newest robot makes room, and only at a table of six.
+- It takes a robot exactly when it's between games, has fewer than six, and hasn't been joined too often. `dismiss` removes just the robot of that name, and only between games.
 - No two players share a name or a connection, and during a game each has one seat.
-- A play or a pass is accepted only from the connection of the player whose turn it is. Looking, or a command that's refused, changes nothing.
-- You can skip another player exactly when it's their turn and they're absent or have had two minutes. Only a deal or a move restarts those two minutes or changes the game, so joining, leaving and rejoining can't.
-- A key is 16 random bytes. It brings back the seat that has it, unless that was given up for good or has been rejoined too often, and no other. Whoever was sitting there is named, to be unseated. The rest of the table is told only that the player is back.
-- A deal begins with an empty ride. No deal or move changes a key or unseats a player who is there, and an absent player's seat lasts until the game ends. Between games, going frees your seat.
-- What a table writes to you, refusals included, depends only on what you may know: who is there and how often they've come, the ride, the turn and its clock, your own hand, ending and key, whether a key that's typed is right, and all the endings once the game is over. Nothing else about the pile, or another's hand, ending or key, makes any difference to it.
+- A play or a pass is accepted only from the connection of the player whose turn it is, and only robots' moves follow it. Looking, or a command that's refused, changes nothing.
+- You can skip another player exactly when it's their turn and they're absent or have had two minutes. Only a deal or a move restarts those two minutes or changes the game, so joining, leaving and rejoining can't, unless a player leaves on their own turn and a robot takes it.
+- A key is 16 random bytes. It brings back the seat that has it, unless that was given up for good or has been rejoined too often, and no other. No key opens a robot's seat. Whoever was sitting there is named, to be unseated. The rest of the table is told only that the player is back.
+- A deal begins with an empty ride. No deal or move changes a key or unseats a person who is there or a robot that was seated by `robot`. Any other seat lasts just until the game ends. During a game, a robot replaces you only if you leave for good. Between games, going frees your seat.
+- What a table writes to you, refusals included, depends only on what you may know: who is there and how often they've come, the ride, the moves that robots have just made, the turn and its clock, your own hand, ending and key, whether a key that's typed is right, and all the endings once the game is over. Nothing else about the pile, or another person's or a robot's hand, ending or key, makes any difference to it.
 - A table gives the park no story to keep until its game is over, and that story depends only on what everyone at the table may know.
 
 Proved of the park:
@@ -89,15 +95,15 @@ Checked at run time, at each `join` and `rejoin`:
 - That the connection doesn't already have a seat at that table.
 
 Only tested:
-- Reading commands, and all the wording and layout, including the refusals, the places where a card fits, the story, and who a returning player is told is missing.
+- Reading commands, and all the wording and layout, including the refusals, the places where a card fits, the story, the robots' names and the lines for their moves, and who a returning player is told is missing.
 - That the order of play, the cards and the endings are well shuffled, so that a seat gives nothing away.
 - That the pile is shuffled after a pass or a skip, so that the old hand can't be followed.
 - Taking each command to the right table with the right time, and each letter or refusal to the right connection.
-- That each game's story is kept as it ends, for the right keys, and that `rejoin` sends it as the others read it.
-- That one player can finish a game alone, and that a table isn't cleared while someone is at it.
-- That nobody can flood another player off the server by coming and going.
+- That each game's story is kept as it ends, even if a `leave` ends it, for the right keys, and that `rejoin` sends it as the others read it.
+- That one player can finish a game alone, and that a table is cleared once no person has a seat there, but not while someone is at it.
+- That each `join` and `robot` uses one of the table's joins, and that nobody can flood another player off the server by coming and going, or with robots.
 - The limits on lines, deserted games, silence and unsent output, and players who act at the same moment.
-- test/play.py plays 100 games at once against the built server, and checks every possible insertion and every verdict against its own reading of the rules.
+- test/play.py plays 100 games at once against the built server, and checks every possible insertion and every verdict against its own reading of the rules. In 100 more, with robots, it checks the order of their moves and the first move of one that stands in.
 - test/stories.py finishes 5,001 games on the built server, and checks that just the first has lost its story.
 
 ## The code
