@@ -16,6 +16,8 @@ None.
 10. A robot doesn't cheat. Its move depends only on the ride and its own hand and ending, and follows every rule that mine does.
 11. A game never waits for a robot.
 12. Nobody sees a robot's hand, or sees its ending before its ride is complete. (A player who leaves has already seen the ones that their robot takes over.)
+13. What I say at my table reaches nobody at another, and nobody without a seat.
+14. Talking changes nothing in the game, and wins a slow player no time.
 
 ## Other rules
 - A name is 1 to 16 ASCII letters, digits, `-` or `_`. Case is ignored in commands and table names, and when two players' names are compared.
@@ -55,3 +57,10 @@ None.
 - After a deal or a move, the robots' moves come first, with the usual line for each. Then the ride is shown once, when a person's turn comes, or the story if the game has ended. After a deal, each person is then shown their hand once.
 - If a player types `leave` during a game, and another person has a seat there, even one who's cut off, a robot plays on with the leaver's name, hand and ending. It moves at once if it's their turn, which may end the game. That seat goes when the game ends.
 - A player who is only cut off, types `quit` or is slow is never replaced.
+
+### Talk
+- `say TEXT` shows "Ann says: TEXT", and nothing else, to the people who are connected at Ann's table, Ann included. It works before, during and after a game, whoever's turn it is. Robots never talk or listen.
+- TEXT is the rest of the line, without the spaces at its ends. Each tab becomes one space, and all else is kept as typed. Nothing in it is carried out.
+- TEXT is refused if it's empty, isn't valid UTF-8, or has any other control character (U+0000 to U+001F, or U+007F to U+009F), even at an end. Joiners, direction marks and other kinds of space are ordinary text.
+- Bad TEXT is refused as such even from someone without a seat. Only the speaker sees a refusal.
+- Talk isn't kept. Whoever is cut off or sits down later misses it, and neither `rejoin`, `ride` nor the story repeats it.
