@@ -41,6 +41,7 @@ Three players have four rounds, four or five have three, and six have two. Then 
 | `ride` | see the scenes so far, or the story once the game is over |
 | `hand` | see your cards, where each one fits, and your ending |
 | `skip` | pass for a player who isn't here, or has had two minutes |
+| `say TEXT` | talk to the people who are connected at your table, at any time. Talk isn't kept |
 | `rejoin TABLE KEY` | get your seat back after losing your connection, by the key that `join` gave you, or the story if you missed the end |
 | `leave` | give up your seat for good. During a game, a robot plays on for you |
 | `robot`, `dismiss NAME` | seat a computer player between games, or send one away |

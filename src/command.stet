@@ -12,6 +12,9 @@ fn is_name(word: Str) -> Bool {
     and word.bytes.all(byte => byte.is_letter() or byte.is_digit() or byte is '-' | '_')
 }
 
+// What a player says. With a control character, it could clear a screen or pass for other news.
+pub type Remark = Text where not it.has_controls()
+
 pub type Command =
   | blank
   | help
@@ -22,6 +25,7 @@ pub type Command =
   | leave
   | robot
   | dismiss(Name)
+  | say(Remark)
   | act(Action)
 
 // What a player can do at a table.
@@ -42,6 +46,7 @@ pub const help: Text = """
     play CARD PLACE   insert a card: play b 2 makes your card b scene 2
     pass              spend your turn on a new hand
     skip              pass for a player who is away, or has had two minutes
+    say TEXT          talk to the people at your table
     leave             give up your seat for good, to a robot if a game is on
     rejoin TABLE KEY  take your seat back after losing your connection
     rules             explain the game
@@ -96,6 +101,7 @@ pub fn parse(line: [u8]) -> Command fails Refused {
     ("rejoin", _) => fail Refused { why: "Type rejoin TABLE KEY, with the key that join gave you." }
     ("dismiss", [name]) => :dismiss(parse_name(name))
     ("dismiss", _) => fail Refused { why: "Type dismiss NAME, as in: dismiss Cog" }
+    ("say", _) => :say(parse_remark(line.trim_start()[verb.size..]))
     else => fail Refused { why: "That isn't a command. Type help for the list." }
   }
 }
@@ -114,6 +120,17 @@ fn parse_move(verb: Str, words: [Str]) -> Move {
 
 fn parse_name(word: Str) -> Name {
   Name.of(word) else fail Refused { why: "A name is 1 to {max_name_size} letters, digits, - or _." }
+}
+
+fn parse_remark(typed: [u8]) -> Remark {
+  not_plain = Refused { why: "Say it in plain text." }
+  spaced = (typed.utf8() else fail not_plain).replace("\t", " ")
+  text = spaced.trim_chars(" ")
+  if text.is_empty() {
+    fail Refused { why: "Type say TEXT, as in: say Mind the dragon!" }
+  }
+
+  Remark.of(text) else fail not_plain
 }
 
 expect parse(" \t") == :blank
@@ -135,4 +152,36 @@ expect parse("try e 1") == :act(:preview(Move { card: 4, position: 0 }))
 test "a move needs one card and one place" {
   rest = each("", "a", "f 1", "ab 1", "é 1", "1 a", "a 0", "a -9223372036854775808", "a 1 2")
   expect parse("play {rest}") fails Refused { .. }
+}
+
+expect parse(" \tSay\t\tsay\t\tQuit \t") == :say("say  Quit")
+expect parse("sayhi") fails Refused { why: "That isn't a command. Type help for the list." }
+
+test "say needs some text" {
+  expect parse(each("say", " say ", "say\t \t")) fails Refused {
+    why: "Type say TEXT, as in: say Mind the dragon!",
+  }
+}
+
+test "of the first 256 characters, just the controls other than tab can't be said" {
+  code = each(0..256)
+  if code is 9 | 32 { return }
+  letter = Char(u8(code))
+  for text in ["{letter}", "{letter}hi", "h{letter}i", "hi{letter}"] {
+    if code is 0..=0x1f | 0x7f..=0x9f {
+      expect parse("say {text}") fails Refused { why: "Say it in plain text." }
+    } else {
+      expect parse("say {text}") == :say(text)
+    }
+  }
+}
+
+test "a remark keeps joiners, direction marks, accents and the replacement character" {
+  text = each("\u{1f469}\u{200d}\u{1f680}", "\u{5d0}!\u{200f}", "e\u{301}", "\u{fffd}")
+  expect parse("say {text}") == :say(text)
+}
+
+test "a remark can't have a stray byte, half a character, an overlong one or a surrogate" {
+  bytes: List<u8> = each([0xff], [0x9b], [0xc3], [0xc0, 0x9b], [0xed, 0xa0, 0x80])
+  expect parse(concat(["say hi", bytes])) fails Refused { why: "Say it in plain text." }
 }

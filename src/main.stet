@@ -18,6 +18,7 @@ claim never uses Party.tell except [
   Party.leave,
   Party.seat_robot,
   Party.dismiss,
+  Party.say,
   Party.act,
 ]
 

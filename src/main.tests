@@ -215,7 +215,9 @@ test "nothing that a slow player types wins more time" with scenarios {
     slow = between(send("Ann", "start"), "The order of play is ", ",")
     other = if slow == "Ann" { "Bob" } else { "Ann" }
     wait(100s)
-    for line in ["hand", "ride", "try a 1", "play a 9", "skip", "start", "help", "quit"] {
+    for line in [
+      "hand", "ride", "try a 1", "play a 9", "skip", "start", "help", "say Wait", "quit",
+    ] {
       _ = send(slow, line)
     }
 
@@ -714,6 +716,129 @@ test "a leave and a skip at once take the turn just once" with scenarios {
     _ = simulate(only: [], () => tasks.map(lines, ((player, line)) => send(player, line)))
     news = receive("Ann")
     expect news.count("Round 1 of 4: Ann to play.") == 1 and news.count("Round ") == 1
+  })
+}
+
+const no_table = "Refused: You aren't at a table. Type join TABLE NAME.\n"
+
+// Seats Ann and Bea at castle and Cy at tower, and connects Di. None of them has anything to read.
+fn gather_to_talk() {
+  for player in ["Ann", "Bea"] { _ = join(player) }
+  _ = send("Cy", "join tower Cy")
+  connect("Di")
+  _ = receive("Ann")
+}
+
+test "what's said is shown at the speaker's table, and nowhere else" with scenarios {
+  with_server(() => {
+    gather_to_talk()
+    line = "Ann says: Ready when you are\n"
+    expect send("Ann", "say Ready when you are") == line and receive("Bea") == line
+    expect receive("Cy") == "" and receive("Di") == ""
+
+    reply = "Bea says: Olé,  DRAGON time!\n"
+    expect send("Bea", "SAY   Olé,  DRAGON\ttime! ") == reply and receive("Ann") == reply
+    expect send("Cy", "say quit\r") == "Cy says: quit\n" and receive("Ann") == ""
+    expect send("Di", "help").contains("\n  say TEXT  ")
+  })
+}
+
+test "only the speaker sees that talk is refused" with scenarios {
+  with_server(() => {
+    gather_to_talk()
+    not_plain = "Refused: Say it in plain text.\n"
+    for player in ["Ann", "Di"] {
+      expect send(player, "say   ") == "Refused: Type say TEXT, as in: say Mind the dragon!\n"
+      expect send(player, "say hi\u{1b}[2J") == not_plain
+      expect write_bytes(player, concat(["say ", [0xff], "\n"]), 1s).bytes() == not_plain
+    }
+
+    expect send("Di", "say hello") == no_table
+    for player in ["Ann", "Bea", "Cy"] { expect receive(player) == "" }
+  })
+}
+
+test "a remark may fill its line" with scenarios {
+  with_server(() => {
+    gather_to_talk()
+    text = "x".repeat(252)
+    line = "Ann says: {text}\n"
+    expect send("Ann", "say {text}") == line and receive("Bea") == line
+    expect send("Ann", "say {text}x") == "Refused: That line is too long.\n"
+    expect receive("Bea") == ""
+  })
+}
+
+test "talk takes no turn and wins no time" with scenarios {
+  with_server(() => {
+    _ = deal_in_order(["Ann", "Bea"], "Ann, Bea, Cog")
+    shown = prompt("Ann")
+    wait(110s)
+    expect send("Ann", "say pass") == "Ann says: pass\n" and receive("Bea") == "Ann says: pass\n"
+    expect prompt("Ann") == shown and shown.contains("Your turn, Ann.")
+
+    line = "Bea says: Hurry up\n"
+    expect send("Bea", "say Hurry up") == line and receive("Ann") == line
+    expect send("Bea", "skip").starts_with("Refused: Ann may think for another ")
+    wait(10s)
+    expect send("Bea", "skip").starts_with("\nBea skips Ann's turn.\n")
+  })
+}
+
+test "a player who is cut off or has left misses what's said" with scenarios {
+  with_server(() => {
+    (rejoins, _) = deal_in_order(["Ann", "Bea"], "Ann, Bea, Cog")
+    shown = prompt("Bea")
+    close("Bea")
+    wait(1s)
+    _ = receive("Ann")
+    expect send("Ann", "say Where did you go?") == "Ann says: Where did you go?\n"
+    connect("Bea")
+    expect send("Bea", rejoins[1]) == "Bea is back.\n{shown}"
+
+    _ = send("Ann", "say There you are")
+    expect receive("Bea") == "Ann says: There you are\n"
+
+    expect send("Bea", "leave") == "You leave table castle.\n"
+    _ = receive("Ann")
+    expect send("Ann", "say Bye") == "Ann says: Bye\n" and receive("Bea") == ""
+    expect send("Bea", "say Bye") == no_table and receive("Ann") == ""
+  })
+}
+
+test "a connection whose seat has moved neither talks nor listens" with scenarios {
+  with_server(() => {
+    rejoin = start_game_with_key()
+    _ = send("phone", rejoin)
+    _ = receive("Ann")
+    expect send("phone", "say It's me") == "Ann says: It's me\n" and receive("Ann") == ""
+    expect send("Ann", "say No, it's me") == no_table and receive("phone") == ""
+  })
+}
+
+test "talk after a game is no part of its story, and a newcomer misses it" with scenarios {
+  with_server(() => {
+    _ = send("Ann", "join castle Ann\nrobot\nrobot\nstart")
+    story = finish_game(["Ann"])
+    expect send("Ann", "say So close") == "Ann says: So close\n"
+    expect send("Ann", "ride") == story
+    expect not join("Bea").contains("So close")
+  })
+}
+
+test "when everyone talks at once, they all read the same lines in the same order" with scenarios {
+  with_server(() => {
+    players = start_game()
+    heard = simulate(
+      only: [],
+      () => tasks.map(players, player => send(player, "say one\nsay two") + receive(player)),
+    )
+
+    expect heard.all(text => text == heard[0]) and heard[0].lines().size == 6
+    for player in players {
+      expect heard[0].lines().filter(line => line.starts_with(player))
+        == ["{player} says: one", "{player} says: two"]
+    }
   })
 }
 

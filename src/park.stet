@@ -3,7 +3,7 @@
 import shared_state { SharedState, Table, Tx, Visitor }
 import tasks
 import ./archive { Archive }
-import ./command { Action, Name }
+import ./command { Action, Name, Remark }
 import ./mail { GuestId, Letter, Refused }
 import ./party { Party, no_such_seat }
 
@@ -138,6 +138,12 @@ pub fn Park.seat_robot(edit self, edit tx: Tx, guest: GuestId) {
 pub fn Park.dismiss(edit self, edit tx: Tx, guest: GuestId, name: Name) {
   var mail = List<Letter>()
   @parties.at_to_edit(@table_of(guest)).dismiss(edit mail, name)
+  @deliver(edit tx, mail)
+}
+
+pub fn Park.say(edit self, edit tx: Tx, guest: GuestId, remark: Remark) {
+  var mail = List<Letter>()
+  @parties.at(@table_of(guest)).say(edit mail, guest, remark)
   @deliver(edit tx, mail)
 }
 

@@ -4,7 +4,7 @@ part secrecy
 import codec
 import rate_limit { Bucket, BucketLimit }
 import sha256
-import ./command { Action, Move, Name }
+import ./command { Action, Move, Name, Remark }
 import ./deck
 import ./endings
 import ./game { Foul, Game, max_players, min_players, shuffled }
@@ -379,6 +379,10 @@ pub fn Party.leave(
   } else {
     @tell_all(edit mail, show.replaced(name))
   }
+}
+
+pub fn Party.say(self, edit mail: List<Letter>, guest: GuestId, remark: Remark) {
+  @tell_all(edit mail, "{@members[@position_of(guest)].name} says: {remark}")
 }
 
 pub fn Party.act(

@@ -94,6 +94,13 @@ pub fn dismiss_keeps_secrets(trial: Trial, name: Name) -> ProofOnly<Bool> fails 
   proof_only(trial.leaks_nothing(first, second))
 }
 
+pub fn say_keeps_secrets(trial: Trial, remark: Remark) -> ProofOnly<Bool> fails nothing {
+  claim result
+
+  (first, second) = trial.run((edit party, edit mail) => party.say(edit mail, trial.sender, remark))
+  proof_only(trial.leaks_nothing(first, second))
+}
+
 // A guest who types a seat's key may learn that it's right, even if they're told to wait.
 pub fn rejoin_keeps_secrets(trial: Trial, key: Text) -> ProofOnly<Bool> fails nothing {
   claim result

@@ -78,6 +78,7 @@ fn carry_out(edit state: Park, edit tx: Tx, guest: GuestId, request: Command) {
     :leave => state.leave(edit tx, guest)
     :robot => state.seat_robot(edit tx, guest)
     :dismiss(name) => state.dismiss(edit tx, guest, name)
+    :say(remark) => state.say(edit tx, guest, remark)
     :act(action) => state.act(edit tx, guest, action)
   }
 }
