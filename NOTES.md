@@ -64,3 +64,4 @@ None.
 - TEXT is refused if it's empty, isn't valid UTF-8, or has any other control character (U+0000 to U+001F, or U+007F to U+009F), even at an end. Joiners, direction marks and other kinds of space are ordinary text.
 - Bad TEXT is refused as such even from someone without a seat. Only the speaker sees a refusal.
 - Talk isn't kept. Whoever is cut off or sits down later misses it, and neither `rejoin`, `ride` nor the story repeats it.
+- Talk never takes a connection's unsent output past 32 KB. A player who is that far behind misses it without being told, and is still sent everything else (rule 7).

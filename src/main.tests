@@ -904,6 +904,19 @@ test "someone who joins and leaves over and over can't cut off a slow reader" wi
   })
 }
 
+test "someone who talks without pause can't cut off a slow reader" with scenarios {
+  with_server(() => {
+    _ = join("Bob")
+    for _ in 0..10 {
+      _ = send("Eve", "join castle Eve\n{"say {"x".repeat(252)}\n".repeat(100)}leave")
+    }
+
+    news = receive("Bob")
+    expect news.contains("Eve says: x") and news.ends_with("Eve leaves. At table castle: Bob.\n")
+    expect send("Bob", "leave") == "You leave table castle.\n"
+  })
+}
+
 test "a web page can't take a seat" with scenarios {
   with_server(() => {
     _ = join("Ann")

@@ -8,6 +8,7 @@ import ./mail { GuestId, Letter, Refused }
 import ./party { Party, no_such_seat }
 
 pub const max_outbox_size = 64 << 10  // A guest who falls further behind than this is disconnected.
+const room_for_talk = max_outbox_size / 2  // The other half holds a minute of any other news.
 const max_deserted = 5000  // Every other table has a guest, so the listener limits those.
 const holding_time = 30m  // How long a game keeps its table's name with all of its people cut off.
 const mail_arrived = tasks.Notify.new()
@@ -144,7 +145,14 @@ pub fn Park.dismiss(edit self, edit tx: Tx, guest: GuestId, name: Name) {
 pub fn Park.say(edit self, edit tx: Tx, guest: GuestId, remark: Remark) {
   var mail = List<Letter>()
   @parties.at(@table_of(guest)).say(edit mail, guest, remark)
-  @deliver(edit tx, mail)
+  for letter in mail { @pass_on_talk(edit tx, letter) }
+}
+
+// A guest who is far behind misses talk, so that it can't fill their outbox and cut them off.
+fn Park.pass_on_talk(edit self, edit tx: Tx, letter: Letter) {
+  if @guests.at(letter.to).outbox.text.size + letter.text.size < room_for_talk {
+    @tell(edit tx, letter.to, letter.text)
+  }
 }
 
 pub fn Park.act(edit self, edit tx: Tx, guest: GuestId, action: Action) {

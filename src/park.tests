@@ -153,6 +153,28 @@ test "a player who rejoins over and over can't cut off a slow reader" {
   expect not park.take_outbox(guests[2]).is_last
 }
 
+test "talk fills just half of an outbox, and only the guest who is behind misses any" {
+  var park = Park {}, tx = Tx.for_test()
+  (ann, bea) = (park.admit(), park.admit())
+  park.join(edit tx, ann, "castle", "Ann")
+  park.join(edit tx, bea, "castle", "Bea")
+  for guest in [ann, bea] { _ = park.take_outbox(guest) }
+
+  remark: Remark = "x".repeat(245)
+  line = "Ann says: {remark}\n"  // 128 of these make 32 KB.
+  for _ in 0..300 {
+    _ = tasks.sleep(1m)
+    park.say(edit tx, ann, remark)
+    expect park.take_outbox(ann).text == line
+  }
+
+  park.leave(edit tx, ann)
+  expect park.take_outbox(bea)
+    == Outbox { text: "{line.repeat(128)}Ann leaves. At table castle: Bea.\n" }
+  park.say(edit tx, bea, "Oh")
+  expect park.take_outbox(bea).text == "Bea says: Oh\n"
+}
+
 // Guests who come and go at random between two tables, and what they ought to know.
 type Crowd {
   park: Park = Park {},
