@@ -65,3 +65,4 @@ None.
 - Bad TEXT is refused as such even from someone without a seat. Only the speaker sees a refusal.
 - Talk isn't kept. Whoever is cut off or sits down later misses it, and neither `rejoin`, `ride` nor the story repeats it.
 - Talk never takes a connection's unsent output past 32 KB. A player who is that far behind misses it without being told, and is still sent everything else (rule 7).
+- A seat may say 32 KB at once, and after that 1 KB a minute, counting each line as it's shown (rule 7). Past that, `say` gets "Refused: That's too much talk. Try again in N seconds." Only accepted talk counts, and `rejoin` gives none back.

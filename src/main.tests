@@ -917,6 +917,19 @@ test "someone who talks without pause can't cut off a slow reader" with scenario
   })
 }
 
+test "someone who talks without pause can't bury the game, or drown out the others" with scenarios {
+  with_server(() => {
+    _ = deal_in_order(["Ann", "Eve"], "Ann, Eve, Cog")
+    flood = "say {"x".repeat(252)}\n".repeat(100)
+    for _ in 0..2 { _ = send("Eve", flood) }
+    _ = receive("Ann")
+
+    expect send("Eve", flood).count("Refused: That's too much talk. Try again in ") == 100
+    expect send("Ann", "say Thank you") == "Ann says: Thank you\n"
+    expect finish_game(["Ann", "Eve"]).contains("The secret endings:")
+  })
+}
+
 test "a web page can't take a seat" with scenarios {
   with_server(() => {
     _ = join("Ann")

@@ -144,7 +144,7 @@ pub fn Park.dismiss(edit self, edit tx: Tx, guest: GuestId, name: Name) {
 
 pub fn Park.say(edit self, edit tx: Tx, guest: GuestId, remark: Remark) {
   var mail = List<Letter>()
-  @parties.at(@table_of(guest)).say(edit mail, guest, remark)
+  @parties.at_to_edit(@table_of(guest)).say(edit mail, guest, remark, Clock.monotonic())
   for letter in mail { @pass_on_talk(edit tx, letter) }
 }
 

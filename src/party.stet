@@ -21,15 +21,25 @@ const thinking_time = 2m  // After this, the others may skip a player's turn.
 const join_limit = BucketLimit { n: 10, per: 1m, burst: 30 }
 const rejoin_limit = BucketLimit { n: 10, per: 1m, burst: 5 }
 
+// Talk without pause would bury the others' cards. This counts the bytes that a seat shows them,
+// and is meant to be more than anyone types.
+const talk_limit = BucketLimit { n: 1 << 10, per: 1m, burst: 32 << 10 }
+
 // During a game, a seat outlasts its guest. It's `away` if the connection was lost, and then the
 // key brings its player back. If the player gave it up, a robot is its `stand_in` until the game
 // ends. A `robot` had no guest, and its key is empty. No key opens a robot's seat of either kind.
 type Presence = here(GuestId) | away | stand_in | robot
 
-data Member { name: Name, key: Text, presence: Presence, rejoins: Bucket }
+data Member { name: Name, key: Text, presence: Presence, rejoins: Bucket, talk: Bucket }
 
 fn Member.new(take name: Name, take key: Text, presence: Presence, now: MonotonicTime) -> Member {
-  Member { name, key, presence, rejoins: Bucket.full(rejoin_limit, now) }
+  Member {
+    name,
+    key,
+    presence,
+    rejoins: Bucket.full(rejoin_limit, now),
+    talk: Bucket.full(talk_limit, now),
+  }
 }
 
 fn Member.is_person(self) -> Bool { @presence is :here(_) | :away }
@@ -142,6 +152,7 @@ pub fn Party.join(
               key: codec.hex(drawn),
               presence: :here(guest),
               rejoins: Bucket.full(rejoin_limit, now),
+              talk: Bucket.full(talk_limit, now),
             },
           ]
     }
@@ -381,8 +392,31 @@ pub fn Party.leave(
   }
 }
 
-pub fn Party.say(self, edit mail: List<Letter>, guest: GuestId, remark: Remark) {
-  @tell_all(edit mail, "{@members[@position_of(guest)].name} says: {remark}")
+pub fn Party.say(
+  edit self,
+  edit mail: List<Letter>,
+  guest: GuestId,
+  remark: Remark,
+  now: MonotonicTime,
+) {
+  edit speaker = @members[@position_of(guest)]
+  line = "{speaker.name} says: {remark}"
+  speaker.talk = after_talk(speaker.talk, line.size, now)
+  @tell_all(edit mail, line)
+}
+
+// What's left of a seat's allowance once a line of this size is counted against it.
+fn after_talk(allowance: Bucket, size: Int, now: MonotonicTime) -> Bucket {
+  var left = allowance
+  decision = left.try_take_many(talk_limit, now, size) catch _ {
+    panic("a line is shorter than the whole allowance")
+  }
+
+  if decision is :wait(delay) {
+    fail Refused { why: "That's too much talk. Try again in {in_seconds(delay)}." }
+  }
+
+  left
 }
 
 pub fn Party.act(

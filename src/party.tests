@@ -163,6 +163,40 @@ test "a seat can be taken back five times at once, whatever others have tried" {
   }
 }
 
+test "a seat can say 32 KB at once and then 1 KB a minute, and that costs nobody else any" {
+  var party = rigged_party(), mail = List<Letter>()
+  now = Clock.monotonic()
+  remark: Remark = "x".repeat(246)  // With "Ann says: ", this is 256 bytes.
+  for _ in 0..128 { party.say(edit mail, 0, remark, now) }
+  expect mail.size == 3 * 128
+
+  // A new connection doesn't bring a new allowance.
+  _ = party.rejoin(edit mail, 9, party.members[0].key, now)
+  mail.clear()
+  expect party.say(edit mail, 9, remark, now) fails Refused {
+    why: "That's too much talk. Try again in 15 seconds.",
+  }
+
+  expect party.say(edit mail, 9, remark, now + 14_999ms) fails Refused { .. }
+  expect mail.is_empty()
+
+  for _ in 0..128 { party.say(edit mail, 1, remark, now) }
+  party.say(edit mail, 9, remark, now + 15s)
+  expect party.say(edit mail, 9, remark, now + 15s) fails Refused { .. }
+  expect party.refusal(9, "pass") == "not refused"
+}
+
+test "someone who types 120 words a minute all day is never refused" {
+  var party = Party("castle", Clock.monotonic()), mail = List<Letter>()
+  start = Clock.monotonic()
+  party.join(edit mail, 0, "sixteen-letters_", start)
+  for line in 0..24 * 60 * 12 {
+    mail.clear()
+    party.say(edit mail, 0, "word ".repeat(10), start + 5s * line)
+    expect mail.size == 1
+  }
+}
+
 // All that the mail says to one guest, as they'd read it.
 fn read_by(mail: [Letter], guest: GuestId) -> Text {
   mail.filter(letter => letter.to == guest).map(letter => letter.text).join("\n")

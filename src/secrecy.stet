@@ -17,6 +17,7 @@ spec fn Party.looks_like(self, other: Party, viewer: GuestId) -> Bool {
       member.name == other.members[at].name
         and member.presence == other.members[at].presence
         and member.rejoins == other.members[at].rejoins
+        and member.talk == other.members[at].talk
         and (member.presence != :here(viewer) or member.key == other.members[at].key)
     })
     and (@game is none) == (other.game is none)
@@ -97,7 +98,8 @@ pub fn dismiss_keeps_secrets(trial: Trial, name: Name) -> ProofOnly<Bool> fails 
 pub fn say_keeps_secrets(trial: Trial, remark: Remark) -> ProofOnly<Bool> fails nothing {
   claim result
 
-  (first, second) = trial.run((edit party, edit mail) => party.say(edit mail, trial.sender, remark))
+  (first, second) =
+    trial.run((edit party, edit mail) => party.say(edit mail, trial.sender, remark, trial.now))
   proof_only(trial.leaks_nothing(first, second))
 }
 
