@@ -312,6 +312,19 @@ fn Crowd.check_tables(self) {
   }
 }
 
+// Just those who sit at the speaker's table hear it, and they're sent nothing else.
+fn Crowd.check_talk(edit self, speaker: GuestId) {
+  sent = @try_change((edit park, edit tx) => park.say(edit tx, speaker, "pass"))
+  seat = @sitting.get(speaker) else {
+    expect sent is none
+    return
+  }
+
+  name = "p{@keys.find(seat) else panic("a seat's key was given")}".pad_end(16, '-')
+  hearers = @guests.filter(guest => @sitting.get(guest)?.0 == seat.0)
+  expect sent == Map.of(hearers, guest => (guest, "{name} says: pass\n"))
+}
+
 // Could this guest get to the reveal, if nobody else ever typed again?
 fn Crowd.can_finish_alone(take self, player: GuestId) -> Bool {
   for _ in 0..15 {
@@ -331,6 +344,7 @@ test "guests keep their seats, hear only their own table, and can always finish"
     crowd.take_random_step(edit rng)
     crowd.check_tables()
     player = crowd.guests[step % 7]
+    crowd.check_talk(player)
     if step % 20 == 0 and crowd.act(player, :hand) is not none {
       expect crowd.can_finish_alone(player)
     }
@@ -388,7 +402,9 @@ test "a key gets its seat, or else its last story for 30 minutes, or nothing" (s
 }
 
 // Guest 0 only listens. Whichever kinds of step the other five like, they take 3,000 of them.
-test "nothing that others do in a minute fills half of a guest's outbox" (seed: u32) {
+test "apart from talk, nothing that others do in a minute fills half of a guest's outbox" (
+  seed: u32,
+) {
   var rng = random.new(seed), crowd = Crowd {}
   crowd.guests = List.filled_by(6, _ => crowd.park.admit())
   for guest in 0..3 { _ = crowd.join(guest, "castle") }

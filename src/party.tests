@@ -419,7 +419,7 @@ test "nobody is sent another's cards or ending before the ride runs" (
 }
 
 // What one player does. A move is any line for `Party.act`.
-type Step = move(Text) | drop | leave | rejoin | guess_key
+type Step = move(Text) | say | drop | leave | rejoin | guess_key
 
 // A table whose game was dealt from known cards. Player p is guest p, even after rejoining.
 type World { party: Party, now: MonotonicTime, heard: List<Text> = [] }
@@ -443,6 +443,7 @@ fn World.take_step(edit self, viewer: GuestId, player: GuestId, step: Step) -> B
       :move(line) => with Random = take dice {
         @party.act(edit mail, player, action_of(line), @now)
       }
+      :say => @party.say(edit mail, player, "Hmm", @now)
       :drop | :leave => with Random = take dice {
         @party.leave(edit mail, player, is_for_good: step is :leave, @now)
       }
@@ -470,7 +471,7 @@ fn World.random_step(self, player: GuestId, edit rng: random.Rng) -> Step {
 
   places = @party.running_game().ride.scenes.size + 2
   move = "{Char(show.card_letters[rng.below(5)])} {1 + rng.below(places)}"
-  match rng.below(40) {
+  match rng.below(42) {
     0 if player != 0 => :leave
     0..=3 => :drop
     4..=6 => :move("pass")
@@ -479,6 +480,7 @@ fn World.random_step(self, player: GuestId, edit rng: random.Rng) -> Step {
     11..=13 => :move("ride")
     14..=16 => :move("hand")
     17..=21 => :move("try {move}")
+    22..=23 => :say
     else => :move("play {move}")
   }
 }
