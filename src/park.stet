@@ -143,6 +143,20 @@ pub fn Park.dismiss(edit self, edit tx: Tx, guest: GuestId, name: Name) {
 }
 
 pub fn Park.say(edit self, edit tx: Tx, guest: GuestId, remark: Remark) {
+  // Talk needs a seat, and reaches only the guests whom the speaker's table has in its seats.
+  claim if not (old self).is_seated(guest) { fails and identical(self, old self) }
+  claim if (old @guests).at(guest).table_name is some(table_name) {
+    every other: GuestId {
+      (old @parties).at(table_name).has_guest(other)
+        or @guests.get(other) == (old @guests).get(other)
+    }
+  }
+
+  // It cuts nobody off, however much they have left unread.
+  claim every other: GuestId {
+    @guests.get(other)?.outbox.is_last == (old @guests).get(other)?.outbox.is_last
+  }
+
   var mail = List<Letter>()
   @parties.at_to_edit(@table_of(guest)).say(edit mail, guest, remark, Clock.monotonic())
   for letter in mail { @pass_on_talk(edit tx, letter) }

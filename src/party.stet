@@ -88,7 +88,7 @@ pub fn Party.is_abandoned(self) -> Bool { not @members.any(member => member.is_p
 
 pub fn Party.has_guests(self) -> Bool { @members.any(member => member.presence is :here(_)) }
 
-fn Party.has_guest(self, guest: GuestId) -> Bool {
+pub fn Party.has_guest(self, guest: GuestId) -> Bool {
   @members.any(member => member.presence == :here(guest))
 }
 
@@ -399,6 +399,21 @@ pub fn Party.say(
   remark: Remark,
   now: MonotonicTime,
 ) {
+  spec before = old self
+  spec shown = "{before.name_of(guest)} says: {remark}"
+  claim succeeds == before.may_say(guest, shown.size, now)
+  claim if fails { identical(self, before) and mail == old mail }
+
+  // Each person who is here is sent that one line, and no other guest is sent anything.
+  claim if succeeds { before.has_told_all(old mail, mail, shown) }
+
+  // Nothing changes but the speaker's own allowance.
+  claim identical(self, Party { ..before, members: @members })
+  claim any at, member in before.members {
+    member.presence == :here(guest)
+      and @members == before.members.with_item_at(at, Member { ..member, talk: @members[at].talk })
+  }
+
   edit speaker = @members[@position_of(guest)]
   line = "{speaker.name} says: {remark}"
   speaker.talk = after_talk(speaker.talk, line.size, now)
@@ -407,6 +422,8 @@ pub fn Party.say(
 
 // What's left of a seat's allowance once a line of this size is counted against it.
 fn after_talk(allowance: Bucket, size: Int, now: MonotonicTime) -> Bucket {
+  claim succeeds == (size <= allowance.remaining(talk_limit, now))
+
   var left = allowance
   decision = left.try_take_many(talk_limit, now, size) catch _ {
     panic("a line is shorter than the whole allowance")
@@ -785,6 +802,12 @@ spec fn with_room(members: [Member]) -> [Member] {
 
 pub spec fn Party.gives_seat_back(self, key: Str, now: MonotonicTime) -> Bool {
   @seat_with_key(key) is some(at) and @members[at].rejoins.remaining(rejoin_limit, now) > 0
+}
+
+spec fn Party.may_say(self, guest: GuestId, size: Int, now: MonotonicTime) -> Bool {
+  any member in @members {
+    member.presence == :here(guest) and size <= member.talk.remaining(talk_limit, now)
+  }
 }
 
 // No key has changed, nor who is here. Only the end of a game takes seats, and only from absent
