@@ -51,6 +51,8 @@ Three players have four rounds, four or five have three, and six have two. Then 
 
 The pile is shuffled after each pass or skip, but a nearly empty pile can still make a guess certain. If it has five cards or fewer, then after your pass they're all cards that you gave up, and if the next player passes too, they take every one. That needs seven plays in a game of six, or twelve in a game of five. With six to nine in the pile, that player is sure to take some of yours, though you can't tell which.
 
+So that a flood of talk can't stop a game, a seat may say 32 KB at once, and after that 1 KB a minute, which is more than 120 words. A player with 32 KB of output waiting unsent misses talk until they catch up. Between games, someone can get a new allowance by leaving and joining again, as often as the table's joins allow.
+
 A robot doesn't bluff, so its moves hint at its ending. NOTES.md says how it chooses them.
 
 For 30 minutes after a game ends, your key gets you its story and verdicts, unless you typed `leave` before the end or your seat is in a new game. The server keeps the stories of the 5,000 newest games.
@@ -81,13 +83,15 @@ Proved of a table:
 - You can skip another player exactly when it's their turn and they're absent or have had two minutes. Only a deal or a move restarts those two minutes or changes the game, so joining, leaving and rejoining can't, unless a player leaves on their own turn and a robot takes it.
 - A key is 16 random bytes. It brings back the seat that has it, unless that was given up for good or has been rejoined too often, and no other. No key opens a robot's seat. Whoever was sitting there is named, to be unseated. The rest of the table is told only that the player is back.
 - A deal begins with an empty ride. No deal or move changes a key or unseats a person who is there or a robot that was seated by `robot`. Any other seat lasts just until the game ends. During a game, a robot replaces you only if you leave for good. Between games, going frees your seat.
-- What a table writes to you, refusals included, depends only on what you may know: who is there and how often they've come, the ride, the moves that robots have just made, the turn and its clock, your own hand, ending and key, whether a key that's typed is right, and all the endings once the game is over. Nothing else about the pile, or another person's or a robot's hand, ending or key, makes any difference to it.
+- A table accepts talk exactly when the speaker's allowance covers it, whatever the state of the game. It writes that one line to each person who is there, and to nobody else. Nothing changes but that allowance, so the game and the two minutes stay as they were.
+- What a table writes to you, refusals included, depends only on what you may know: who is there, how often they've come and what they've said, the ride, the moves that robots have just made, the turn and its clock, your own hand, ending and key, whether a key that's typed is right, and all the endings once the game is over. Nothing else about the pile, or another person's or a robot's hand, ending or key, makes any difference to it.
 - A table gives the park no story to keep until its game is over, and that story depends only on what everyone at the table may know.
 
 Proved of the park:
 - A guest without a seat can always open a table under an unused name, whatever goes on at the others.
 - For as long as a game has its table, being deserted doesn't stop a key from bringing back its seat.
 - A key without a seat takes none, changes no table and sends nothing to anyone else.
+- A guest without a seat can't talk. Talk reaches only the connections that the speaker's table has in its seats, and never itself cuts anyone off for being too far behind.
 - When a story is kept for some keys, each of them finds it, for just 30 minutes. Keeping it changes no other key's story, unless that one is 5,000 games old. Keys are told apart by their SHA-256 hashes.
 
 Otherwise the proofs stop at the table. They are about commands that finish. They don't rule out a panic, and say nothing of how long a reply takes. Nor do they stop anyone from counting cards (see Limits).
@@ -96,15 +100,17 @@ Checked at run time, at each `join` and `rejoin`:
 - That the connection doesn't already have a seat at that table.
 
 Only tested:
-- Reading commands, and all the wording and layout, including the refusals, the places where a card fits, the story, the robots' names and the lines for their moves, and who a returning player is told is missing.
+- Reading commands and the text of a `say`, and all the wording and layout, including the refusals, the places where a card fits, the story, the robots' names and the lines for their moves, and who a returning player is told is missing.
 - That the order of play, the cards and the endings are well shuffled, so that a seat gives nothing away.
 - That the pile is shuffled after a pass or a skip, so that the old hand can't be followed.
-- Taking each command to the right table with the right time, and each letter or refusal to the right connection.
+- Taking each command to the right table with the right time, and each letter or refusal to the right connection. That includes that a connection is in the seats of just the table that it joined.
 - That each game's story is kept as it ends, even if a `leave` ends it, for the right keys, and that `rejoin` sends it as the others read it.
 - That one player can finish a game alone, and that a table is cleared once no person has a seat there, but not while someone is at it.
 - That each `join` and `robot` uses one of the table's joins, and that nobody can flood another player off the server by coming and going, or with robots.
+- That talk uses up its allowance, reaches everyone who isn't far behind, and leaves room for the table's other news.
 - The limits on lines, deserted games, silence and unsent output, and players who act at the same moment.
 - test/play.py plays 100 games at once against the built server, and checks every possible insertion and every verdict against its own reading of the rules. In 100 more, with robots, it checks the order of their moves and the first move of one that stands in.
+- test/chatter.py floods a table of the built server with talk, and checks that a player who has stopped reading keeps their seat and can finish the game.
 - test/stories.py finishes 5,001 games on the built server, and checks that just the first has lost its story.
 
 ## The code
