@@ -81,36 +81,40 @@ Proved of a table:
 - No two players share a name or a connection, and during a game each has one seat.
 - A play or a pass is accepted only from the connection of the player whose turn it is, and only robots' moves follow it. Looking, or a command that's refused, changes nothing.
 - You can skip another player exactly when it's their turn and they're absent or have had two minutes. Only a deal or a move restarts those two minutes or changes the game, so joining, leaving and rejoining can't, unless a player leaves on their own turn and a robot takes it.
-- A key is 16 random bytes. It brings back the seat that has it, unless that was given up for good or has been rejoined too often, and no other. No key opens a robot's seat. Whoever was sitting there is named, to be unseated. The rest of the table is told only that the player is back.
-- A deal begins with an empty ride. No deal or move changes a key or unseats a person who is there or a robot that was seated by `robot`. Any other seat lasts just until the game ends. During a game, a robot replaces you only if you leave for good. Between games, going frees your seat.
+- A key is 16 random bytes, and opens only its own seat, never a robot's. It works unless that seat has been given up or rejoined too often. The new connection takes the old one's place, and the rest of the table is told only that the player is back.
+- A deal begins with an empty ride. No deal or move changes a key.
+- During a game, every seat is held, and a robot replaces you only if you leave for good. When the game ends, just those who are cut off or have left lose their seats. Between games, leaving or being cut off frees your seat.
 - A table accepts talk exactly when the speaker's allowance covers it, whatever the state of the game. It writes that one line to each person who is there, and to nobody else. Nothing changes but that allowance, so the game and the two minutes stay as they were.
-- What a table writes to you, refusals included, depends only on what you may know: who is there, how often they've come and what they've said, the ride, the moves that robots have just made, the turn and its clock, your own hand, ending and key, whether a key that's typed is right, and all the endings once the game is over. Nothing else about the pile, or another person's or a robot's hand, ending or key, makes any difference to it.
-- A table gives the park no story to keep until its game is over, and that story depends only on what everyone at the table may know.
+- What a table writes to you, refusals included, gives away nothing about the pile, or about another player's hand, ending or key, beyond what you may know. You may know who is there, how often they've come and what they've said, the ride, the moves that robots have just made, and the turn and its clock. You may also know your own hand, ending and key, whether a key that's typed is right, and all the endings once the game is over.
+- A table has no story to be kept until its game is over, and that story depends only on what everyone at the table may know.
 
-Proved of the park:
-- A guest without a seat can always open a table under an unused name, whatever goes on at the others.
-- For as long as a game has its table, being deserted doesn't stop a key from bringing back its seat.
+Proved of the server that holds the tables:
+- Someone without a seat can always open a table under an unused name, whatever goes on at the others.
+- For as long as a game is kept (see Limits), its keys work just the same if all of its people are cut off.
 - A key without a seat takes none, changes no table and sends nothing to anyone else.
-- A guest without a seat can't talk. Talk reaches only the connections that the speaker's table has in its seats, and never itself cuts anyone off for being too far behind.
+- Someone without a seat can't talk. Talk reaches only the connections that the speaker's table has in its seats.
+- Talk shouldn't cut anyone off, but only part of that is proved: a `say` never sets off the limit of 64 KB of unsent output. Today, a long flood of talk can still disconnect a player who reads nothing for a minute (see REVIEWS.md).
 - When a story is kept for some keys, each of them finds it, for just 30 minutes. Keeping it changes no other key's story, unless that one is 5,000 games old. Keys are told apart by their SHA-256 hashes.
 
-Otherwise the proofs stop at the table. They are about commands that finish. They don't rule out a panic, and say nothing of how long a reply takes. Nor do they stop anyone from counting cards (see Limits).
+Nothing else outside a table is proved, and nothing about the connections themselves. The proofs are about commands that finish. They don't rule out a panic, and say nothing of how long a reply takes. Nor do they stop anyone from counting cards (see Limits).
 
 Checked at run time, at each `join` and `rejoin`:
 - That the connection doesn't already have a seat at that table.
 
 Only tested:
 - Reading commands and the text of a `say`, and all the wording and layout, including the refusals, the places where a card fits, the story, the robots' names and the lines for their moves, and who a returning player is told is missing.
+- That `ride`, `hand` and `try` answer when they should, and that `try` shows the card and place that you asked for.
 - That the order of play, the cards and the endings are well shuffled, so that a seat gives nothing away.
 - That the pile is shuffled after a pass or a skip, so that the old hand can't be followed.
-- Taking each command to the right table with the right time, and each letter or refusal to the right connection. That includes that a connection is in the seats of just the table that it joined.
+- Taking each command to the right table with the right time, and each reply or piece of news to the right connection. That includes that a connection is in the seats of just the table that it joined.
 - That each game's story is kept as it ends, even if a `leave` ends it, for the right keys, and that `rejoin` sends it as the others read it.
 - That one player can finish a game alone, and that a table is cleared once no person has a seat there, but not while someone is at it.
-- That each `join` and `robot` uses one of the table's joins, and that nobody can flood another player off the server by coming and going, or with robots.
-- That talk uses up its allowance, reaches everyone who isn't far behind, and leaves room for the table's other news.
+- The allowances for joining, rejoining and talking: how large they are, how much each command uses, and how fast they come back.
+- That nobody can flood another player off the server just by coming and going, or with robots.
+- That talk reaches everyone who isn't far behind, and leaves room for the table's other news.
 - The limits on lines, deserted games, silence and unsent output, and players who act at the same moment.
 - test/play.py plays 100 games at once against the built server, and checks every possible insertion and every verdict against its own reading of the rules. In 100 more, with robots, it checks the order of their moves and the first move of one that stands in.
-- test/chatter.py floods a table of the built server with talk, and checks that a player who has stopped reading keeps their seat and can finish the game.
+- test/chatter.py floods a table of the built server with talk, and checks that a player who stops reading for a few seconds keeps their seat and can finish the game.
 - test/stories.py finishes 5,001 games on the built server, and checks that just the first has lost its story.
 
 ## The code
