@@ -917,6 +917,78 @@ test "someone who talks without pause can't cut off a slow reader" with scenario
   })
 }
 
+// Eve sits down, says all that a seat may, and leaves. Returns what she read.
+fn flood_once() -> Text {
+  send("Eve", "join castle Eve\n{"say {"x".repeat(252)}\n".repeat(125)}leave")
+}
+
+// Eve floods the table 15 times at once, and then every six seconds. Returns how often she did.
+fn flood_for(time: Duration) -> Int {
+  rounds = 15 + time.seconds() / 6
+  for round in 0..rounds {
+    if round >= 15 { wait(6s) }
+    expect flood_once().contains("Eve sits down. At table castle: Ann, ")
+  }
+
+  rounds
+}
+
+test "a player who reads nothing through a long flood misses only talk" with scenarios {
+  set_time_limit(120s)
+  with_server(() => {
+    _ = join("Ann")
+    rounds = flood_for(3m)
+
+    // She may type before she has caught up.
+    var news = if each(false, true) { receive("Ann") } else { "" }
+    news += send("Ann", "say Back")
+    expect news.count("Eve sits down.") == rounds and news.count("Eve leaves.") == rounds
+    expect news.ends_with("Ann says: Back\n")
+  })
+}
+
+test "a flood of talk doesn't cost a player who reads nothing her two minutes" with scenarios {
+  set_time_limit(120s)
+  with_server(() => {
+    _ = send("Ann", "join castle Ann\nrobot")
+    _ = flood_for(1m)
+    var news = send("Eve", "join castle Eve\nstart")
+    if news.contains("Your turn, Eve.") { news += send("Eve", "pass") }
+    wait(115s)
+    expect not news.contains("Ann is away") and not news.contains("Ann isn't here")
+    expect send("Eve", "skip").starts_with("Refused: Ann may think for another ")
+    wait(5s)
+    expect send("Eve", "skip").starts_with("\nEve skips Ann's turn.\n")
+  })
+}
+
+test "a player who never reads is cut off a minute after other news passes 64 KB" with scenarios {
+  set_time_limit(120s)
+  with_server(() => {
+    rejoin = rejoin_line(join("Ann"))
+    _ = flood_for(0s)  // This leaves her 32 KB behind.
+    others = ["Bea", "Cy"].map(player => rejoin_line(join(player)))
+    var news = receive("Bea") + send("Bea", "start")
+    while news.size < 31 << 10 {
+      close("Cy")
+      wait(6s)
+      _ = send("Cy", others[1])
+      news += receive("Bea")
+    }
+
+    expect not news.contains("Ann is away.")
+    while not news.contains("Ann is away.") {
+      expect news.size < 34 << 10
+      close("Cy")
+      wait(6s)
+      _ = send("Cy", others[1])
+      news += receive("Bea")
+    }
+
+    expect send("phone", rejoin).contains("Ann is back.\n")
+  })
+}
+
 test "someone who talks without pause can't bury the game, or drown out the others" with scenarios {
   with_server(() => {
     _ = deal_in_order(["Ann", "Eve"], "Ann, Eve, Cog")
