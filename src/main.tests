@@ -1,6 +1,7 @@
 // These tests run the real main on a simulated network and clock, so a wait takes no time and a
 // race can be repeated. Each connection is named after its player.
 import codec
+import random
 import tasks
 import server/scenarios { checkpoint, close, send_sigterm, wait, write_bytes }
 
@@ -986,6 +987,39 @@ test "a player who never reads is cut off a minute after other news passes 64 KB
     }
 
     expect send("phone", rejoin).contains("Ann is back.\n")
+  })
+}
+
+fn without_talk(news: Str) -> List<Text> {
+  news.lines().filter(line => not line.contains(" says: ")).map(line => "{line}")
+}
+
+// Bea reads everything, so she shows what Ann should have been sent.
+test "whatever is said, and however long she doesn't read, a player gets all the other news" (
+  seed: u32,
+) with scenarios {
+  set_time_limit(120s)
+  with_server(() => {
+    var rng = random.new(seed)
+    for player in ["Ann", "Bea"] { _ = join(player) }
+    _ = receive("Ann")
+    var ann_read = "", bea_read = ""
+    for _ in 0..40 {
+      match rng.below(8) {
+        0 => ann_read += receive("Ann")
+        1 => bea_read += send("Bea", "robot\ndismiss Cog")
+        2..=3 => wait(Duration.from_seconds(1 << rng.below(13)), jumps: 5)
+        else => {
+          remark = "say {"x".repeat(252 - rng.below(100))}\n"
+          _ = send("Eve", "join castle Eve\n{remark.repeat(125 - rng.below(25))}leave")
+        }
+      }
+
+      bea_read += receive("Bea")
+    }
+
+    ann_read += send("Ann", "leave")
+    expect without_talk(ann_read) == without_talk("{bea_read}You leave table castle.\n")
   })
 }
 
