@@ -18,6 +18,7 @@ None.
 12. Nobody sees a robot's hand, or sees its ending before its ride is complete. (A player who leaves has already seen the ones that their robot takes over.)
 13. What I say at my table reaches nobody at another, and nobody without a seat.
 14. Talking changes nothing in the game, and wins a slow player no time.
+15. Nothing that others say costs me my seat.
 
 ## Other rules
 - A name is 1 to 16 ASCII letters, digits, `-` or `_`. Case is ignored in commands and table names, and when two players' names are compared.
@@ -44,7 +45,8 @@ None.
 - At most 5,000 such games are kept. One more replaces the one that has been deserted longest, even within its 30 minutes. Tables with someone at them have no limit but the server's connections.
 - Games aren't limited by address, since friends share addresses.
 - A line that isn't a command, is over 256 bytes or has a wrong key is refused, and the connection stays open. One that begins as HTTP is closed.
-- A connection is closed after ten silent minutes without a seat, or when 64 KB of its output is waiting unsent.
+- A connection is closed after ten silent minutes without a seat, or when 64 KB of its output is waiting unsent. In that case it has a minute to read what's left, which ends "You fell too far behind." Below that limit, a player with a seat may read nothing for any length of time.
+- While a connection's output is stalled, its commands wait, and it counts as silent.
 
 ### Robots
 - `robot` seats the first of Cog, Dynamo, Gizmo, Ratchet, Sprocket and Widget that nobody at the table is called, in any case. It has no key. It's announced as a person is, and refused as `join` is: during a game, at a table of six, or when the joins have run out.
@@ -64,5 +66,5 @@ None.
 - TEXT is refused if it's empty, isn't valid UTF-8, or has any other control character (U+0000 to U+001F, or U+007F to U+009F), even at an end. Joiners, direction marks and other kinds of space are ordinary text.
 - Bad TEXT is refused as such even from someone without a seat. Only the speaker sees a refusal.
 - Talk isn't kept. Whoever is cut off or sits down later misses it, and neither `rejoin`, `ride` nor the story repeats it.
-- Talk never takes a connection's unsent output past 32 KB. A player who is that far behind misses it without being told, and is still sent everything else (rule 7).
+- Talk never takes a connection's unsent output past 32 KB. A player who is that far behind misses it without being told, and is still sent everything else (rules 7 and 15).
 - A seat may say 32 KB at once, and after that 1 KB a minute, counting each line as it's shown (rule 7). Past that, `say` gets "Refused: That's too much talk. Try again in N seconds." Only accepted talk counts, and `rejoin` gives none back.

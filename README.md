@@ -51,7 +51,7 @@ Three players have four rounds, four or five have three, and six have two. Then 
 
 The pile is shuffled after each pass or skip, but a nearly empty pile can still make a guess certain. If it has five cards or fewer, then after your pass they're all cards that you gave up, and if the next player passes too, they take every one. That needs seven plays in a game of six, or twelve in a game of five. With six to nine in the pile, that player is sure to take some of yours, though you can't tell which.
 
-So that a flood of talk can't stop a game, a seat may say 32 KB at once, and after that 1 KB a minute, which is more than 120 words. A player with 32 KB of output waiting unsent misses talk until they catch up. Between games, someone can get a new allowance by leaving and joining again, as often as the table's joins allow.
+So that a flood of talk can't stop a game, a seat may say 32 KB at once, and after that 1 KB a minute, which is more than 120 words. A player with 32 KB of output waiting unsent misses talk until they catch up. They keep their seat, and get all the other news, unless that takes them past 64 KB. Between games, someone can get a new allowance by leaving and joining again, as often as the table's joins allow.
 
 A robot doesn't bluff, so its moves hint at its ending. NOTES.md says how it chooses them.
 
@@ -93,7 +93,7 @@ Proved of the server that holds the tables:
 - For as long as a game is kept (see Limits), its keys work just the same if all of its people are cut off.
 - A key without a seat takes none, changes no table and sends nothing to anyone else.
 - Someone without a seat can't talk. Talk reaches only the connections that the speaker's table has in its seats.
-- Talk shouldn't cut anyone off, but only part of that is proved: a `say` never sets off the limit of 64 KB of unsent output. Today, a long flood of talk can still disconnect a player who reads nothing for a minute (see REVIEWS.md).
+- A `say` never sets off the limit of 64 KB of unsent output, and never takes the count of anyone's past 32 KB. Keeping that count, and keeping a stalled connection open, are only tested.
 - When a story is kept for some keys, each of them finds it, for just 30 minutes. Keeping it changes no other key's story, unless that one is 5,000 games old. Keys are told apart by their SHA-256 hashes.
 
 Nothing else outside a table is proved, and nothing about the connections themselves. The proofs are about commands that finish. They don't rule out a panic, and say nothing of how long a reply takes. Nor do they stop anyone from counting cards (see Limits).
@@ -111,7 +111,7 @@ Only tested:
 - That one player can finish a game alone, and that a table is cleared once no person has a seat there, but not while someone is at it.
 - The allowances for joining, rejoining and talking: how large they are, how much each command uses, and how fast they come back.
 - That nobody can flood another player off the server just by coming and going, or with robots.
-- That talk reaches everyone who isn't far behind, and leaves room for the table's other news.
+- That talk reaches everyone who isn't far behind, and that a player who stops reading keeps their seat and misses nothing but talk.
 - The limits on lines, deserted games, silence and unsent output, and players who act at the same moment.
 - test/play.py plays 100 games at once against the built server, and checks every possible insertion and every verdict against its own reading of the rules. In 100 more, with robots, it checks the order of their moves and the first move of one that stands in.
 - test/chatter.py floods a table of the built server with talk, and checks that a player who stops reading for a few seconds keeps their seat and can finish the game.

@@ -858,6 +858,15 @@ test "a slip of the keyboard doesn't end the connection, but quit does" with sce
   })
 }
 
+test "lines that come together are all answered, up to a quit" with scenarios {
+  with_server(() => {
+    connect("Ann")
+    help = send("Ann", "help")
+    count = each(1, 100)
+    expect send("Ann", "{"help\n".repeat(count)}quit\nhelp") == "{help.repeat(count)}Goodbye!\n"
+  })
+}
+
 // A server that sends 200 KB to whoever is connected after five seconds.
 fn chatty_main() -> u8 {
   Options { listen: address } = cli.read<Options>("there-and-back") catch _ { return 2 }
@@ -987,6 +996,25 @@ test "a player who never reads is cut off a minute after other news passes 64 KB
     }
 
     expect send("phone", rejoin).contains("Ann is back.\n")
+  })
+}
+
+test "a connection that reads nothing is closed after ten minutes, once its seat has moved"
+    with scenarios {
+  set_time_limit(120s)
+  with_server(() => {
+    rejoin = rejoin_line(join("Ann"))
+    _ = flood_for(0s)
+    _ = send("phone", rejoin)
+    if each(false, true) {
+      wait(9m)
+      expect receive("Ann").ends_with("Your seat has moved to another connection.\n")
+    } else {
+      wait(605s)
+      expect write_bytes("Ann", "", 1s).end is :truncated
+    }
+
+    expect send("phone", "say Here") == "Ann says: Here\n"
   })
 }
 

@@ -14,9 +14,16 @@ const holding_time = 30m  // How long a game keeps its table's name with all of 
 const mail_arrived = tasks.Notify.new()
 
 // What a guest has yet to be sent. If `is_last` is set, the connection ends after that.
-pub data Outbox { text: Text = "", is_last: Bool = false }
+pub data Outbox { text: Text, is_last: Bool = false }
 
-data Guest { table_name: Name? = none, outbox: Outbox = Outbox {} }
+data Guest {
+  table_name: Name? = none,
+  outbox: Text = "",
+  being_sent: Size = 0,  // the bytes that were taken from the outbox, and may be waiting still
+  fell_behind: MonotonicTime? = none,  // when their unsent output passed its limit
+}
+
+fn Guest.unsent(self) -> Int { @being_sent + @outbox.size }
 
 pub type Park {
   guests: Table<GuestId, Guest> = Table(),
@@ -154,7 +161,13 @@ pub fn Park.say(edit self, edit tx: Tx, guest: GuestId, remark: Remark) {
 
   // It cuts nobody off, however much they have left unread.
   claim every other: GuestId {
-    @guests.get(other)?.outbox.is_last == (old @guests).get(other)?.outbox.is_last
+    @guests.get(other)?.fell_behind == (old @guests).get(other)?.fell_behind
+  }
+
+  // Whoever it reaches still has 32 KB of room for other news.
+  claim every other: GuestId {
+    @guests.get(other) == (old @guests).get(other)
+      or (@guests.get(other) is some(hearer) and hearer.unsent() <= 32 << 10)
   }
 
   var mail = List<Letter>()
@@ -164,7 +177,7 @@ pub fn Park.say(edit self, edit tx: Tx, guest: GuestId, remark: Remark) {
 
 // A guest who is far behind misses talk, so that it can't fill their outbox and cut them off.
 fn Park.pass_on_talk(edit self, edit tx: Tx, letter: Letter) {
-  if @guests.at(letter.to).outbox.text.size + letter.text.size < room_for_talk {
+  if @unsent(letter.to) + letter.text.size < room_for_talk {
     @tell(edit tx, letter.to, letter.text)
   }
 }
@@ -230,18 +243,33 @@ fn Park.deliver(edit self, edit tx: Tx, mail: [Letter]) {
 
 // Replies go through the outbox too, so that they stay in order with the table's news.
 pub fn Park.tell(edit self, edit tx: Tx, guest: GuestId, text: Str) {
-  edit outbox = @guests.at_to_edit(guest).outbox
-  if outbox.is_last { return }
-  outbox.is_last = outbox.text.size + text.size > max_outbox_size
-  outbox.text.add(if outbox.is_last { "You fell too far behind.\n" } else { "{text}\n" })
+  edit reader = @guests.at_to_edit(guest)
+  if reader.fell_behind is not none { return }
+  has_room = reader.unsent() + text.size <= max_outbox_size
+  if not has_room { reader.fell_behind = Clock.monotonic() }
+  reader.outbox.add(if has_room { "{text}\n" } else { "You fell too far behind.\n" })
   tx.wake_all(mail_for(guest))
 }
 
 // Wakes when the guest's outbox is added to.
 pub fn mail_for(guest: GuestId) -> tasks.Notify { mail_arrived.derive(guest) }
 
-pub fn Park.has_mail(self, guest: GuestId) -> Bool { @guests.at(guest).outbox.text != "" }
+pub fn Park.has_mail(self, guest: GuestId) -> Bool { @guests.at(guest).outbox != "" }
 
-pub fn Park.take_outbox(edit self, guest: GuestId) -> Outbox {
-  replace(edit @guests.at_to_edit(guest).outbox, Outbox {})
+pub fn Park.unsent(self, guest: GuestId) -> Int { @guests.at(guest).unsent() }
+
+pub fn Park.fell_behind(self, guest: GuestId) -> MonotonicTime? { @guests.at(guest).fell_behind }
+
+// Empties the outbox. What was in it counts as unsent until `finish_sending`.
+pub fn Park.begin_sending(edit self, guest: GuestId) -> Outbox {
+  outbox = @take_outbox(guest)
+  @guests.at_to_edit(guest).being_sent = outbox.text.size
+  outbox
+}
+
+pub fn Park.finish_sending(edit self, guest: GuestId) { @guests.at_to_edit(guest).being_sent = 0 }
+
+fn Park.take_outbox(edit self, guest: GuestId) -> Outbox {
+  edit reader = @guests.at_to_edit(guest)
+  Outbox { text: replace(edit reader.outbox, ""), is_last: reader.fell_behind is not none }
 }

@@ -175,6 +175,21 @@ test "talk fills just half of an outbox, and only the guest who is behind misses
   expect park.take_outbox(bea).text == "Bea says: Oh\n"
 }
 
+test "output that's being sent counts toward the limits on talk and on unsent output" {
+  var park = Park {}, tx = Tx.for_test()
+  ann = park.admit()
+  park.join(edit tx, ann, "castle", "Ann")
+  park.tell(edit tx, ann, "x".repeat(32 << 10))
+  _ = park.begin_sending(ann)
+  park.say(edit tx, ann, "Hello?")
+  expect not park.has_mail(ann)
+
+  is_sent = each(false, true)
+  if is_sent { park.finish_sending(ann) }
+  park.tell(edit tx, ann, "x".repeat(32 << 10))
+  expect park.take_outbox(ann).is_last == not is_sent
+}
+
 // Guests who come and go at random between two tables, and what they ought to know.
 type Crowd {
   park: Park = Park {},

@@ -8,7 +8,9 @@ import ./mail { GuestId, Refused }
 import ./park { Park, Shared }
 
 const max_line_size = 256
-const max_silence = 10m  // This doesn't apply at a table, where a player may wait for friends.
+const max_silence = 10m      // This doesn't apply at a table, where a player may wait for friends.
+const time_to_catch_up = 1m  // How long a guest who fell too far behind has to read what's left.
+const batch_size = 8 << 10   // Replies to lines that came together are sent together, up to this.
 
 const welcome: Text = """
   Welcome to There and Back Story!
@@ -34,14 +36,18 @@ pub fn handle_connection(edit connection: listener.Connection) {
   visit = Visit { guest: shared_state.change(Shared, (state, _) => state.admit()) }
   tell(visit.guest, welcome)
   loop {
-    outbox = shared_state.change(Shared, (state, _) => state.take_outbox(visit.guest))
-    connection.send(outbox.text)
-    if outbox.is_last { return }
-
+    if send_outbox(edit connection, visit.guest) is :was_last { return }
     line = next_line(edit connection, visit.guest) else continue
+
+    // News may have piled up during that send, and would crowd out the guest's own talk.
+    if send_outbox(edit connection, visit.guest) is :was_last { return }
     {
       request = command.parse(line)
-      if request is :quit { return connection.send("Goodbye!\n") }
+      if request is :quit {
+        outbox = shared_state.change(Shared, (state, _) => state.begin_sending(visit.guest))
+        return connection.send("{outbox.text}Goodbye!\n")
+      }
+
       shared_state.change(
         Shared,
         (state, tx) => carry_out(edit state, edit tx, visit.guest, request),
@@ -49,6 +55,41 @@ pub fn handle_connection(edit connection: listener.Connection) {
     } catch Refused(refused) {
       tell(visit.guest, "Refused: {refused.why}")
     }
+  }
+}
+
+type Sending = goes_on | was_last
+
+// Sends the guest's mail, unless it can wait for the reply to a line that has already arrived.
+fn send_outbox(edit connection: listener.Connection, guest: GuestId) -> Sending {
+  unsent = shared_state.read(Shared, state => state.unsent(guest))
+  if unsent == 0 or (unsent < batch_size and connection.buffered().has('\n')) { return :goes_on }
+  outbox = shared_state.change(Shared, (state, _) => state.begin_sending(guest))
+
+  // Talk can fill a socket, so a time limit on the write would let it cut a player off.
+  connection.write_timeout = forever
+  tasks.cancel_when(
+    () => {
+      connection.send(outbox.text)
+      connection.flush()
+    },
+    () => wait_to_give_up(guest),
+  )
+
+  connection.write_timeout = none
+  shared_state.change(Shared, (state, _) => state.finish_sending(guest))
+  if outbox.is_last { :was_last } else { :goes_on }
+}
+
+// Runs during a send, and returns if the guest is to be disconnected for not reading it.
+fn wait_to_give_up(guest: GuestId) {
+  began = Clock.monotonic()
+  while tasks.sleep(5s) is :woke {
+    now = Clock.monotonic()
+    (is_seated, fell_behind) =
+      shared_state.read(Shared, state => (state.is_seated(guest), state.fell_behind(guest)))
+    if fell_behind is some(since) and now - since >= time_to_catch_up { return }
+    if not is_seated and now - began >= max_silence { return }
   }
 }
 
