@@ -391,6 +391,60 @@ test "a player who takes their seat back after the end is shown the story" with 
   })
 }
 
+// What a key brings first, if its player may have missed this story.
+fn recap(story: Str) -> Text {
+  "\nYour last game ended like this:\n\n{story}\nA new game has begun.\n"
+}
+
+test "a key that was dealt into a new game brings the last story, until its player moves"
+    with scenarios {
+  with_server(() => {
+    (rejoins, _) = deal_in_order(["Ann", "Bea"], "Ann, Bea, Cog")
+    story = finish_game(["Bea", "Ann"])
+    if send("Bea", "start").contains("Your turn, Bea.") { _ = send("Bea", "pass") }
+    connect("phone")
+    shown = send("phone", rejoins[0])
+    expect shown == "Ann is back.\n{recap(story)}{prompt("phone")}"
+    expect receive("Bea") == "Ann is back.\n"
+
+    // Neither a refused play nor being skipped counts as a move.
+    expect send("phone", "play a 9").starts_with("Refused: ")
+    close("phone")
+    wait(1s)
+    expect send("Bea", "skip").contains("Bea skips Ann's turn.")
+    _ = send("Bea", "pass")
+    connect("phone")
+    again = send("phone", rejoins[0])
+    expect again == "Ann is back.\n{recap(story)}{prompt("phone")}"
+
+    move = each("pass", first_move(send("phone", "hand")))
+    expect not send("phone", move).contains("Refused")
+    connect("laptop")
+    moved = send("laptop", rejoins[0])
+    expect moved == "Ann is back.\n{prompt("laptop")}"
+  })
+}
+
+test "a key in a new game brings no story that it wasn't in, or that's 30 minutes old"
+    with scenarios {
+  with_server(() => {
+    (rejoins, _) = deal_in_order(["Ann", "Bea"], "Ann, Bea, Cog")
+    story = finish_game(["Ann", "Bea"])
+    newcomer = rejoin_line(join("Cy"))
+    _ = send("Bea", "start")
+    connect("tablet")
+    shown = send("tablet", newcomer)
+    expect shown == "Cy is back.\n{prompt("tablet")}"
+
+    wait(29m, jumps: 5)
+    expect send("phone", rejoins[0]).contains(recap(story))
+    wait(1m)
+    connect("laptop")
+    late = send("laptop", rejoins[0])
+    expect late == "Ann is back.\n{prompt("laptop")}"
+  })
+}
+
 test "a key whose seat is in a new game gets that game, until it gives the seat up" with scenarios {
   with_server(() => {
     rejoin = start_game_with_key()
@@ -398,7 +452,7 @@ test "a key whose seat is in a new game gets that game, until it gives the seat 
     _ = send("Bob", "start")
     connect("phone")
     shown = send("phone", rejoin)
-    expect shown == "Ann is back.\n\n{send("phone", "ride")}\n{send("phone", "hand")}"
+    expect shown == "Ann is back.\n{recap(story)}{prompt("phone")}"
 
     _ = send("phone", "leave")
     expect finish_game(["Bob", "Cy"]) != story
