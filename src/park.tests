@@ -1,5 +1,5 @@
 import random
-import ./command { Action }
+import ./command { Action, Move }
 import ./dice { Dice }
 import ./robot
 
@@ -197,6 +197,7 @@ type Crowd {
   keys: List<(Name, Text)> = [],  // every key that was ever given, with its table
   sitting: Map<GuestId, (Name, Text)> = Map(),  // the key of each guest's seat
   playing: Set<(Name, Text)> = Set(),  // the keys that were dealt in, and haven't left or finished
+  moved: Set<(Name, Text)> = Set(),  // the keys that have played or passed since their last deal
   finished: Map<(Name, Text), (Text, MonotonicTime)> = Map(),  // each key's last story, and when
 }
 
@@ -221,7 +222,10 @@ fn Crowd.act(edit self, guest: GuestId, action: Action) -> Map<GuestId, Text>? {
   table_name = @sitting[guest].0
   if action is :start {
     @playing.extend(@sitting.values().filter(seat => seat.0 == table_name))
+    @moved.retain(seat => seat.0 != table_name)
   }
+
+  if action is :play(_) | :pass { @moved.add(@sitting[guest]) }
 
   if sent[guest].cut_text("\nType start to play again.") is (news, some(_)) {
     @note_end(table_name, news[news.find_bytes("Hold tight!") else panic("the story is told")..])
@@ -289,7 +293,7 @@ fn Crowd.take_random_step(edit self, edit rng: random.Rng) {
   at = rng.below(@guests.size)
   guest = @guests[at]
   before = @sitting
-  sent = match rng.below(19) {
+  sent = match rng.below(21) {
     0..=3 => @join(guest, if rng.below(3) == 0 { "tower" } else { "castle" })
     4..=5 => @rejoin(guest, rng.choice(@keys.last_items(8)) else return)
     6 => @leave(guest)
@@ -300,6 +304,7 @@ fn Crowd.take_random_step(edit self, edit rng: random.Rng) {
     13..=14 => @act(guest, :skip)
     15..=16 => @seat_robot(guest)
     17 => @dismiss(guest, robot.names[rng.below(2)])
+    18..=19 => @act(guest, :play(Move { card: rng.below(5), position: 0 }))
     else => {
       _ = tasks.sleep(31m)
       return
@@ -373,6 +378,11 @@ fn Crowd.finish_games(edit self) {
   }
 }
 
+fn Crowd.kept_story(self, seat: (Name, Text)) -> Text? {
+  (story, ended) = try @finished.get(seat)
+  if Clock.monotonic() - ended < 30m { story } else { none }
+}
+
 // Tries a key on a new connection. It has a copy of the crowd, so nothing comes of that.
 fn Crowd.check_key(take self, seat: (Name, Text)) {
   guest = @park.admit()
@@ -382,11 +392,18 @@ fn Crowd.check_key(take self, seat: (Name, Text)) {
     shown = (sent else panic("a seat's key is refused"))[guest].cut_text(" is back.\n").1
     ride = @try_change((edit park, edit tx) => park.act(edit tx, guest, :ride))
     if @playing.has(seat) {
-      expect shown?.contains("Hold tight!") == false
+      recap = if @kept_story(seat) is some(story) and not @moved.has(seat) {
+        "\nYour last game ended like this:\n\n{story}\nA new game has begun.\n"
+      } else {
+        ""
+      }
+
+      rest = shown?.strip_prefix("{recap}\n{(ride else panic("a game is on"))[guest]}")
+      expect rest?.contains("Hold tight!") == false
     } else {
       expect shown == (ride.map(told => "\n{told[guest]}") else "")
     }
-  } else if @finished.get(seat) is some((story, ended)) and Clock.monotonic() - ended < 30m {
+  } else if @kept_story(seat) is some(story) {
     last_line = "That game is over. Type join TABLE NAME to play again."
     expect sent == Map.of_pairs([(guest, "{story}\n{last_line}\n")])
     expect not @park.is_seated(guest)
@@ -397,7 +414,7 @@ fn Crowd.check_key(take self, seat: (Name, Text)) {
   }
 }
 
-test "a key gets its seat, or else its last story for 30 minutes, or nothing" (seed: u32) {
+test "a key gets its seat if it has one, and just the story that it's owed" (seed: u32) {
   var rng = random.new(seed), crowd = Crowd {}
   crowd.guests = List.filled_by(7, _ => crowd.park.admit())
   with Random = Dice { rng: random.stream(seed, 1) } {
