@@ -1,7 +1,7 @@
 # Notes
 
 ## Open questions
-None.
+- Rule 9 says that my key never gets me a story that I wasn't in. But between games, `rejoin` shows what `ride` would, as an earlier ticket asked. So someone who sat down after a game, and takes their seat over before the next deal, reads that game's story, as they could by `ride`. I've kept that. Should it show them nothing?
 
 ## Rules that must always hold
 1. The ride always makes sense: every scene has what it needs, going out and rolling back.
@@ -12,7 +12,7 @@ None.
 6. My ending is said to come true exactly when the ride leaves the castle that way.
 7. One player who vanishes, stalls or floods the table can't stop the rest of us from finishing.
 8. Passing never loses or doubles a card.
-9. If I'm cut off, my key gets me my own game's story, as the others read it, within the limits that README.md gives.
+9. If I'm cut off, my key gets me my own game's story, as the others read it, within the limits that README.md gives, and never a story that I wasn't in.
 10. A robot doesn't cheat. Its move depends only on the ride and its own hand and ending, and follows every rule that mine does.
 11. A game never waits for a robot.
 12. Nobody sees a robot's hand, or sees its ending before its ride is complete. (A player who leaves has already seen the ones that their robot takes over.)
@@ -33,7 +33,8 @@ None.
 - After a pass or a skip, the old hand goes under the pile, and the new one comes from the top. Then the whole pile is shuffled.
 - Nobody is skipped unless another player asks. A player who is cut off can be skipped at once.
 - `quit` during a game counts as losing the connection, so the seat is held. Between games, it frees the seat.
-- `rejoin` takes the seat even if its old connection is still open. During a game, it shows the ride and your hand, and nothing of an earlier game. Between games, it shows what `ride` would, if the table has had a game.
+- `rejoin` takes the seat even if its old connection is still open. During a game, it shows the ride and your hand. Between games, it shows what `ride` would, if the table has had a game.
+- If you haven't yet played or passed in the game, and the story of your key's last one is still kept, `rejoin` shows that first: "Your last game ended like this:", the story and verdicts, and "A new game has begun.", with blank lines between. Being skipped or refused isn't playing or passing. Nobody else is sent any of it.
 - If any player is away, `rejoin` names them between the ride and the hand, in the order of play, as in "Not here: Bea, Cy." If it's the turn of one of them, "Bea isn't here. Type skip to move on." follows. Only the returning player gets these lines.
 - A key without a seat gets the story and verdicts of the last game that it finished, and then "That game is over. Type join TABLE NAME to play again." That takes no seat, uses no allowance and tells nobody else. It works whatever has happened at the table since, and as often as it's asked.
 - Typing `leave` during a game gives up that game's story, but not an earlier one's.

@@ -55,7 +55,7 @@ So that a flood of talk can't stop a game, a seat may say 32 KB at once, and aft
 
 A robot doesn't bluff, so its moves hint at its ending. NOTES.md says how it chooses them.
 
-For 30 minutes after a game ends, your key gets you its story and verdicts, unless you typed `leave` before the end or your seat is in a new game. The server keeps the stories of the 5,000 newest games.
+For 30 minutes after a game ends, your key gets you its story and verdicts, unless you typed `leave` before the end. If your seat has been dealt into a new game, it does so until you play or pass there, or that game ends and its story takes the old one's place. The server keeps the stories of the 5,000 newest games.
 
 It also keeps at most 5,000 deserted games, whose people are all cut off. Games aren't limited by address, since friends share addresses. So a flood of games can push out a deserted one or a kept story, even within its 30 minutes.
 
@@ -82,10 +82,11 @@ Proved of a table:
 - A play or a pass is accepted only from the connection of the player whose turn it is, and only robots' moves follow it. Looking, or a command that's refused, changes nothing.
 - You can skip another player exactly when it's their turn and they're absent or have had two minutes. Only a deal or a move restarts those two minutes or changes the game, so joining, leaving and rejoining can't, unless a player leaves on their own turn and a robot takes it.
 - A key is 16 random bytes, and opens only its own seat, never a robot's. It works unless that seat has been given up or rejoined too often. The new connection takes the old one's place, and the rest of the table is told only that the player is back.
+- During a game, a returning player is sent the last story that the server hands the table for their key, exactly when they haven't played or passed since the deal. Finding that story is only tested.
 - A deal begins with an empty ride. No deal or move changes a key.
 - During a game, every seat is held, and a robot replaces you only if you leave for good. When the game ends, just those who are cut off or have left lose their seats. Between games, leaving or being cut off frees your seat.
 - A table accepts talk exactly when the speaker's allowance covers it, whatever the state of the game. It writes that one line to each person who is there, and to nobody else. Nothing changes but that allowance, so the game and the two minutes stay as they were.
-- What a table writes to you, refusals included, gives away nothing about the pile, or about another player's hand, ending or key, beyond what you may know. You may know who is there, how often they've come and what they've said, the ride, the moves that robots have just made, and the turn and its clock. You may also know your own hand, ending and key, whether a key that's typed is right, and all the endings once the game is over.
+- What a table writes to you, refusals included, gives away nothing about the pile, or about another player's hand, ending or key, beyond what you may know. You may know who is there, how often they've come and what they've said, the ride, who has played or passed, the moves that robots have just made, and the turn and its clock. You may also know your own hand, ending and key, whether a key that's typed is right, that key's last story, and all the endings once the game is over.
 - A table has no story to be kept until its game is over, and that story depends only on what everyone at the table may know.
 
 Proved of the server that holds the tables:

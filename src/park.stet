@@ -102,8 +102,9 @@ pub fn Park.rejoin(edit self, edit tx: Tx, guest: GuestId, table_name: Name, key
 
   @check_unseated(guest)
   now = Clock.monotonic()
+  last_story = @archive.story_for(table_name, key, now)
   if not @has_seat_with(table_name, key) {
-    story = @archive.story_for(table_name, key, now) else fail no_such_seat()
+    story = last_story else fail no_such_seat()
     last_line = "That game is over. Type join TABLE NAME to play again."
     return @tell(edit tx, guest, "{story}\n\n{last_line}")
   }
@@ -111,7 +112,8 @@ pub fn Park.rejoin(edit self, edit tx: Tx, guest: GuestId, table_name: Name, key
   var mail = List<Letter>()
 
   // allow(slow-guard): A table has at most six members.
-  if @parties.at_to_edit(table_name).rejoin(edit mail, guest, key, now) is some(ousted) {
+  if @parties.at_to_edit(table_name).rejoin(edit mail, guest, key, now, last_story)
+      is some(ousted) {
     @guests.at_to_edit(ousted).table_name = none
     @tell(edit tx, ousted, "Your seat has moved to another connection.")
   }

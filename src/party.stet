@@ -57,6 +57,7 @@ pub type Party {
   members: List<Member> = [],  // in the order that they sat down
   game: Game? = none,
   robot_turns: List<robot.Turn> = [],  // those that followed the last deal or person's move
+  movers: List<Text> = [],             // the people who have played or passed since the deal
   turn_began: MonotonicTime,
   joins: Bucket,
 }
@@ -71,6 +72,8 @@ pub type Party {
   claim every method except [leave, act, start, play, pass, skip, announce_turn, running_game] {
     identical(@game, old @game) and @turn_began == old @turn_began
   }
+  // Nor can coming and going change who has moved.
+  claim every method except [act, start, play, pass, running_game] { @movers == old @movers }
   // A game never waits for a robot. This one method only lends the game to the others.
   claim every method except [running_game] {
     (old self).waits_for_robot() or not @waits_for_robot()
@@ -262,12 +265,14 @@ fn Party.departure_line(self, position: Int) -> Text {
 
 // Gives the guest the seat that has this key. The server may not have noticed yet that its old
 // connection is dead, so this also returns the guest who was sitting there, if there was one.
+// `last_story` is that of the last game that the key finished, if it's still kept.
 pub fn Party.rejoin(
   edit self,
   edit mail: List<Letter>,
   guest: GuestId,
   key: Str,
   now: MonotonicTime,
+  last_story: Text? = none,
 ) -> GuestId? {
   require not @has_guest(guest)
   claim succeeds == (old self).gives_seat_back(key, now)
@@ -299,11 +304,31 @@ pub fn Party.rejoin(
     }
   }
 
+  // Until the player has moved in a new game, their last story comes before it.
+  claim if succeeds and (old self).seat_with_key(key) is some(at) and @game is some(game) {
+    spec name = @members[at].name
+    inbox(mail, guest)
+      == inbox(old mail, guest)
+        + ["{name} is back."]
+        + (if last_story is some(told) and @is_playing() and not @movers.has(name) {
+          [show.recap(told)]
+        } else {
+          []
+        })
+        + ["\n{catch_up(game, name, @missing_from(game))}"]
+  }
+
   edit member = @members.first_where(each => each.answers_to(key)) else fail no_such_seat()
   member.rejoins = after_arrival(member.rejoins, rejoin_limit, now)
   previous = replace(edit member.presence, :here(guest))
   name = member.name
   @tell_all(edit mail, "{name} is back.")
+
+  // A player whose network went silent is dealt in like anyone else, and may have missed the end.
+  if last_story is some(told) and @is_playing() and not @movers.has(name) {
+    @tell(edit mail, name, show.recap(told))
+  }
+
   if @game is some(game) {
     @tell(edit mail, name, "\n{catch_up(game, name, @missing_from(game))}")
   }
@@ -479,6 +504,17 @@ pub fn Party.act(
     @turns_taken() == before.turns_taken() + 1 + @robot_turns.size
   }
 
+  // Only a player's own play or pass counts as their move, and only until the next deal.
+  claim if succeeds {
+    every name: Text {
+      @movers.has(name) == match action {
+        :start => false
+        :play(_) | :pass => before.movers.has(name) or name == before.name_of(guest)
+        else => before.movers.has(name)
+      }
+    }
+  }
+
   // Steps toward the proofs in secrecy.stet.
   claim if action is :start and fails Refused(refused) {
     before.reason_not_to_start() == refused.why
@@ -533,11 +569,13 @@ fn Party.start(edit self, edit mail: List<Letter>, dealer: Str, now: MonotonicTi
   claim succeeds == (not (old self).is_playing() and (old @members).size >= 3)
   claim if fails Refused(refused) { (old self).reason_not_to_start() == refused.why }
   claim if fails { identical(self, old self) and mail == old mail } else { @turn_began == now }
+  claim if succeeds { @movers.is_empty() }
 
   if @reason_not_to_start() is some(why) { fail Refused { why } }
   names: List<Text> = shuffled(@members.map(member => member.name))
   game = Game.deal(names, shuffled(deck.scenes), shuffled(endings.all))
   @game = game
+  @movers.clear()
   @announce_turn(edit mail, show.dealt(dealer, game.names), now, is_deal: true)
 }
 
@@ -564,6 +602,7 @@ fn Party.play(edit self, edit mail: List<Letter>, name: Str, move: Move, now: Mo
   seat = @seat_of(name)
   edit game = @running_game()
   game.play(seat, move.card, move.position)
+  @movers.push_unique(name)
   @announce_turn(
     edit mail,
     show.inserted(name, game.ride.scenes[move.position], move.position),
@@ -579,6 +618,7 @@ fn Party.pass(edit self, edit mail: List<Letter>, name: Str, now: MonotonicTime)
 
   seat = @seat_of(name)
   @running_game().pass(seat)
+  @movers.push_unique(name)
   @announce_turn(edit mail, show.passed(name), now)
 }
 
@@ -620,7 +660,7 @@ fn Party.announce_turn(
     and game.turns_taken == moved.turns_taken + @robot_turns.size
     and robot.row_before(game.ride.scenes, @robot_turns) == moved.ride.scenes
   claim not @waits_for_robot()
-  claim @turn_began == now
+  claim @turn_began == now and @movers == old @movers
   claim @has_kept_seats(old @members)
   claim every guest: GuestId { @has_guest(guest) == (old self).has_guest(guest) }
   claim @has_announced(old mail, mail, headline, is_deal)

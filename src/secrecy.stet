@@ -12,6 +12,7 @@ spec fn Party.looks_like(self, other: Party, viewer: GuestId) -> Bool {
     and @turn_began == other.turn_began
     and @joins == other.joins
     and @robot_turns == other.robot_turns
+    and @movers == other.movers
     and @members.size == other.members.size
     and (every at, member in @members {
       member.name == other.members[at].name
@@ -103,13 +104,15 @@ pub fn say_keeps_secrets(trial: Trial, remark: Remark) -> ProofOnly<Bool> fails 
   proof_only(trial.leaks_nothing(first, second))
 }
 
-// A guest who types a seat's key may learn that it's right, even if they're told to wait.
-pub fn rejoin_keeps_secrets(trial: Trial, key: Text) -> ProofOnly<Bool> fails nothing {
+// A guest who types a seat's key may learn that it's right, even if they're told to wait. They
+// may also read the key's last story.
+pub fn rejoin_keeps_secrets(trial: Trial, key: Text, last_story: Text?) -> ProofOnly<Bool>
+    fails nothing {
   claim result
 
   // allow(slow-guard): This never runs.
   (first, second) = trial.run((edit party, edit mail) => {
-    _ = party.rejoin(edit mail, trial.sender, key, trial.now)
+    _ = party.rejoin(edit mail, trial.sender, key, trial.now, last_story)
   })
 
   proof views_agree(first.after, second.after, trial.viewer)

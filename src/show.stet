@@ -70,6 +70,10 @@ pub fn replaced(name: Str) -> Text { "{name} leaves the game. A robot plays on f
 
 pub fn may_skip(absent: Str) -> Text { "{absent} isn't here. Type skip to move on." }
 
+pub fn recap(story: Str) -> Text {
+  "\nYour last game ended like this:\n\n{story}\n\nA new game has begun."
+}
+
 pub fn breakage(broken: Break) -> Text {
   direction = if broken.is_rolling_back { "rolling back" } else { "going out" }
   "{broken.scene.title} would break {direction}: it lacks {broken.lacks.label()}."
