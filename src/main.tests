@@ -300,12 +300,41 @@ test "of several connections with one key, just one ends up in the seat" with sc
   })
 }
 
+fn held_for(time_left: Str) -> Text {
+  why = "That table is holding a game for players who were cut off."
+  "Refused: {why} Type rejoin TABLE KEY, choose another table, or try again in {time_left}.\n"
+}
+
+test "friends who are kept out by a deserted game are told what to do, and for how long"
+    with scenarios {
+  with_server(() => {
+    (rejoins, _) = deal_in_order(["Ann", "Bea"], "Ann, Bea, Cog")
+    close("Ann")
+    for player in ["Ann", "Di"] { connect(player) }
+    expect join("Di") == "Refused: That table is in the middle of a game.\n"
+
+    _ = send("Bea", "leave")
+    expect join("Bea") == held_for("30 minutes")
+    if each(false, true) {
+      expect send("Ann", rejoins[0]).starts_with("Ann is back.\n")
+      expect join("Bea") == "Refused: That table is in the middle of a game.\n"
+    } else {
+      wait(28m + 30s, jumps: 5)
+      expect join("Ed").ends_with(held_for("2 minutes"))
+      wait(30s)
+      expect join("Ed") == held_for("1 minute")
+      wait(1m)
+      expect join("Ed").starts_with("Ed sits down. At table castle: Ed.\n")
+    }
+  })
+}
+
 test "a game outlasts the loss of every connection, and then gives up its table" with scenarios {
   with_server(() => {
     rejoin = start_game_with_key()
     for player in ["Ann", "Bob", "Cy"] { close(player) }
     wait(29m, jumps: 5)
-    expect join("Di").ends_with("Refused: That table is in the middle of a game.\n")
+    expect join("Di").ends_with(held_for("1 minute"))
     expect send("Ann", rejoin).contains("Your hand")
 
     wait(2m, jumps: 5)
@@ -646,7 +675,7 @@ test "one person plays a whole game with two robots, and then another" with scen
 
     close("Ann")
     wait(10m)
-    expect join("Di").ends_with("Refused: That table is in the middle of a game.\n")
+    expect join("Di").ends_with(held_for("20 minutes"))
     connect("Ann")
     expect send("Ann", rejoins[0]) == "Ann is back.\n{shown}"
 
@@ -756,7 +785,7 @@ test "a stand-in plays on for a table whose other people are all cut off" with s
     close("Ann")
     wait(1s)
     _ = send("Bea", "leave")
-    expect join("Di").ends_with("Refused: That table is in the middle of a game.\n")
+    expect join("Di").ends_with(held_for("30 minutes"))
     connect("Ann")
     shown = send("Ann", rejoins[0])
     expect shown == "Ann is back.\n{prompt("Ann")}" and shown.contains("Round 1 of 4: Ann to play.")
