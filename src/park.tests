@@ -433,6 +433,42 @@ test "a key gets its seat if it has one, and just the story that it's owed" (see
   }
 }
 
+// Why a newcomer's join would be refused. It has a copy of the crowd, so nothing comes of that.
+fn Crowd.join_refusal(take self, table_name: Name) -> Text? {
+  var tx = Tx.for_test()
+  @park.join(edit tx, @park.admit(), table_name, "New") catch Refused(refused) {
+    return refused.why
+  }
+
+  none
+}
+
+test "whoever is kept from a table that nobody is at is told how long to wait" (seed: u32) {
+  var rng = random.new(seed), crowd = Crowd {}
+  crowd.guests = List.filled_by(4, _ => crowd.park.admit())
+  for _ in 0..100 {
+    crowd.take_random_step(edit rng)
+    if not crowd.sitting.is_empty() and rng.below(4) == 0 {
+      for guest in copy crowd.guests { _ = crowd.seat_robot(guest) }
+      for guest in copy crowd.guests { _ = crowd.act(guest, :start) }
+    }
+
+    _ = tasks.sleep(30s * rng.below(3))
+    why = crowd.join_refusal("castle") else continue
+    if crowd.sitting.any((_, seat) => seat.0 == "castle") {
+      expect not why.contains("cut off")
+    } else if rng.below(2) == 0 {
+      advice = why.cut_text("Type rejoin TABLE KEY, choose another table, or try again in ").1
+      minutes = advice?.cut(' ').0.to_int() else 0
+      expect 1 <= minutes <= 30
+      _ = tasks.sleep(1m * (minutes - 1))
+      expect crowd.join_refusal("castle")?.ends_with("try again in 1 minute.") == true
+      _ = tasks.sleep(1m)
+      expect crowd.join_refusal("castle") is none
+    }
+  }
+}
+
 // Guest 0 only listens. Whichever kinds of step the other five like, they take 3,000 of them.
 test "apart from talk, nothing that others do in a minute fills half of a guest's outbox" (
   seed: u32,
