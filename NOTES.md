@@ -42,7 +42,7 @@
 - A kept story doesn't hold its table's name, or count as a deserted game. A key whose story has gone is refused as a wrong one is.
 - A table takes 30 `join`s at once, counting each `robot` as one, and a seat 5 `rejoin`s. After that, each takes one every six seconds, and a refusal says how long to wait. Only an accepted one counts.
 - A person who isn't there when the game ends loses the seat. Anyone at the table can read the story with `ride` until the next deal.
-- If all of a game's people are cut off, it keeps its table for 30 minutes, and after that until someone else wants the name.
+- If all of a game's people are cut off, it keeps its table for 30 minutes, and after that until someone else wants the name. In those 30 minutes, `join` gets "Refused: That table is holding a game for players who were cut off. Type rejoin TABLE KEY, choose another table, or try again in N minutes." N is what's left, rounded up, and one is "1 minute".
 - At most 5,000 such games are kept. One more replaces the one that has been deserted longest, even within its 30 minutes. Tables with someone at them have no limit but the server's connections.
 - Games aren't limited by address, since friends share addresses.
 - A line that isn't a command, is over 256 bytes or has a wrong key is refused, and the connection stays open. One that begins as HTTP is closed.

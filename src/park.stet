@@ -32,6 +32,8 @@ pub type Park {
   archive: Archive = Archive(),
   next_guest: GuestId = 0,
 }
+  // Only a table that's there can be held.
+  claim every name: Text { not @deserted_since.has(name) or @parties.has(name) }
 
 pub shared port Shared = SharedState<Park>
 
@@ -66,7 +68,9 @@ pub fn Park.join(edit self, edit tx: Tx, guest: GuestId, table_name: Name, name:
 
   @check_unseated(guest)
   now = Clock.monotonic()
-  if @deserted_since.get(table_name) is some(since) and now - since >= holding_time {
+  if @deserted_since.get(table_name) is some(since) {
+    time_left = holding_time - (now - since)
+    if time_left > 0s { fail table_is_held(time_left) }
     @clear_table(table_name)
   }
 
@@ -76,6 +80,12 @@ pub fn Park.join(edit self, edit tx: Tx, guest: GuestId, table_name: Name, name:
   @parties.get_or_insert(table_name, Party(table_name, now)).join(edit mail, guest, name, now)
   @guests.at_to_edit(guest).table_name = table_name
   @deliver(edit tx, mail)
+}
+
+fn table_is_held(time_left: Duration) -> Refused {
+  minutes = time_left.micros().ceil_div(60_000_000).with_noun("minute", "minutes")
+  advice = "Type rejoin TABLE KEY, choose another table, or try again in {minutes}."
+  Refused { why: "That table is holding a game for players who were cut off. {advice}" }
 }
 
 fn Park.clear_table(edit self, table_name: Str) {
@@ -230,6 +240,8 @@ fn Park.unseat(edit self, edit tx: Tx, guest: GuestId, is_for_good: Bool) {
 
 // Keeps a game whose people are all cut off. It may replace the one that was deserted first.
 fn Park.hold_table(edit self, table_name: Str) {
+  require @parties.has(table_name) and not @deserted_since.has(table_name)
+
   if @deserted_since.size() >= max_deserted {
     oldest = @deserted_since.keys().min_by(each => @deserted_since.at(each))
       else panic("some tables are deserted")
