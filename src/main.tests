@@ -941,6 +941,31 @@ test "a slip of the keyboard doesn't end the connection, but quit does" with sce
   })
 }
 
+// Sends part of a line, and returns what arrives.
+fn type_part(player: Str, text: Str) -> Text { write_bytes(player, text, 1s).bytes().utf8_lossy() }
+
+const too_long = "Refused: That line is too long.\n"
+
+test "news reaches a player in the middle of a long line, which is refused once" with scenarios {
+  with_server(() => {
+    _ = send("Ann", "join castle Ann\nrobot")
+    _ = join("Bea")
+    _ = receive("Ann")
+    expect type_part("Ann", "say {"x".repeat(260)}") == ""
+    _ = send("Bea", "say Ready?")
+    expect receive("Ann") == "Bea says: Ready?\n"
+
+    expect type_part("Ann", "x".repeat(100_000)) == ""
+    expect send("Bea", "start").starts_with("\nBea deals.")
+    deal = receive("Ann")
+    expect deal.starts_with("\nBea deals.") and deal.contains("Your hand")
+
+    expect send("Ann", " quit") == too_long
+    expect send("Ann", "hand").starts_with("Your hand")
+    expect receive("Bea") == ""
+  })
+}
+
 test "lines that come together are all answered, up to a quit" with scenarios {
   with_server(() => {
     connect("Ann")
