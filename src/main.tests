@@ -966,6 +966,31 @@ test "news reaches a player in the middle of a long line, which is refused once"
   })
 }
 
+test "however a line is cut up, news comes between its pieces, and it's answered at its end" (
+  seed: u32,
+) with scenarios {
+  with_server(() => {
+    var rng = random.new(seed)
+    gather_to_talk()
+    for size in [5, 255, 256, 257, 258, 259, 512, 513, 514, 515, 20_000] {
+      // The end of a long one would be answered too, if it were taken for a line of its own.
+      var rest = "ride".pad_start(size)
+      if rng.below(2) == 0 { rest.add("\r") }
+      while rest != "" {
+        cut = min(rest.size, [1 + rng.below(rest.size), 256, 257, rest.size][rng.below(4)])
+        expect type_part("Ann", rest[..cut]) == ""
+        rest = rest[cut..]
+        expect send("Bea", "say Hi") == "Bea says: Hi\n" and receive("Ann") == "Bea says: Hi\n"
+      }
+
+      no_game = "Refused: No game is being played. Type start to deal one.\n"
+      reply = if size <= 256 { no_game } else { too_long }
+      expect send("Ann", "\nsay Done") == "{reply}Ann says: Done\n"
+      expect receive("Bea") == "Ann says: Done\n"
+    }
+  })
+}
+
 test "lines that come together are all answered, up to a quit" with scenarios {
   with_server(() => {
     connect("Ann")

@@ -33,6 +33,9 @@ fn see_out(guest: GuestId) {
 }
 
 pub fn handle_connection(edit connection: listener.Connection) {
+  // Any other read would wait for the guest without watching their mail, and so hold up the news.
+  claim never uses Net.read except [listener.Connection.read_line_or]
+
   visit = Visit { guest: shared_state.change(Shared, (state, _) => state.admit()) }
   tell(visit.guest, welcome)
   loop {
