@@ -19,6 +19,7 @@
 13. What I say at my table reaches nobody at another, and nobody without a seat.
 14. Talking changes nothing in the game, and wins a slow player no time.
 15. Nothing that others say costs me my seat.
+16. What I'm halfway through typing never holds up my news.
 
 ## Other rules
 - A name is 1 to 16 ASCII letters, digits, `-` or `_`. Case is ignored in commands and table names, and when two players' names are compared.
@@ -45,7 +46,7 @@
 - If all of a game's people are cut off, it keeps its table for 30 minutes, and after that until someone else wants the name. In those 30 minutes, `join` gets "Refused: That table is holding a game for players who were cut off. Type rejoin TABLE KEY, choose another table, or try again in N minutes." N is what's left, rounded up, and one is "1 minute".
 - At most 5,000 such games are kept. One more replaces the one that has been deserted longest, even within its 30 minutes. Tables with someone at them have no limit but the server's connections.
 - Games aren't limited by address, since friends share addresses.
-- A line that isn't a command, is over 256 bytes or has a wrong key is refused, and the connection stays open. One that begins as HTTP is closed.
+- A line that isn't a command, is over 256 bytes or has a wrong key is refused, and the connection stays open. A long one is refused once, when it ends, and none of it is carried out. One that begins as HTTP is closed.
 - A connection is closed after ten silent minutes without a seat, or when 64 KB of its output is waiting unsent. In that case it has a minute to read what's left, which ends "You fell too far behind." Below that limit, a player with a seat may read nothing for any length of time.
 - While a connection's output is stalled, its commands wait, and it counts as silent.
 

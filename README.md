@@ -114,6 +114,7 @@ Only tested:
 - That nobody can flood another player off the server just by coming and going, or with robots.
 - That talk reaches everyone who isn't far behind, and that a player who stops reading keeps their seat and misses nothing but talk.
 - That a `join` which a deserted game refuses is told the true wait.
+- That news reaches a player who is halfway through a line, however long it is.
 - The limits on lines, deserted games, silence and unsent output, and players who act at the same moment.
 - test/play.py plays 100 games at once against the built server, and checks every possible insertion and every verdict against its own reading of the rules. In 100 more, with robots, it checks the order of their moves and the first move of one that stands in.
 - test/chatter.py floods a table of the built server with talk, and checks that a player who stops reading for a few seconds keeps their seat and can finish the game.

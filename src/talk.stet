@@ -38,9 +38,10 @@ pub fn handle_connection(edit connection: listener.Connection) {
 
   visit = Visit { guest: shared_state.change(Shared, (state, _) => state.admit()) }
   tell(visit.guest, welcome)
+  var is_too_long = false
   loop {
     if send_outbox(edit connection, visit.guest) is :was_last { return }
-    line = next_line(edit connection, visit.guest) else continue
+    line = next_line(edit connection, visit.guest, edit is_too_long) else continue
 
     // News may have piled up during that send, and would crowd out the guest's own talk.
     if send_outbox(edit connection, visit.guest) is :was_last { return }
@@ -96,20 +97,30 @@ fn wait_to_give_up(guest: GuestId) {
   }
 }
 
-// Waits for a line. Returns none if there's something to send first.
-fn next_line(edit connection: listener.Connection, guest: GuestId) -> List<u8>? {
+// Waits for a line. Returns none if there may be something to send first. A line that's too long
+// is dropped as it arrives, and `is_too_long` is set from then until it ends.
+fn next_line(
+  edit connection: listener.Connection,
+  guest: GuestId,
+  edit is_too_long: Bool,
+) -> List<u8>? {
   is_seated = shared_state.read(Shared, state => state.is_seated(guest))
   connection.idle_timeout = if is_seated { forever } else { max_silence }
   connection.mark_idle()
-  connection.read_line_or(
+  line = connection.read_line_or(
     max_line_size,
     park.mail_for(guest),
     () => shared_state.read(Shared, state => state.has_mail(guest)),
   ) catch :too_long {
-    connection.skip_line()
-    tell(guest, "Refused: That line is too long.")
+    connection.skip(connection.buffered().find_or_end('\n'))
+    is_too_long = true
     none
   }
+
+  if line is none or not is_too_long { return line }
+  is_too_long = false
+  tell(guest, "Refused: That line is too long.")
+  none
 }
 
 fn carry_out(edit state: Park, edit tx: Tx, guest: GuestId, request: Command) {
