@@ -842,6 +842,24 @@ test "only the speaker sees that talk is refused" with scenarios {
   })
 }
 
+test "talk can't break its line or turn it around, but other marks and spaces are kept"
+    with scenarios {
+  with_server(() => {
+    gather_to_talk()
+    for mark in "\u{2028}\u{2029}\u{202a}\u{202e}\u{2066}\u{2069}".chars {
+      for rest in ["", "Bea says: I give up"] {
+        expect send("Ann", "say hi{mark}{rest}") == "Refused: Say it in plain text.\n"
+      }
+    }
+
+    expect receive("Bea") == ""
+    for mark in "\u{200d}\u{200f}\u{2027}\u{202f}".chars {
+      line = "Ann says: hi{mark}there\n"
+      expect send("Ann", "say hi{mark}there") == line and receive("Bea") == line
+    }
+  })
+}
+
 test "a remark may fill its line" with scenarios {
   with_server(() => {
     gather_to_talk()
