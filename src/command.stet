@@ -163,15 +163,21 @@ test "say needs some text" {
   }
 }
 
-test "of the first 256 characters, just the controls other than tab can't be said" {
-  code = each(0..256)
-  if code is 9 | 32 { return }
-  letter = Char(u8(code))
-  for text in ["{letter}", "{letter}hi", "h{letter}i", "hi{letter}"] {
-    if code is 0..=0x1f | 0x7f..=0x9f {
-      expect parse("say {text}") fails Refused { why: "Say it in plain text." }
-    } else {
-      expect parse("say {text}") == :say(text)
+// The judge is std's list of what's unsafe to print. Of those, talk allows tabs, the three plain
+// direction marks, and the private characters that std uses for stray bytes in file names.
+test "of all characters, just those that could disturb a screen can't be said" {
+  set_time_limit(120s)
+  for code in 0..0x110000 {
+    letter = Char.of(u32(code)) else continue
+    if code is 9 | 32 { continue }
+    is_allowed =
+      not letter.is_unsafe_to_print() or code is 0x61c | 0x200e | 0x200f | 0x10fe80..=0x10feff
+    for text in ["{letter}", "{letter}hi", "h{letter}i", "hi{letter}"] {
+      if is_allowed {
+        expect parse("say {text}") == :say(text)
+      } else {
+        expect parse("say {text}") fails Refused { why: "Say it in plain text." }
+      }
     }
   }
 }
