@@ -65,7 +65,7 @@
 ### Talk
 - `say TEXT` shows "Ann says: TEXT", and nothing else, to the people who are connected at Ann's table, Ann included. It works before, during and after a game, whoever's turn it is. Robots never talk or listen.
 - TEXT is the rest of the line, without the spaces at its ends. Each tab becomes one space, and all else is kept as typed. Nothing in it is carried out.
-- TEXT is refused if it's empty, isn't valid UTF-8, or has any other control character (U+0000 to U+001F, or U+007F to U+009F), even at an end. Joiners, direction marks and other kinds of space are ordinary text.
+- TEXT is refused if it's empty, isn't valid UTF-8, or has any other control character (U+0000 to U+001F, or U+007F to U+009F), a line or paragraph separator (U+2028, U+2029) or a direction control (U+202A to U+202E, or U+2066 to U+2069), even at an end. Joiners, direction marks and other kinds of space are ordinary text.
 - Bad TEXT is refused as such even from someone without a seat. Only the speaker sees a refusal.
 - Talk isn't kept. Whoever is cut off or sits down later misses it, and neither `rejoin`, `ride` nor the story repeats it.
 - Talk never takes a connection's unsent output past 32 KB. A player who is that far behind misses it without being told, and is still sent everything else (rules 7 and 15).

@@ -12,8 +12,11 @@ fn is_name(word: Str) -> Bool {
     and word.bytes.all(byte => byte.is_letter() or byte.is_digit() or byte is '-' | '_')
 }
 
-// What a player says. With a control character, it could clear a screen or pass for other news.
-pub type Remark = Text where not it.has_controls()
+// What a player says. With any of these characters, it could clear a screen or pass for other news.
+pub type Remark = Text where not it.has_controls() and not it.chars.any(moves_text)
+
+// The separators of lines and paragraphs, and the embeddings, overrides and isolates of direction.
+fn moves_text(letter: Char) -> Bool { Int(letter) is 0x2028..=0x202e | 0x2066..=0x2069 }
 
 pub type Command =
   | blank
