@@ -53,6 +53,12 @@ The pile is shuffled after each pass or skip, but a nearly empty pile can still 
 
 So that a flood of talk can't stop a game, a seat may say 32 KB at once, and after that 1 KB a minute, which is more than 120 words. A player with 32 KB of output waiting unsent misses talk until they catch up. They keep their seat, and get all the other news, unless that takes them past 64 KB. Between games, someone can get a new allowance by leaving and joining again, as often as the table's joins allow.
 
+A long remark can wrap on your screen, so that part of it looks like someone else's.
+
+A player whose network goes silent can count as here for many minutes. Until the server notices, they're dealt into new games and get their two minutes for each turn. Their key works all the while.
+
+Anyone who guesses a table's name can join it and start a game, so choose a name that's hard to guess.
+
 A robot doesn't bluff, so its moves hint at its ending. NOTES.md says how it chooses them.
 
 For 30 minutes after a game ends, your key gets you its story and verdicts, unless you typed `leave` before the end. If your seat has been dealt into a new game, it does so until you play or pass there, or that game ends and its story takes the old one's place. The server keeps the stories of the 5,000 newest games.
