@@ -123,7 +123,8 @@ Only tested:
 - That news reaches a player who is halfway through a line, however long it is.
 - The limits on lines, deserted games, silence and unsent output, and players who act at the same moment.
 - test/play.py plays 100 games at once against the built server, and checks every possible insertion and every verdict against its own reading of the rules. In 100 more, with robots, it checks the order of their moves and the first move of one that stands in.
-- test/chatter.py floods a table of the built server with talk, and checks that a player who stops reading for a few seconds keeps their seat and can finish the game.
+- test/chatter.py floods a table of the built server with talk, and checks that a player who stops reading for a few seconds keeps their seat and can finish the game, and that one who is 100 MB into a line still gets the news.
+- slow/stall.py takes ten minutes, so the gate doesn't run it. On the built server, it checks that a player who reads nothing keeps their seat through three minutes of talk, and is cut off once other news passes 64 KB.
 - test/stories.py finishes 5,001 games on the built server, and checks that just the first has lost its story.
 
 ## The code

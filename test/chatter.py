@@ -50,7 +50,11 @@ try:
     assert 125 <= said < 135, said
     assert ann.ask("say Enough") == SHOWN * said + "Ann says: Enough\n"
 
+    # News gets through while she's halfway through a line that no connection could hold.
+    ann.socket.sendall(b"say " + b"x" * (100 << 20))
     eve.ask("leave")
+    assert ann.socket.recv(1 << 16).startswith(b"Eve leaves the game.")
+    assert ann.ask(" quit").count("Refused: That line is too long.") == 1
     assert "The secret endings:" in ann.ask("pass\n" * 4)
     assert cy.ask("") == ""
 
