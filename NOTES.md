@@ -2,6 +2,7 @@
 
 ## Open questions
 - Rule 9 says that my key never gets me a story that I wasn't in. But between games, `rejoin` shows what `ride` would, as an earlier ticket asked. So someone who sat down after a game, and takes their seat over before the next deal, reads that game's story, as they could by `ride`. I've kept that. Should it show them nothing?
+- Rule 15 says that talk can't cost me my seat, and a connection is still closed at 64 KB of unsent output. Talk can fill a stalled player's socket and half of that limit. Then 32 KB of other news cuts them off, which is about 20 minutes of one person joining and leaving without pause. Should waiting talk be thrown away to make room? That would double the time, but not remove the limit.
 
 ## Rules that must always hold
 1. The ride always makes sense: every scene has what it needs, going out and rolling back.

@@ -55,3 +55,6 @@ All of it was against the built server.
 - Six people each saying 30 KB at once, of which nobody missed a line.
 - Form feeds, other controls and a byte order mark around a command, telnet's opening bytes, `quit` with 50,000 lines behind it, odd numbers as places, IPv6, bad options and a port in use.
 - I read the 42 scenes' stories against their needs and effects, and found none that contradicts the castle.
+
+## 2027-01-07, since then
+Both bugs above are fixed. So are the silent player's lost story, the refusal at a deserted game, and U+2028 and U+202E in talk. The other points stand.
