@@ -1244,3 +1244,107 @@ test "a shutdown says goodbye, and doesn't wait for players" with scenarios {
     expect receive("Ann") == "The park is closing. Goodbye!\n"
   })
 }
+
+test "someone who sits down after a game gets its story by their key, until they leave"
+    with scenarios {
+  with_server(() => {
+    _ = send("Ann", "join castle Ann\nrobot\nrobot\nstart")
+    story = finish_game(["Ann"])
+    rejoin = rejoin_line(join("Cy"))
+    expect send("Cy", "ride") == story
+    connect("phone")
+    expect send("phone", rejoin) == "Cy is back.\n\n{story}"
+    _ = send("phone", "leave")
+    expect send("phone", rejoin) == no_seat
+  })
+}
+
+test "a key at a table that has never had a game brings only its seat" with scenarios {
+  with_server(() => {
+    rejoin = rejoin_line(join("Di"))
+    _ = join("Ed")
+    _ = receive("Di")
+    connect("phone")
+    expect send("phone", rejoin) == "Di is back.\n"
+    expect receive("Ed") == "Di is back.\n"
+    expect receive("Di") == "Your seat has moved to another connection.\n"
+  })
+}
+
+test "a key in a third game brings the second's story, and not the first's" with scenarios {
+  with_server(() => {
+    (rejoins, _) = deal_in_order(["Ann", "Bea"], "Ann, Bea, Cog")
+    first = finish_game(["Ann", "Bea"])
+    _ = send("Bea", "start")
+    second = finish_game(["Ann", "Bea"])
+    expect second != first
+    _ = send("Bea", "start")
+    connect("phone")
+    shown = send("phone", rejoins[0])
+    expect shown == "Ann is back.\n{recap(second)}{prompt("phone")}"
+  })
+}
+
+test "case matters in a key, but not in the rest of a rejoin" with scenarios {
+  with_server(() => {
+    key = between(send("Ed", "join tower Ed"), "rejoin tower ", "\n")
+    expect key.upper_ascii() != key
+    connect("phone")
+    expect send("phone", "rejoin tower {key.upper_ascii()}") == no_seat
+    expect send("phone", "REJOIN TOWER {key}") == "Ed is back.\n"
+  })
+}
+
+test "a command with a word too many is refused, and costs no seat" with scenarios {
+  with_server(() => {
+    _ = join("Ann")
+    for line in ["start now", "robot Cog", "pass 1", "leave now", "quit now"] {
+      expect send("Ann", line) == "Refused: That isn't a command. Type help for the list.\n"
+    }
+
+    expect send("Ann", "dismiss Cog Gizmo") == "Refused: Type dismiss NAME, as in: dismiss Cog\n"
+    expect send("Ann", "leave") == "You leave table castle.\n"
+  })
+}
+
+test "out of turn, a bad card is refused first, and only try looks at the place" with scenarios {
+  with_server(() => {
+    _ = deal_in_order(["Ann", "Bea"], "Ann, Bea, Cog")
+    expect send("Bea", "play f 1")
+      == "Refused: Give a card from a to e and a place in the ride, as in: play b 1\n"
+    expect send("Bea", "play a 99") == "Refused: It isn't your turn.\n"
+    expect send("Bea", "try a 99") == "Refused: That place is past the end of the ride.\n"
+  })
+}
+
+test "a full table or a game is refused before a name that's taken" with scenarios {
+  with_server(() => {
+    for player in ["Ann", "Bob", "Cy", "Di", "Ed", "Flo"] { _ = join(player) }
+    connect("late")
+    expect send("late", "join castle Ann") == "Refused: That table is full.\n"
+    _ = send("Ann", "start")
+    expect send("late", "join castle Ann") == "Refused: That table is in the middle of a game.\n"
+  })
+}
+
+test "a line that's cut short by a closed connection isn't carried out" with scenarios {
+  with_server(() => {
+    gather_to_talk()
+    expect type_part("Bea", "say bye") == ""
+    close("Bea")
+    expect receive("Ann") == "Bea leaves. At table castle: Ann.\n"
+  })
+}
+
+test "a bad option exits with 2 and a port in use with 1, and each says why" with scenarios {
+  with_server(() => {
+    (arguments, exit_code, why) = each(
+      ("", 2, "--listen"),
+      ("--listen nonsense", 2, "--listen"),
+      ("--listen 127.0.0.1:8090", 1, "in use"),
+    )
+
+    ended = scenarios.run_command(arguments)
+    expect ended.exit_code == exit_code and ended.stdout == "" and ended.stderr.contains(why)
+  })
+}
