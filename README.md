@@ -140,4 +140,4 @@ Only tested:
 | secrecy | the proofs that a table tells nobody another's secrets |
 | park | the state that all connections share |
 | archive | the stories that are kept for players who missed the end |
-| command, talk, main | the protocol and the server |
+| command, connection, main | the protocol and the server |

@@ -5,10 +5,10 @@ import cli
 import net
 import tasks
 import server/listener
+import ./connection
 import ./game { Game }
 import ./park { Shared }
 import ./party { Party }
-import ./talk
 
 // secrecy.stet has a proof for each of these. Any other way to reach a player, or to read a
 // player's secrets, needs one too. The stories that the park keeps have theirs.
@@ -35,10 +35,10 @@ fn main() {
     has_listened = listener.serve(
       address.host,
       address.port,
-      talk.options,
+      connection.options,
       port => Console.line("listening on {address.line_with_port(port)}"),
-      connection => talk.handle_connection(edit connection),
-      talk.send_goodbye,
+      client => connection.handle(edit client),
+      connection.send_goodbye,
     )
     if not has_listened { tasks.quit(1) }
   }

@@ -1025,10 +1025,10 @@ fn chatty_main() -> u8 {
     _ = listener.serve(
       address.host,
       address.port,
-      talk.options,
+      connection.options,
       _ => {},
-      connection => talk.handle_connection(edit connection),
-      talk.send_goodbye,
+      client => connection.handle(edit client),
+      connection.send_goodbye,
       background: () => {
         _ = tasks.sleep(5s)
         for _ in 0..200 {

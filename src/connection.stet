@@ -32,7 +32,7 @@ fn see_out(guest: GuestId) {
   shared_state.change(Shared, (state, tx) => state.see_out(edit tx, guest))
 }
 
-pub fn handle_connection(edit connection: listener.Connection) {
+pub fn handle(edit connection: listener.Connection) {
   // Any other read would wait for the guest without watching their mail, and so hold up the news.
   claim never uses Net.read except [listener.Connection.read_line_or]
 
@@ -142,7 +142,7 @@ fn tell(guest: GuestId, text: Str) {
   shared_state.change(Shared, (state, tx) => state.tell(edit tx, guest, text))
 }
 
-// The listener calls this whenever a connection ends, unless handle_connection returned normally.
+// The listener calls this whenever a connection ends, unless `handle` returned normally.
 pub fn send_goodbye(socket: net.Conn, reason: listener.EndReason) {
   match reason {
     :full => _ = Net.write(socket, "The park is full. Try again later.\n")
