@@ -32,34 +32,100 @@ fn see_out(guest: GuestId) {
   shared_state.change(Shared, (state, tx) => state.see_out(edit tx, guest))
 }
 
+// What a connection does next. A line that's too long is dropped as it arrives.
+type Step = read_line | drop_line | answer(List<u8>)
+
 pub fn handle(edit connection: listener.Connection) {
   // Any other read would wait for the guest without watching their mail, and so hold up the news.
   claim never uses Net.read except [listener.Connection.read_line_or]
 
   visit = Visit { guest: shared_state.change(Shared, (state, _) => state.admit()) }
   tell(visit.guest, welcome)
-  var is_too_long = false
-  loop {
-    if send_outbox(edit connection, visit.guest) is :was_last { return }
-    line = next_line(edit connection, visit.guest, edit is_too_long) else continue
 
-    // News may have piled up during that send, and would crowd out the guest's own talk.
-    if send_outbox(edit connection, visit.guest) is :was_last { return }
-    {
-      request = command.parse(line)
-      if request is :quit {
-        outbox = shared_state.change(Shared, (state, _) => state.begin_sending(visit.guest))
-        return connection.send("{outbox.text}Goodbye!\n")
+  // Mail goes out before every step. That includes an answer, since news that piled up during the
+  // last send would crowd out the guest's own talk.
+  var step: Step = :read_line
+  while send_outbox(edit connection, visit.guest) is :goes_on {
+    step = match step {
+      :read_line => read_line(edit connection, visit.guest)
+      :drop_line => drop_line(edit connection, visit.guest)
+      :answer(line) => match answer(visit.guest, line) {
+        :stays => :read_line
+        :quits => return sign_off(edit connection, visit.guest)
       }
-
-      shared_state.change(
-        Shared,
-        (state, tx) => carry_out(edit state, edit tx, visit.guest, request),
-      )
-    } catch Refused(refused) {
-      tell(visit.guest, "Refused: {refused.why}")
     }
   }
+}
+
+fn read_line(edit connection: listener.Connection, guest: GuestId) -> Step {
+  match wait_for_line(edit connection, guest) {
+    :line(line) => :answer(line)
+    :overflow => :drop_line
+    :mail => :read_line
+  }
+}
+
+fn drop_line(edit connection: listener.Connection, guest: GuestId) -> Step {
+  match wait_for_line(edit connection, guest) {
+    :line(_) => {
+      tell(guest, "Refused: That line is too long.")
+      :read_line
+    }
+    :overflow | :mail => :drop_line
+  }
+}
+
+// What ended a wait. An overflow is more than a line may hold, and has been thrown away.
+type Event = line(List<u8>) | overflow | mail
+
+fn wait_for_line(edit connection: listener.Connection, guest: GuestId) -> Event {
+  is_seated = shared_state.read(Shared, state => state.is_seated(guest))
+  connection.idle_timeout = if is_seated { forever } else { max_silence }
+  connection.mark_idle()
+  line = connection.read_line_or(
+    max_line_size,
+    park.mail_for(guest),
+    () => shared_state.read(Shared, state => state.has_mail(guest)),
+  ) catch :too_long {
+    connection.skip(connection.buffered().find_or_end('\n'))
+    return :overflow
+  }
+
+  :line(line else return :mail)
+}
+
+type Outcome = stays | quits
+
+fn answer(guest: GuestId, line: [u8]) -> Outcome {
+  {
+    request = command.parse(line)
+    shared_state.change(Shared, (state, tx) => carry_out(edit state, edit tx, guest, request))
+  } catch Refused(refused) {
+    tell(guest, "Refused: {refused.why}")
+    :stays
+  }
+}
+
+fn carry_out(edit state: Park, edit tx: Tx, guest: GuestId, request: Command) -> Outcome {
+  match request {
+    :quit => return :quits
+    :blank => {}
+    :help => state.tell(edit tx, guest, command.help)
+    :rules => state.tell(edit tx, guest, command.rules)
+    :join(table_name, name) => state.join(edit tx, guest, table_name, name)
+    :rejoin(table_name, key) => state.rejoin(edit tx, guest, table_name, key)
+    :leave => state.leave(edit tx, guest)
+    :robot => state.seat_robot(edit tx, guest)
+    :dismiss(name) => state.dismiss(edit tx, guest, name)
+    :say(remark) => state.say(edit tx, guest, remark)
+    :act(action) => state.act(edit tx, guest, action)
+  }
+
+  :stays
+}
+
+fn tell(guest: GuestId, text: Str) {
+  shared_state.change(Shared, (state, tx) => state.tell(edit tx, guest, text))
 }
 
 type Sending = goes_on | was_last
@@ -97,49 +163,10 @@ fn wait_to_give_up(guest: GuestId) {
   }
 }
 
-// Waits for a line. Returns none if there may be something to send first. A line that's too long
-// is dropped as it arrives, and `is_too_long` is set from then until it ends.
-fn next_line(
-  edit connection: listener.Connection,
-  guest: GuestId,
-  edit is_too_long: Bool,
-) -> List<u8>? {
-  is_seated = shared_state.read(Shared, state => state.is_seated(guest))
-  connection.idle_timeout = if is_seated { forever } else { max_silence }
-  connection.mark_idle()
-  line = connection.read_line_or(
-    max_line_size,
-    park.mail_for(guest),
-    () => shared_state.read(Shared, state => state.has_mail(guest)),
-  ) catch :too_long {
-    connection.skip(connection.buffered().find_or_end('\n'))
-    is_too_long = true
-    none
-  }
-
-  if line is none or not is_too_long { return line }
-  is_too_long = false
-  tell(guest, "Refused: That line is too long.")
-  none
-}
-
-fn carry_out(edit state: Park, edit tx: Tx, guest: GuestId, request: Command) {
-  match request {
-    :blank | :quit => {}
-    :help => state.tell(edit tx, guest, command.help)
-    :rules => state.tell(edit tx, guest, command.rules)
-    :join(table_name, name) => state.join(edit tx, guest, table_name, name)
-    :rejoin(table_name, key) => state.rejoin(edit tx, guest, table_name, key)
-    :leave => state.leave(edit tx, guest)
-    :robot => state.seat_robot(edit tx, guest)
-    :dismiss(name) => state.dismiss(edit tx, guest, name)
-    :say(remark) => state.say(edit tx, guest, remark)
-    :act(action) => state.act(edit tx, guest, action)
-  }
-}
-
-fn tell(guest: GuestId, text: Str) {
-  shared_state.change(Shared, (state, tx) => state.tell(edit tx, guest, text))
+// Sends what's left for a guest who has quit.
+fn sign_off(edit connection: listener.Connection, guest: GuestId) {
+  outbox = shared_state.change(Shared, (state, _) => state.begin_sending(guest))
+  connection.send("{outbox.text}Goodbye!\n")
 }
 
 // The listener calls this whenever a connection ends, unless `handle` returned normally.
