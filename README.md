@@ -139,5 +139,6 @@ Only tested:
 | party, mail | one table's players, and who is told what |
 | secrecy | the proofs that a table tells nobody another's secrets |
 | park | the state that all connections share |
+| outbox | one connection's unsent output, and the limits on it |
 | archive | the stories that are kept for players who missed the end |
 | command, connection, main | the protocol and the server |

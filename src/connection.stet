@@ -5,6 +5,7 @@ import tasks
 import server/listener
 import ./command { Command }
 import ./mail { GuestId, Refused }
+import ./outbox
 import ./park { Park, Shared }
 
 const max_line_size = 256
@@ -21,7 +22,7 @@ pub const options: listener.Options = listener.Options {
   idle_timeout: max_silence,
   shutdown_timeout: 4s,
   files_per_connection: 0,
-  memory_per_connection: park.max_outbox_size + (32 << 10),
+  memory_per_connection: outbox.max_unsent + (32 << 10),
   limits: tasks.Limits { cpu: :per_slice(10s), memory: 4 << 20 },
 }
 
@@ -45,7 +46,7 @@ pub fn handle(edit connection: listener.Connection) {
   // Mail goes out before every step. That includes an answer, since news that piled up during the
   // last send would crowd out the guest's own talk.
   var step: Step = :read_line
-  while send_outbox(edit connection, visit.guest) is :goes_on {
+  while send_mail(edit connection, visit.guest) {
     step = match step {
       :read_line => read_line(edit connection, visit.guest)
       :drop_line => drop_line(edit connection, visit.guest)
@@ -85,7 +86,7 @@ fn wait_for_line(edit connection: listener.Connection, guest: GuestId) -> Event 
   line = connection.read_line_or(
     max_line_size,
     park.mail_for(guest),
-    () => shared_state.read(Shared, state => state.has_mail(guest)),
+    () => shared_state.read(Shared, state => state.outbox_of(guest).has_mail()),
   ) catch :too_long {
     connection.skip(connection.buffered().find_or_end('\n'))
     return :overflow
@@ -128,27 +129,28 @@ fn tell(guest: GuestId, text: Str) {
   shared_state.change(Shared, (state, tx) => state.tell(edit tx, guest, text))
 }
 
-type Sending = goes_on | was_last
-
 // Sends the guest's mail, unless it can wait for the reply to a line that has already arrived.
-fn send_outbox(edit connection: listener.Connection, guest: GuestId) -> Sending {
-  unsent = shared_state.read(Shared, state => state.unsent(guest))
-  if unsent == 0 or (unsent < batch_size and connection.buffered().has('\n')) { return :goes_on }
-  outbox = shared_state.change(Shared, (state, _) => state.begin_sending(guest))
+// Returns false once their outbox has closed.
+fn send_mail(edit connection: listener.Connection, guest: GuestId) -> Bool {
+  unsent = shared_state.read(Shared, state => state.outbox_of(guest).unsent())
+  if unsent == 0 or (unsent < batch_size and connection.buffered().has('\n')) { return true }
+  text = shared_state.change(Shared, (state, _) => state.begin_sending(guest))
 
   // Talk can fill a socket, so a time limit on the write would let it cut a player off.
   connection.write_timeout = forever
   tasks.cancel_when(
     () => {
-      connection.send(outbox.text)
+      connection.send(text)
       connection.flush()
     },
     () => wait_to_give_up(guest),
   )
 
   connection.write_timeout = none
-  shared_state.change(Shared, (state, _) => state.finish_sending(guest))
-  if outbox.is_last { :was_last } else { :goes_on }
+  shared_state.change(Shared, (state, _) => {
+    state.finish_sending(guest)
+    not state.outbox_of(guest).is_closed()
+  })
 }
 
 // Runs during a send, and returns if the guest is to be disconnected for not reading it.
@@ -156,8 +158,10 @@ fn wait_to_give_up(guest: GuestId) {
   began = Clock.monotonic()
   while tasks.sleep(5s) is :woke {
     now = Clock.monotonic()
-    (is_seated, fell_behind) =
-      shared_state.read(Shared, state => (state.is_seated(guest), state.fell_behind(guest)))
+    (is_seated, fell_behind) = shared_state.read(
+      Shared,
+      state => (state.is_seated(guest), state.outbox_of(guest).fell_behind),
+    )
     if fell_behind is some(since) and now - since >= time_to_catch_up { return }
     if not is_seated and now - began >= max_silence { return }
   }
@@ -165,8 +169,8 @@ fn wait_to_give_up(guest: GuestId) {
 
 // Sends what's left for a guest who has quit.
 fn sign_off(edit connection: listener.Connection, guest: GuestId) {
-  outbox = shared_state.change(Shared, (state, _) => state.begin_sending(guest))
-  connection.send("{outbox.text}Goodbye!\n")
+  text = shared_state.change(Shared, (state, _) => state.begin_sending(guest))
+  connection.send("{text}Goodbye!\n")
 }
 
 // The listener calls this whenever a connection ends, unless `handle` returned normally.

@@ -5,25 +5,14 @@ import tasks
 import ./archive { Archive }
 import ./command { Action, Name, Remark }
 import ./mail { GuestId, Letter, Refused }
+import ./outbox { Outbox }
 import ./party { Party, no_such_seat }
 
-pub const max_outbox_size = 64 << 10  // A guest who falls further behind than this is disconnected.
-const room_for_talk = max_outbox_size / 2  // The other half holds a minute of any other news.
 const max_deserted = 5000  // Every other table has a guest, so the listener limits those.
-const holding_time = 30m  // How long a game keeps its table's name with all of its people cut off.
+const holding_time = 30m   // How long a game keeps its table's name with all of its people cut off.
 const mail_arrived = tasks.Notify.new()
 
-// What a guest has yet to be sent. If `is_last` is set, the connection ends after that.
-pub data Outbox { text: Text, is_last: Bool = false }
-
-data Guest {
-  table_name: Name? = none,
-  outbox: Text = "",
-  being_sent: Size = 0,  // the bytes that were taken from the outbox, and may be waiting still
-  fell_behind: MonotonicTime? = none,  // when their unsent output passed its limit
-}
-
-fn Guest.unsent(self) -> Int { @being_sent + @outbox.size }
+data Guest { table_name: Name? = none, outbox: Outbox = Outbox() }
 
 pub type Park {
   guests: Table<GuestId, Guest> = Table(),
@@ -46,6 +35,8 @@ fn Park.visit_tables(edit self, edit visitor: Visitor) {
   @archive.visit_tables(edit visitor)
 }
 
+// Guests.
+
 pub fn Park.admit(edit self) -> GuestId {
   guest = @next_guest
   @next_guest += 1
@@ -59,6 +50,44 @@ pub fn Park.see_out(edit self, edit tx: Tx, guest: GuestId) {
 }
 
 pub fn Park.is_seated(self, guest: GuestId) -> Bool { @guests.at(guest).table_name is not none }
+
+fn Park.check_unseated(self, guest: GuestId) {
+  if @is_seated(guest) {
+    fail Refused { why: "You're already at a table. Type leave first." }
+  }
+}
+
+fn Park.table_of(self, guest: GuestId) -> Name {
+  @guests.at(guest).table_name
+    else fail Refused { why: "You aren't at a table. Type join TABLE NAME." }
+}
+
+// Their mail.
+
+pub fn Park.outbox_of(self, guest: GuestId) -> read Outbox { @guests.at(guest).outbox }
+
+// Wakes when the guest's outbox is added to.
+pub fn mail_for(guest: GuestId) -> tasks.Notify { mail_arrived.derive(guest) }
+
+// Replies go through the outbox too, so that they stay in order with the table's news.
+pub fn Park.tell(edit self, edit tx: Tx, guest: GuestId, text: Str) {
+  @guests.at_to_edit(guest).outbox.add(text)
+  tx.wake_all(mail_for(guest))
+}
+
+fn Park.deliver(edit self, edit tx: Tx, mail: [Letter]) {
+  for letter in mail { @tell(edit tx, letter.to, letter.text) }
+}
+
+pub fn Park.begin_sending(edit self, guest: GuestId) -> Text {
+  @guests.at_to_edit(guest).outbox.begin_sending()
+}
+
+pub fn Park.finish_sending(edit self, guest: GuestId) {
+  @guests.at_to_edit(guest).outbox.finish_sending()
+}
+
+// Their commands.
 
 pub fn Park.join(edit self, edit tx: Tx, guest: GuestId, table_name: Name, name: Name) {
   // Nothing that goes on at other tables can keep a guest from opening a new one.
@@ -137,12 +166,6 @@ fn Park.has_seat_with(self, table_name: Str, key: Str) -> Bool {
   @parties.get(table_name) is some(party) and party.has_seat_with(key)
 }
 
-fn Park.check_unseated(self, guest: GuestId) {
-  if @is_seated(guest) {
-    fail Refused { why: "You're already at a table. Type leave first." }
-  }
-}
-
 pub fn Park.leave(edit self, edit tx: Tx, guest: GuestId) {
   table_name = @table_of(guest)
   @unseat(edit tx, guest, is_for_good: true)
@@ -173,13 +196,13 @@ pub fn Park.say(edit self, edit tx: Tx, guest: GuestId, remark: Remark) {
 
   // It cuts nobody off, however much they have left unread.
   claim every other: GuestId {
-    @guests.get(other)?.fell_behind == (old @guests).get(other)?.fell_behind
+    @guests.get(other)?.outbox.fell_behind == (old @guests).get(other)?.outbox.fell_behind
   }
 
   // Whoever it reaches still has 32 KB of room for other news.
   claim every other: GuestId {
     @guests.get(other) == (old @guests).get(other)
-      or (@guests.get(other) is some(hearer) and hearer.unsent() <= 32 << 10)
+      or (@guests.get(other) is some(hearer) and hearer.outbox.unsent() <= 32 << 10)
   }
 
   var mail = List<Letter>()
@@ -189,9 +212,7 @@ pub fn Park.say(edit self, edit tx: Tx, guest: GuestId, remark: Remark) {
 
 // A guest who is far behind misses talk, so that it can't fill their outbox and cut them off.
 fn Park.pass_on_talk(edit self, edit tx: Tx, letter: Letter) {
-  if @unsent(letter.to) + letter.text.size < room_for_talk {
-    @tell(edit tx, letter.to, letter.text)
-  }
+  if @outbox_of(letter.to).has_room_for_talk(letter.text) { @tell(edit tx, letter.to, letter.text) }
 }
 
 pub fn Park.act(edit self, edit tx: Tx, guest: GuestId, action: Action) {
@@ -212,11 +233,6 @@ fn Park.keep_any_story(edit self, table_name: Str, keys: [Text], now: MonotonicT
   if not keys.is_empty() and @parties.at(table_name).finished_story() is some(story) {
     @archive.keep(table_name, keys, story, now)
   }
-}
-
-fn Park.table_of(self, guest: GuestId) -> Name {
-  @guests.at(guest).table_name
-    else fail Refused { why: "You aren't at a table. Type join TABLE NAME." }
 }
 
 fn Park.unseat(edit self, edit tx: Tx, guest: GuestId, is_for_good: Bool) {
@@ -249,41 +265,4 @@ fn Park.hold_table(edit self, table_name: Str) {
   }
 
   @deserted_since.put(table_name, Clock.monotonic())
-}
-
-fn Park.deliver(edit self, edit tx: Tx, mail: [Letter]) {
-  for letter in mail { @tell(edit tx, letter.to, letter.text) }
-}
-
-// Replies go through the outbox too, so that they stay in order with the table's news.
-pub fn Park.tell(edit self, edit tx: Tx, guest: GuestId, text: Str) {
-  edit reader = @guests.at_to_edit(guest)
-  if reader.fell_behind is not none { return }
-  has_room = reader.unsent() + text.size <= max_outbox_size
-  if not has_room { reader.fell_behind = Clock.monotonic() }
-  reader.outbox.add(if has_room { "{text}\n" } else { "You fell too far behind.\n" })
-  tx.wake_all(mail_for(guest))
-}
-
-// Wakes when the guest's outbox is added to.
-pub fn mail_for(guest: GuestId) -> tasks.Notify { mail_arrived.derive(guest) }
-
-pub fn Park.has_mail(self, guest: GuestId) -> Bool { @guests.at(guest).outbox != "" }
-
-pub fn Park.unsent(self, guest: GuestId) -> Int { @guests.at(guest).unsent() }
-
-pub fn Park.fell_behind(self, guest: GuestId) -> MonotonicTime? { @guests.at(guest).fell_behind }
-
-// Empties the outbox. What was in it counts as unsent until `finish_sending`.
-pub fn Park.begin_sending(edit self, guest: GuestId) -> Outbox {
-  outbox = @take_outbox(guest)
-  @guests.at_to_edit(guest).being_sent = outbox.text.size
-  outbox
-}
-
-pub fn Park.finish_sending(edit self, guest: GuestId) { @guests.at_to_edit(guest).being_sent = 0 }
-
-fn Park.take_outbox(edit self, guest: GuestId) -> Outbox {
-  edit reader = @guests.at_to_edit(guest)
-  Outbox { text: replace(edit reader.outbox, ""), is_last: reader.fell_behind is not none }
 }

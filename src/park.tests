@@ -3,6 +3,13 @@ import ./command { Action, Move }
 import ./dice { Dice }
 import ./robot
 
+// Sends the guest their mail, as their connection would, and returns it.
+fn Park.read_mail(edit self, guest: GuestId) -> Text {
+  text = @begin_sending(guest)
+  @finish_sending(guest)
+  text
+}
+
 test "a table goes when its last player does" {
   var park = Park {}, tx = Tx.for_test()
   ann = park.admit()
@@ -15,10 +22,10 @@ test "an outbox that nobody reads stops growing" {
   var park = Park {}, tx = Tx.for_test()
   ann = park.admit()
   for _ in 0..300 { park.tell(edit tx, ann, "x".repeat(1000)) }
-  outbox = park.take_outbox(ann)
-  expect outbox.is_last and outbox.text.ends_with("x\nYou fell too far behind.\n")
-  expect outbox.text.size < max_outbox_size + 100
-  expect outbox.text.count("x\n") == 65  // These lines of 1,001 bytes are all that fit in 64 KB.
+  text = park.read_mail(ann)
+  expect park.outbox_of(ann).is_closed() and text.ends_with("x\nYou fell too far behind.\n")
+  expect text.size < outbox.max_unsent + 100
+  expect text.count("x\n") == 65  // These lines of 1,001 bytes are all that fit in 64 KB.
 }
 
 fn Park.desert_a_game(edit self, table_name: Name) {
@@ -62,8 +69,7 @@ fn Park.finish_a_game(edit self, table_name: Name) -> Text {
   var tx = Tx.for_test()
   guests = List.filled_by(3, _ => @admit())
   for guest in guests { @join(edit tx, guest, table_name, "p{guest}") }
-  key = @take_outbox(guests[0]).text.cut_text("rejoin {table_name} ").1
-    else panic("join gives a key")
+  key = @read_mail(guests[0]).cut_text("rejoin {table_name} ").1 else panic("join gives a key")
   @act(edit tx, guests[0], :start)
   for _ in 0..12 {
     for guest in @guests.keys_where((_, each) => each.table_name == table_name) {
@@ -84,7 +90,7 @@ test "a kept story holds no table's name, and outlasts a flood of deserted games
 
   ann = park.admit()
   park.rejoin(edit tx, ann, "castle", key)
-  expect park.take_outbox(ann).text.starts_with("Hold tight!")
+  expect park.read_mail(ann).starts_with("Hold tight!")
 }
 
 test "asking for a story doesn't help a deserted game to keep its table" {
@@ -104,13 +110,13 @@ test "reading a story again with ride pushes no other story out" {
   eve = park.admit()
   park.join(edit tx, eve, "tower", "Eve")
   _ = park.finish_a_game("tower")
-  _ = park.take_outbox(eve)
+  _ = park.read_mail(eve)
   for _ in 0..5000 { park.act(edit tx, eve, :ride) }
-  expect park.take_outbox(eve).text.starts_with("Hold tight!")
+  expect park.read_mail(eve).starts_with("Hold tight!")
 
   ann = park.admit()
   park.rejoin(edit tx, ann, "castle", key)
-  expect park.take_outbox(ann).text.starts_with("Hold tight!")
+  expect park.read_mail(ann).starts_with("Hold tight!")
 }
 
 test "a game that its last person leaves keeps no table, and pushes no story out" {
@@ -123,11 +129,11 @@ test "a game that its last person leaves keeps no table, and pushes no story out
   for _ in 0..2 { park.seat_robot(edit tx, ann) }
   park.act(edit tx, ann, :start)
   park.leave(edit tx, ann)
-  expect not park.take_outbox(ann).text.contains("The secret endings:")
+  expect not park.read_mail(ann).contains("The secret endings:")
   expect park.parties.is_empty() and park.deserted_since.is_empty()
 
   park.rejoin(edit tx, ann, "tower", key)
-  expect park.take_outbox(ann).text.starts_with("Hold tight!")
+  expect park.read_mail(ann).starts_with("Hold tight!")
 }
 
 test "someone who sits alone at 5,000 tables can't keep others from opening one" {
@@ -142,7 +148,7 @@ test "a player who rejoins over and over can't cut off a slow reader" {
   var park = Park {}, tx = Tx.for_test()
   guests = List.filled_by(4, _ => park.admit())
   for at, name in ["Eve-the-Terrible", "Ann", "Bob"] { park.join(edit tx, guests[at], "t", name) }
-  key = park.take_outbox(guests[0]).text.cut_text("rejoin t ").1 else panic("join gives a key")
+  key = park.read_mail(guests[0]).cut_text("rejoin t ").1 else panic("join gives a key")
   park.act(edit tx, guests[1], :start)
   for _ in 0..1500 {
     for device in [guests[3], guests[0]] {
@@ -150,7 +156,7 @@ test "a player who rejoins over and over can't cut off a slow reader" {
     }
   }
 
-  expect not park.take_outbox(guests[2]).is_last
+  expect park.outbox_of(guests[2]).fell_behind is none
 }
 
 test "talk fills just half of an outbox, and only the guest who is behind misses any" {
@@ -158,21 +164,21 @@ test "talk fills just half of an outbox, and only the guest who is behind misses
   (ann, bea) = (park.admit(), park.admit())
   park.join(edit tx, ann, "castle", "Ann")
   park.join(edit tx, bea, "castle", "Bea")
-  for guest in [ann, bea] { _ = park.take_outbox(guest) }
+  for guest in [ann, bea] { _ = park.read_mail(guest) }
 
   remark: Remark = "x".repeat(245)
   line = "Ann says: {remark}\n"  // 128 of these make 32 KB.
   for _ in 0..300 {
     _ = tasks.sleep(1m)
     park.say(edit tx, ann, remark)
-    expect park.take_outbox(ann).text == line
+    expect park.read_mail(ann) == line
   }
 
   park.leave(edit tx, ann)
-  expect park.take_outbox(bea)
-    == Outbox { text: "{line.repeat(128)}Ann leaves. At table castle: Bea.\n" }
+  expect park.read_mail(bea) == "{line.repeat(128)}Ann leaves. At table castle: Bea.\n"
+  expect park.outbox_of(bea).fell_behind is none
   park.say(edit tx, bea, "Oh")
-  expect park.take_outbox(bea).text == "Bea says: Oh\n"
+  expect park.read_mail(bea) == "Bea says: Oh\n"
 }
 
 test "output that's being sent counts toward the limits on talk and on unsent output" {
@@ -182,12 +188,12 @@ test "output that's being sent counts toward the limits on talk and on unsent ou
   park.tell(edit tx, ann, "x".repeat(32 << 10))
   _ = park.begin_sending(ann)
   park.say(edit tx, ann, "Hello?")
-  expect not park.has_mail(ann)
+  expect not park.outbox_of(ann).has_mail()
 
   is_sent = each(false, true)
   if is_sent { park.finish_sending(ann) }
   park.tell(edit tx, ann, "x".repeat(32 << 10))
-  expect park.take_outbox(ann).is_last == not is_sent
+  expect (park.outbox_of(ann).fell_behind is none) == is_sent
 }
 
 // Guests who come and go at random between two tables, and what they ought to know.
@@ -210,7 +216,7 @@ fn Crowd.try_change(
   change(edit draft, edit tx) catch _ { return none }
   var sent = Map<GuestId, Text>()
   for guest in draft.guests.keys() {
-    if draft.has_mail(guest) { sent[guest] = draft.take_outbox(guest).text }
+    if draft.outbox_of(guest).has_mail() { sent[guest] = draft.read_mail(guest) }
   }
 
   @park = draft
