@@ -117,11 +117,6 @@ fn table_is_held(time_left: Duration) -> Refused {
   Refused { why: "That table is holding a game for players who were cut off. {advice}" }
 }
 
-fn Park.clear_table(edit self, table_name: Str) {
-  @parties.remove(table_name)
-  @deserted_since.remove(table_name)
-}
-
 pub fn Park.rejoin(edit self, edit tx: Tx, guest: GuestId, table_name: Name, key: Str) {
   // A seat's key brings it back, however long its table has been deserted.
   claim if not (old self).is_seated(guest) and (old @parties).get(table_name) is some(party) {
@@ -216,21 +211,30 @@ fn Park.pass_on_talk(edit self, edit tx: Tx, letter: Letter) {
 }
 
 pub fn Park.act(edit self, edit tx: Tx, guest: GuestId, action: Action) {
-  table_name = @table_of(guest)
-  now = Clock.monotonic()
   var mail = List<Letter>()
-  edit party = @parties.at_to_edit(table_name)
+  @play_at(@table_of(guest), leaver: none, (edit party, now) => {
+    party.act(edit mail, guest, action, now)
+  })
 
-  // The last turn takes the seats of those who are away, so their keys have to be read first.
-  keys = party.keys_in_play()
-  party.act(edit mail, guest, action, now)
-  @keep_any_story(table_name, keys, now)
   @deliver(edit tx, mail)
 }
 
-// Keeps the story if the game that these keys were in has just ended.
-fn Park.keep_any_story(edit self, table_name: Str, keys: [Text], now: MonotonicTime) {
-  if not keys.is_empty() and @parties.at(table_name).finished_story() is some(story) {
+// What becomes of their tables.
+
+// Runs a command that may end the table's game, and keeps the story if it does.
+fn Park.play_at<E>(
+  edit self,
+  table_name: Str,
+  leaver: GuestId?,
+  command: fn(edit Party, MonotonicTime) fails E,
+) {
+  now = Clock.monotonic()
+  edit party = @parties.at_to_edit(table_name)
+
+  // The last turn takes the seats of those who are away, so their keys have to be read first.
+  keys = party.keys_in_play(leaver)
+  command(edit party, now)
+  if not keys.is_empty() and party.finished_story() is some(story) {
     @archive.keep(table_name, keys, story, now)
   }
 }
@@ -238,13 +242,12 @@ fn Park.keep_any_story(edit self, table_name: Str, keys: [Text], now: MonotonicT
 fn Park.unseat(edit self, edit tx: Tx, guest: GuestId, is_for_good: Bool) {
   table_name = @guests.at_to_edit(guest).table_name.take() else return
   var mail = List<Letter>()
-  edit party = @parties.at_to_edit(table_name)
-  now = Clock.monotonic()
 
   // A robot that stands in for the guest may take the last turn.
-  keys = party.keys_in_play(leaver: guest)
-  party.leave(edit mail, guest, is_for_good, now)
-  @keep_any_story(table_name, keys, now)
+  @play_at(table_name, leaver: guest, (edit party, now) => {
+    party.leave(edit mail, guest, is_for_good, now)
+  })
+
   if @parties.at(table_name).is_abandoned() {
     @clear_table(table_name)
   } else if not @parties.at(table_name).has_guests() {
@@ -265,4 +268,9 @@ fn Park.hold_table(edit self, table_name: Str) {
   }
 
   @deserted_since.put(table_name, Clock.monotonic())
+}
+
+fn Park.clear_table(edit self, table_name: Str) {
+  @parties.remove(table_name)
+  @deserted_since.remove(table_name)
 }
