@@ -20,6 +20,8 @@ pub table Fact  | thing: Thing | state: Str {
 
 pub fn Fact.label(self) -> Text { "{@thing.name} {@state}" }
 
+pub fn labels(facts: [Fact]) -> Text { facts.map(fact => fact.label()).join(" and ") }
+
 // What's true at one moment of the ride, with a fact for each Thing, in that type's order.
 pub type Castle { pub readonly facts: [Fact; 6] }
 

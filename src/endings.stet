@@ -1,8 +1,10 @@
 // The secret endings.
-import ./castle { Castle, Fact }
+import ./castle { Castle, Fact, labels }
 
 // An ending comes true if all of its facts are true when the car is back at the station.
 pub data Ending { title: Text, facts: List<Fact>, epilogue: Text }
+
+pub fn Ending.label(self) -> Text { "{@title} ({labels(@facts)})" }
 
 fn ending(take title: Text, take facts: List<Fact>, take epilogue: Text) -> Ending {
   Ending { title, facts, epilogue }

@@ -75,6 +75,10 @@ pub fn Game.whose_turn(self) -> Int? {
   if @is_over() { none } else { @turns_taken % @names.size }
 }
 
+pub fn Game.seat_of(self, name: Str) -> Int {
+  @names.find_where(each => each == name) else panic("nobody joins during a game")
+}
+
 pub fn Game.secrets_of(self, seat: Int) -> read Secrets {
   claim result == @secrets[seat]
 

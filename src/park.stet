@@ -7,6 +7,7 @@ import ./command { Action, Name, Remark }
 import ./mail { GuestId, Letter, Refused }
 import ./outbox { Outbox }
 import ./party { Party, no_such_seat }
+import ./show
 
 const max_deserted = 5000  // Every other table has a guest, so the listener limits those.
 const holding_time = 30m   // How long a game keeps its table's name with all of its people cut off.
@@ -138,9 +139,7 @@ pub fn Park.rejoin(edit self, edit tx: Tx, guest: GuestId, table_name: Name, key
   now = Clock.monotonic()
   last_story = @archive.story_for(table_name, key, now)
   if not @has_seat_with(table_name, key) {
-    story = last_story else fail no_such_seat()
-    last_line = "That game is over. Type join TABLE NAME to play again."
-    return @tell(edit tx, guest, "{story}\n\n{last_line}")
+    return @tell(edit tx, guest, show.kept_story(last_story else fail no_such_seat()))
   }
 
   var mail = List<Letter>()
@@ -149,7 +148,7 @@ pub fn Park.rejoin(edit self, edit tx: Tx, guest: GuestId, table_name: Name, key
   if @parties.at_to_edit(table_name).rejoin(edit mail, guest, key, now, last_story)
       is some(ousted) {
     @guests.at_to_edit(ousted).table_name = none
-    @tell(edit tx, ousted, "Your seat has moved to another connection.")
+    @tell(edit tx, ousted, show.seat_moved)
   }
 
   @deserted_since.remove(table_name)
@@ -164,7 +163,7 @@ fn Park.has_seat_with(self, table_name: Str, key: Str) -> Bool {
 pub fn Park.leave(edit self, edit tx: Tx, guest: GuestId) {
   table_name = @table_of(guest)
   @unseat(edit tx, guest, is_for_good: true)
-  @tell(edit tx, guest, "You leave table {table_name}.")
+  @tell(edit tx, guest, show.you_leave(table_name))
 }
 
 pub fn Park.seat_robot(edit self, edit tx: Tx, guest: GuestId) {

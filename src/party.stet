@@ -12,7 +12,6 @@ import ./mail { GuestId, Letter, Refused, inbox }
 import ./ride { Break }
 import ./robot
 import ./show
-import ./story
 
 const thinking_time = 2m  // After this, the others may skip a player's turn.
 
@@ -49,7 +48,7 @@ fn Member.is_robot(self) -> Bool { @presence is :robot }
 fn Member.answers_to(self, key: Str) -> Bool { @is_person() and sha256.constant_time_eq(@key, key) }
 
 fn Member.label(self) -> Text {
-  if @is_robot() { "{@name} (robot)" } else { @name }
+  if @is_robot() { show.robot_label(@name) } else { @name }
 }
 
 pub type Party {
@@ -130,7 +129,7 @@ pub fn Party.keys_in_play(self, leaver: GuestId? = none) -> List<Text> {
 pub fn Party.finished_story(self) -> Text? {
   claim (result is not none) == (@game is not none and not @is_playing())
 
-  if @game is some(game) and game.is_over() { overview(game) } else { none }
+  if @game is some(game) and game.is_over() { show.overview(game) } else { none }
 }
 
 pub fn Party.join(
@@ -236,13 +235,13 @@ fn Party.has_member_called(self, name: Str) -> Bool {
 fn Party.arrival_news(self) -> List<Letter> {
   member = @members.last() else panic("someone has sat down")
   var mail = List<Letter>()
-  @tell_all(edit mail, "{member.label()} sits down. {roll_call(@table_name, @members)}")
+  @tell_all(edit mail, show.sat_down(member.label(), @table_name, labels(@members)))
   if member.is_person() {
-    @tell(edit mail, member.name, "If you're cut off during a game, connect again and type:")
-    @tell(edit mail, member.name, "  rejoin {@table_name} {member.key}")
+    @tell(edit mail, member.name, show.rejoin_hint)
+    @tell(edit mail, member.name, show.rejoin_command(@table_name, member.key))
   }
 
-  if @members.size >= min_players { @tell_all(edit mail, "Type start when everyone is here.") }
+  if @members.size >= min_players { @tell_all(edit mail, show.start_hint) }
   mail
 }
 
@@ -260,7 +259,7 @@ fn Party.free_seat(edit self, edit mail: List<Letter>, position: Int) {
 fn Party.departure_line(self, position: Int) -> Text {
   var others = copy @members
   leaver = others.remove(position)
-  "{leaver.label()} leaves. {roll_call(@table_name, others)}"
+  show.left(leaver.label(), @table_name, labels(others))
 }
 
 // Gives the guest the seat that has this key. The server may not have noticed yet that its old
@@ -315,14 +314,14 @@ pub fn Party.rejoin(
         } else {
           []
         })
-        + ["\n{catch_up(game, name, @missing_from(game))}"]
+        + ["\n{show.catch_up(game, name, @missing_from(game))}"]
   }
 
   edit member = @members.first_where(each => each.answers_to(key)) else fail no_such_seat()
   member.rejoins = after_arrival(member.rejoins, rejoin_limit, now)
   previous = replace(edit member.presence, :here(guest))
   name = member.name
-  @tell_all(edit mail, "{name} is back.")
+  @tell_all(edit mail, show.back(name))
 
   // A player whose network went silent is dealt in like anyone else, and may have missed the end.
   if last_story is some(told) and @is_playing() and not @movers.has(name) {
@@ -330,7 +329,7 @@ pub fn Party.rejoin(
   }
 
   if @game is some(game) {
-    @tell(edit mail, name, "\n{catch_up(game, name, @missing_from(game))}")
+    @tell(edit mail, name, "\n{show.catch_up(game, name, @missing_from(game))}")
   }
 
   if previous is :here(ousted) { ousted } else { none }
@@ -410,7 +409,7 @@ pub fn Party.leave(
 
   // If this was the last person, nobody hears what follows, and the park clears the table.
   @members[position].presence = :stand_in
-  if @game is some(game) and game.whose_turn() == seat_in(game, name) {
+  if @game is some(game) and game.whose_turn() == game.seat_of(name) {
     @announce_turn(edit mail, show.replaced(name), now)
   } else {
     @tell_all(edit mail, show.replaced(name))
@@ -440,7 +439,7 @@ pub fn Party.say(
   }
 
   edit speaker = @members[@position_of(guest)]
-  line = "{speaker.name} says: {remark}"
+  line = show.said(speaker.name, remark)
   speaker.talk = after_talk(speaker.talk, line.size, now)
   @tell_all(edit mail, line)
 }
@@ -528,8 +527,8 @@ pub fn Party.act(
   {
     match action {
       :start => @start(edit mail, name, now)
-      :ride => @tell(edit mail, name, overview(@game else fail no_game()))
-      :hand => @tell(edit mail, name, private_view(@running_game(), @seat_of(name)))
+      :ride => @tell(edit mail, name, show.overview(@game else fail no_game()))
+      :hand => @tell(edit mail, name, show.private_view(@running_game(), @seat_of(name)))
       :preview(move) => @tell(edit mail, name, @preview(name, move))
       :play(move) => @play(edit mail, name, move, now)
       :pass => @pass(edit mail, name, now)
@@ -583,14 +582,14 @@ fn Party.reason_not_to_start(self) -> Text? {
   if @is_playing() { return "The game has already started." }
   if @members.size >= min_players { return none }
   hint = "Type robot to add a computer player."
-  "A game needs {min_players} to {max_players} players. {roll_call(@table_name, @members)} {hint}"
+  "A game needs {min_players} to {max_players} players. {show.roll_call(@table_name, labels(@members))} {hint}"
 }
 
 fn Party.preview(self, name: Str, move: Move) -> Text {
   seat = @seat_of(name)
   game = @running_game()
   ride = game.preview(seat, move.card, move.position)
-  "If you played that:\n{show.board(ride)}\n\n{show.progress(game.secrets_of(seat).ending, ride)}"
+  show.preview(ride, game.secrets_of(seat).ending)
 }
 
 fn Party.play(edit self, edit mail: List<Letter>, name: Str, move: Move, now: MonotonicTime) {
@@ -680,14 +679,14 @@ fn Party.turn_news(self, is_deal: Bool) -> List<Letter> {
   game = @game else panic("a game was dealt")
   var mail = List<Letter>()
   if not @robot_turns.is_empty() { @tell_all(edit mail, robot.lines(@robot_turns)) }
-  @tell_all(edit mail, "\n{overview(game)}")
+  @tell_all(edit mail, "\n{show.overview(game)}")
   if game.whose_turn() is some(seat) {
     name = game.names[seat]
-    if not @is_here(name) { @tell_all(edit mail, show.may_skip(name)) }
-    @tell(edit mail, name, "\n{private_view(game, seat)}")
+    if not @is_here(name) { @tell_all(edit mail, show.skip_hint(name)) }
+    @tell(edit mail, name, "\n{show.private_view(game, seat)}")
     if is_deal { mail.append(@first_hands(game)) }
   } else {
-    @tell_all(edit mail, "\nType start to play again.")
+    @tell_all(edit mail, show.replay_hint)
   }
 
   mail
@@ -701,36 +700,10 @@ fn Party.first_hands(self, game: Game) -> List<Letter> {
 
   var mail = List<Letter>()
   for seat in game.turns_taken + 1..game.names.size {
-    @tell(edit mail, game.names[seat], "\n{private_view(game, seat)}")
+    @tell(edit mail, game.names[seat], "\n{show.private_view(game, seat)}")
   }
 
   mail
-}
-
-// What only this player may know, and a prompt if it's their turn.
-fn private_view(game: Game, seat: Int) -> Text {
-  hand = show.hand(game.secrets_of(seat), game.ride)
-  if game.whose_turn() != seat { return hand }
-  "{hand}\n\nYour turn, {game.names[seat]}. Type play CARD PLACE, try CARD PLACE or pass."
-}
-
-// What a returning player is shown.
-fn catch_up(game: Game, name: Str, missing: [Text]) -> Text {
-  var text = overview(game)
-  turn = game.whose_turn() else return text
-  if not missing.is_empty() { text.add("\nNot here: {missing.join(", ")}.") }
-  if missing.has(game.names[turn]) { text.add("\n{show.may_skip(game.names[turn])}") }
-  "{text}\n\n{private_view(game, seat_in(game, name))}"
-}
-
-// What anyone at the table may know of the game.
-fn overview(game: Game) -> Text {
-  if game.verdicts() is some(verdicts) {
-    return "{story.narrate(game.ride)}\n\n{story.reveal_endings(verdicts)}"
-  }
-
-  seat = game.whose_turn() else panic("a game without verdicts has a turn")
-  "{show.board(game.ride)}\n\nRound {game.round()} of {game.rounds()}: {game.names[seat]} to play."
 }
 
 fn Party.running_game(self) -> edit Game fails Refused {
@@ -742,11 +715,7 @@ fn no_game() -> Refused {
   Refused { why: "No game is being played. Type start to deal one." }
 }
 
-fn Party.seat_of(self, name: Str) -> Int { seat_in(@running_game(), name) }
-
-fn seat_in(game: Game, name: Str) -> Int {
-  game.names.find_where(each => each == name) else panic("nobody joins during a game")
-}
+fn Party.seat_of(self, name: Str) -> Int { @running_game().seat_of(name) }
 
 fn Party.position_of(self, guest: GuestId) -> Int {
   @members.find_where(member => member.presence == :here(guest))
@@ -777,9 +746,7 @@ fn robot_names(members: [Member]) -> List<Text> {
   members.filter(member => not member.is_person()).map(member => member.name)
 }
 
-fn roll_call(table_name: Str, members: [Member]) -> Text {
-  "At table {table_name}: {members.map(member => member.label()).join(", ")}."
-}
+fn labels(members: [Member]) -> List<Text> { members.map(member => member.label()) }
 
 fn Party.tell(self, edit mail: List<Letter>, name: Str, text: Str) {
   claim every guest: GuestId {

@@ -339,8 +339,8 @@ spec fn Party.has_sent_hands(self, mail: [Letter], game: Game, end: Int) -> Bool
   every viewer: GuestId {
     (every seat, name in game.names {
       if game.turns_taken < seat < end and @is_seated_as(viewer, name) {
-        private_view(game, seat) returns _
-          and inbox(mail, viewer) == ["\n{private_view(game, seat)}"]
+        show.private_view(game, seat) returns _
+          and inbox(mail, viewer) == ["\n{show.private_view(game, seat)}"]
       } else {
         true
       }
@@ -353,8 +353,8 @@ spec fn Party.has_sent_hands(self, mail: [Letter], game: Game, end: Int) -> Bool
 
 proof fn overviews_agree(ours: Game, theirs: Game) {
   claim if look_alike_to_all(ours, theirs)
-      and overview(ours) returns first
-      and overview(theirs) returns second {
+      and show.overview(ours) returns first
+      and show.overview(theirs) returns second {
     first == second
   }
 }
@@ -370,7 +370,9 @@ proof fn views_agree(one: Party, other: Party, viewer: GuestId) {
   }
 
   claim if one.looks_like(other, viewer) and one.game is some(ours) and other.game is some(theirs) {
-    if overview(ours) returns first and overview(theirs) returns second { first == second }
+    if show.overview(ours) returns first and show.overview(theirs) returns second {
+      first == second
+    }
   }
 
   if one.game is some(ours) and other.game is some(theirs) { overviews_agree(ours, theirs) }
@@ -441,8 +443,8 @@ proof fn catch_ups_agree(one: Party, other: Party, viewer: GuestId) {
   claim if one.looks_like(other, viewer) and one.game is some(ours) and other.game is some(theirs) {
     every name: Text {
       if one.is_seated_as(viewer, name)
-          and catch_up(ours, name, one.missing_from(ours)) returns first
-          and catch_up(theirs, name, other.missing_from(theirs)) returns second {
+          and show.catch_up(ours, name, one.missing_from(ours)) returns first
+          and show.catch_up(theirs, name, other.missing_from(theirs)) returns second {
         first == second
       }
     }
@@ -476,8 +478,8 @@ proof fn news_agree(one: Party, other: Party, viewer: GuestId, is_deal: Bool) {
       prove one.is_here(name) == other.is_here(name)
       prove one.is_seated_as(viewer, name) == other.is_seated_as(viewer, name)
       prove if one.is_seated_as(viewer, name)
-          and private_view(ours, seat) returns a
-          and private_view(theirs, seat) returns b {
+          and show.private_view(ours, seat) returns a
+          and show.private_view(theirs, seat) returns b {
         a == b
       }
     }

@@ -1,6 +1,5 @@
 import ./deck
 import ./endings
-import ./game { Game }
 
 expect ranges([]) == "none"
 expect ranges([1, 2, 3, 5, 7, 8]) == "1-3,5,7-8"

@@ -3,7 +3,6 @@ import unicode/wrapping
 import ./castle { Castle, Fact }
 import ./game { Verdict }
 import ./ride { Ride, pass_at }
-import ./show
 
 const line_width = 78
 
@@ -38,7 +37,7 @@ pub fn reveal_endings(verdicts: [Verdict]) -> Text {
       "It was not to be."
     }
 
-    lines.push("{verdict.name} wanted {show.ending_card(ending)}.")
+    lines.push("{verdict.name} wanted {ending.label()}.")
     lines.push(paragraph(outcome, indent: 4))
   }
 
