@@ -135,7 +135,7 @@ Only tested:
 | deck, endings | the 42 scenes and 12 endings |
 | game | hands, turns and verdicts |
 | robot | how a computer player chooses and makes its moves |
-| show, story | the text of the board, and the narrator |
+| show, refusals, story | the wording: news and screens, refusals, and the narrator |
 | party, mail | one table's players, and who is told what |
 | secrecy | the proofs that a table tells nobody another's secrets |
 | park | the state that all connections share |

@@ -6,7 +6,8 @@ import ./archive { Archive }
 import ./command { Action, Name, Remark }
 import ./mail { GuestId, Letter, Refused }
 import ./outbox { Outbox }
-import ./party { Party, no_such_seat }
+import ./party { Party }
+import ./refusals
 import ./show
 
 const max_deserted = 5000  // Every other table has a guest, so the listener limits those.
@@ -53,14 +54,11 @@ pub fn Park.see_out(edit self, edit tx: Tx, guest: GuestId) {
 pub fn Park.is_seated(self, guest: GuestId) -> Bool { @guests.at(guest).table_name is not none }
 
 fn Park.check_unseated(self, guest: GuestId) {
-  if @is_seated(guest) {
-    fail Refused { why: "You're already at a table. Type leave first." }
-  }
+  if @is_seated(guest) { fail refusals.already_seated() }
 }
 
 fn Park.table_of(self, guest: GuestId) -> Name {
-  @guests.at(guest).table_name
-    else fail Refused { why: "You aren't at a table. Type join TABLE NAME." }
+  @guests.at(guest).table_name else fail refusals.not_seated()
 }
 
 // Their mail.
@@ -100,7 +98,7 @@ pub fn Park.join(edit self, edit tx: Tx, guest: GuestId, table_name: Name, name:
   now = Clock.monotonic()
   if @deserted_since.get(table_name) is some(since) {
     time_left = holding_time - (now - since)
-    if time_left > 0s { fail table_is_held(time_left) }
+    if time_left > 0s { fail refusals.table_is_held(time_left) }
     @clear_table(table_name)
   }
 
@@ -110,12 +108,6 @@ pub fn Park.join(edit self, edit tx: Tx, guest: GuestId, table_name: Name, name:
   @parties.get_or_insert(table_name, Party(table_name, now)).join(edit mail, guest, name, now)
   @guests.at_to_edit(guest).table_name = table_name
   @deliver(edit tx, mail)
-}
-
-fn table_is_held(time_left: Duration) -> Refused {
-  minutes = time_left.micros().ceil_div(60_000_000).with_noun("minute", "minutes")
-  advice = "Type rejoin TABLE KEY, choose another table, or try again in {minutes}."
-  Refused { why: "That table is holding a game for players who were cut off. {advice}" }
 }
 
 pub fn Park.rejoin(edit self, edit tx: Tx, guest: GuestId, table_name: Name, key: Str) {
@@ -139,7 +131,7 @@ pub fn Park.rejoin(edit self, edit tx: Tx, guest: GuestId, table_name: Name, key
   now = Clock.monotonic()
   last_story = @archive.story_for(table_name, key, now)
   if not @has_seat_with(table_name, key) {
-    return @tell(edit tx, guest, show.kept_story(last_story else fail no_such_seat()))
+    return @tell(edit tx, guest, show.kept_story(last_story else fail refusals.wrong_key()))
   }
 
   var mail = List<Letter>()

@@ -9,6 +9,7 @@ import ./deck
 import ./endings
 import ./game { Foul, Game, max_players, min_players, shuffled }
 import ./mail { GuestId, Letter, Refused, inbox }
+import ./refusals
 import ./ride { Break }
 import ./robot
 import ./show
@@ -165,11 +166,8 @@ pub fn Party.join(
 
   @check_between_games()
   newest_robot = @members.find_last_where(member => member.is_robot())
-  if @members.size >= max_players and newest_robot is none { fail table_is_full() }
-  if @has_member_called(name) {
-    fail Refused { why: "Someone at that table is already called {name}." }
-  }
-
+  if @members.size >= max_players and newest_robot is none { fail refusals.table_is_full() }
+  if @has_member_called(name) { fail refusals.name_is_taken(name) }
   @joins = after_arrival(@joins, join_limit, now)
   if @members.size >= max_players and newest_robot is some(position) {
     @free_seat(edit mail, position)
@@ -195,7 +193,7 @@ pub fn Party.seat_robot(edit self, edit mail: List<Letter>, now: MonotonicTime) 
   }
 
   @check_between_games()
-  if @members.size >= max_players { fail table_is_full() }
+  if @members.size >= max_players { fail refusals.table_is_full() }
   name = robot.names.first_where(each => not @has_member_called(each))
     else panic("there are as many names as seats")
   @joins = after_arrival(@joins, join_limit, now)
@@ -215,17 +213,13 @@ pub fn Party.dismiss(edit self, edit mail: List<Letter>, name: Name) {
   @check_between_games()
   position = @members.find_where(
     member => member.is_robot() and member.name.equals_no_case_ascii(name)
-  ) else fail Refused { why: "No robot at this table is called {name}." }
+  ) else fail refusals.no_such_robot(name)
   @free_seat(edit mail, position)
 }
 
 fn Party.check_between_games(self) {
-  if @is_playing() {
-    fail Refused { why: "That table is in the middle of a game." }
-  }
+  if @is_playing() { fail refusals.table_is_playing() }
 }
-
-fn table_is_full() -> Refused { Refused { why: "That table is full." } }
 
 fn Party.has_member_called(self, name: Str) -> Bool {
   @members.any(member => member.name.equals_no_case_ascii(name))
@@ -317,7 +311,7 @@ pub fn Party.rejoin(
         + ["\n{show.catch_up(game, name, @missing_from(game))}"]
   }
 
-  edit member = @members.first_where(each => each.answers_to(key)) else fail no_such_seat()
+  edit member = @members.first_where(each => each.answers_to(key)) else fail refusals.wrong_key()
   member.rejoins = after_arrival(member.rejoins, rejoin_limit, now)
   previous = replace(edit member.presence, :here(guest))
   name = member.name
@@ -340,18 +334,9 @@ fn after_arrival(allowance: Bucket, limit: BucketLimit, now: MonotonicTime) -> B
   claim succeeds == (allowance.remaining(limit, now) > 0)
 
   var left = allowance
-  if left.try_take(limit, now) is :wait(delay) {
-    fail Refused { why: "That's too much coming and going. Try again in {in_seconds(delay)}." }
-  }
-
+  if left.try_take(limit, now) is :wait(delay) { fail refusals.too_many_arrivals(delay) }
   left
 }
-
-fn in_seconds(time: Duration) -> Text {
-  time.micros().ceil_div(1_000_000).with_noun("second", "seconds")
-}
-
-pub fn no_such_seat() -> Refused { Refused { why: "No seat at that table has that key." } }
 
 pub fn Party.leave(
   edit self,
@@ -453,10 +438,7 @@ fn after_talk(allowance: Bucket, size: Int, now: MonotonicTime) -> Bucket {
     panic("a line is shorter than the whole allowance")
   }
 
-  if decision is :wait(delay) {
-    fail Refused { why: "That's too much talk. Try again in {in_seconds(delay)}." }
-  }
-
+  if decision is :wait(delay) { fail refusals.too_much_talk(delay) }
   left
 }
 
@@ -515,9 +497,7 @@ pub fn Party.act(
   }
 
   // Steps toward the proofs in secrecy.stet.
-  claim if action is :start and fails Refused(refused) {
-    before.reason_not_to_start() == refused.why
-  }
+  claim if action is :start and fails Refused(refused) { before.reason_not_to_start() == refused }
 
   claim if succeeds and changes_turn {
     @has_announced(old mail, mail, @headline(before, guest, action), is_deal: action is :start)
@@ -527,7 +507,7 @@ pub fn Party.act(
   {
     match action {
       :start => @start(edit mail, name, now)
-      :ride => @tell(edit mail, name, show.overview(@game else fail no_game()))
+      :ride => @tell(edit mail, name, show.overview(@game else fail refusals.no_game()))
       :hand => @tell(edit mail, name, show.private_view(@running_game(), @seat_of(name)))
       :preview(move) => @tell(edit mail, name, @preview(name, move))
       :play(move) => @play(edit mail, name, move, now)
@@ -536,18 +516,11 @@ pub fn Party.act(
     }
   } catch e {
     fail match e {
-      Break(broken) => Refused { why: show.breakage(broken) }
-      Foul(foul) => Refused { why: explain(foul) }
+      Break(broken) => refusals.breaks_ride(broken)
+      Foul(foul) => refusals.against_rules(foul)
       Refused(refused) => refused
     }
   }
-}
-
-table explain(foul: Foul) -> Str {
-  :game_over        => "The game is over."
-  :not_your_turn    => "It isn't your turn."
-  :no_such_card     => "You don't hold that card."
-  :no_such_position => "That place is past the end of the ride."
 }
 
 fn Party.start(edit self, edit mail: List<Letter>, dealer: Str, now: MonotonicTime) {
@@ -566,11 +539,11 @@ fn Party.start(edit self, edit mail: List<Letter>, dealer: Str, now: MonotonicTi
   }
 
   claim succeeds == (not (old self).is_playing() and (old @members).size >= 3)
-  claim if fails Refused(refused) { (old self).reason_not_to_start() == refused.why }
+  claim if fails Refused(refused) { (old self).reason_not_to_start() == refused }
   claim if fails { identical(self, old self) and mail == old mail } else { @turn_began == now }
   claim if succeeds { @movers.is_empty() }
 
-  if @reason_not_to_start() is some(why) { fail Refused { why } }
+  if @reason_not_to_start() is some(refused) { fail refused }
   names: List<Text> = shuffled(@members.map(member => member.name))
   game = Game.deal(names, shuffled(deck.scenes), shuffled(endings.all))
   @game = game
@@ -578,11 +551,10 @@ fn Party.start(edit self, edit mail: List<Letter>, dealer: Str, now: MonotonicTi
   @announce_turn(edit mail, show.dealt(dealer, game.names), now, is_deal: true)
 }
 
-fn Party.reason_not_to_start(self) -> Text? {
-  if @is_playing() { return "The game has already started." }
+fn Party.reason_not_to_start(self) -> Refused? {
+  if @is_playing() { return refusals.already_started() }
   if @members.size >= min_players { return none }
-  hint = "Type robot to add a computer player."
-  "A game needs {min_players} to {max_players} players. {show.roll_call(@table_name, labels(@members))} {hint}"
+  refusals.too_few_players(@table_name, labels(@members))
 }
 
 fn Party.preview(self, name: Str, move: Move) -> Text {
@@ -631,15 +603,9 @@ fn Party.skip(edit self, edit mail: List<Letter>, name: Str, now: MonotonicTime)
 
   seat = @running_game().whose_turn() else panic("a running game has a turn")
   slow = @running_game().names[seat]
-  if slow == name {
-    fail Refused { why: "It's your own turn. Type pass to give it up." }
-  }
-
+  if slow == name { fail refusals.own_turn() }
   time_left = thinking_time - (now - @turn_began)
-  if @is_here(slow) and time_left > 0s {
-    fail Refused { why: "{slow} may think for another {in_seconds(time_left)}." }
-  }
-
+  if @is_here(slow) and time_left > 0s { fail refusals.still_thinking(slow, time_left) }
   @running_game().pass(seat)
   @announce_turn(edit mail, show.skipped(name, slow), now)
 }
@@ -708,11 +674,7 @@ fn Party.first_hands(self, game: Game) -> List<Letter> {
 
 fn Party.running_game(self) -> edit Game fails Refused {
   if edit @game is some(game) and not game.is_over() { return game }
-  fail no_game()
-}
-
-fn no_game() -> Refused {
-  Refused { why: "No game is being played. Type start to deal one." }
+  fail refusals.no_game()
 }
 
 fn Party.seat_of(self, name: Str) -> Int { @running_game().seat_of(name) }

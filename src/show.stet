@@ -3,7 +3,7 @@
 import ./castle { Castle, Thing, labels }
 import ./endings { Ending }
 import ./game { Game, Secrets, comes_true }
-import ./ride { Break, Ride, Scene }
+import ./ride { Ride, Scene }
 import ./story
 
 pub const card_letters = "abcde"
@@ -58,11 +58,6 @@ pub fn inserted(name: Str, scene: Scene, position: Int) -> Text {
 pub fn passed(name: Str) -> Text { "\n{name} passes, and takes a new hand." }
 
 pub fn skipped(name: Str, slow: Str) -> Text { "\n{name} skips {slow}'s turn." }
-
-pub fn breakage(broken: Break) -> Text {
-  direction = if broken.is_rolling_back { "rolling back" } else { "going out" }
-  "{broken.scene.title} would break {direction}: it lacks {broken.lacks.label()}."
-}
 
 // Whole screens.
 
