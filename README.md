@@ -137,6 +137,7 @@ Only tested:
 | robot | how a computer player chooses and makes its moves |
 | show, refusals, story | the wording: news and screens, refusals, and the narrator |
 | party, mail | one table's players, and who is told what |
+| allowance | how often players may join, rejoin and talk |
 | secrecy | the proofs that a table tells nobody another's secrets |
 | park | the state that all connections share |
 | outbox | one connection's unsent output, and the limits on it |

@@ -2,8 +2,9 @@
 part secrecy
 
 import codec
-import rate_limit { Bucket, BucketLimit }
+import rate_limit { Bucket }
 import sha256
+import ./allowance { join_limit, rejoin_limit, talk_limit }
 import ./command { Action, Move, Name, Remark }
 import ./deck
 import ./endings
@@ -15,15 +16,6 @@ import ./robot
 import ./show
 
 const thinking_time = 2m  // After this, the others may skip a player's turn.
-
-// The whole table is told of each arrival and departure, so one player could flood the others with
-// them. A seat has its own allowance, which only its key can spend.
-const join_limit = BucketLimit { n: 10, per: 1m, burst: 30 }
-const rejoin_limit = BucketLimit { n: 10, per: 1m, burst: 5 }
-
-// Talk without pause would bury the others' cards. This counts the bytes that a seat shows them,
-// and is meant to be more than anyone types.
-const talk_limit = BucketLimit { n: 1 << 10, per: 1m, burst: 32 << 10 }
 
 // During a game, a seat outlasts its guest. It's `away` if the connection was lost, and then the
 // key brings its player back. If the player gave it up, a robot is its `stand_in` until the game
@@ -168,7 +160,7 @@ pub fn Party.join(
   newest_robot = @members.find_last_where(member => member.is_robot())
   if @members.size >= max_players and newest_robot is none { fail refusals.table_is_full() }
   if @has_member_called(name) { fail refusals.name_is_taken(name) }
-  @joins = after_arrival(@joins, join_limit, now)
+  @joins = allowance.after_arrival(@joins, join_limit, now)
   if @members.size >= max_players and newest_robot is some(position) {
     @free_seat(edit mail, position)
   }
@@ -196,7 +188,7 @@ pub fn Party.seat_robot(edit self, edit mail: List<Letter>, now: MonotonicTime) 
   if @members.size >= max_players { fail refusals.table_is_full() }
   name = robot.names.first_where(each => not @has_member_called(each))
     else panic("there are as many names as seats")
-  @joins = after_arrival(@joins, join_limit, now)
+  @joins = allowance.after_arrival(@joins, join_limit, now)
   @members.push(Member(name, "", :robot, now))
   mail.append(@arrival_news())
 }
@@ -312,7 +304,7 @@ pub fn Party.rejoin(
   }
 
   edit member = @members.first_where(each => each.answers_to(key)) else fail refusals.wrong_key()
-  member.rejoins = after_arrival(member.rejoins, rejoin_limit, now)
+  member.rejoins = allowance.after_arrival(member.rejoins, rejoin_limit, now)
   previous = replace(edit member.presence, :here(guest))
   name = member.name
   @tell_all(edit mail, show.back(name))
@@ -327,15 +319,6 @@ pub fn Party.rejoin(
   }
 
   if previous is :here(ousted) { ousted } else { none }
-}
-
-// What's left of an allowance once one more arrival is counted against it.
-fn after_arrival(allowance: Bucket, limit: BucketLimit, now: MonotonicTime) -> Bucket {
-  claim succeeds == (allowance.remaining(limit, now) > 0)
-
-  var left = allowance
-  if left.try_take(limit, now) is :wait(delay) { fail refusals.too_many_arrivals(delay) }
-  left
 }
 
 pub fn Party.leave(
@@ -425,21 +408,8 @@ pub fn Party.say(
 
   edit speaker = @members[@position_of(guest)]
   line = show.said(speaker.name, remark)
-  speaker.talk = after_talk(speaker.talk, line.size, now)
+  speaker.talk = allowance.after_talk(speaker.talk, line.size, now)
   @tell_all(edit mail, line)
-}
-
-// What's left of a seat's allowance once a line of this size is counted against it.
-fn after_talk(allowance: Bucket, size: Int, now: MonotonicTime) -> Bucket {
-  claim succeeds == (size <= allowance.remaining(talk_limit, now))
-
-  var left = allowance
-  decision = left.try_take_many(talk_limit, now, size) catch _ {
-    panic("a line is shorter than the whole allowance")
-  }
-
-  if decision is :wait(delay) { fail refusals.too_much_talk(delay) }
-  left
 }
 
 pub fn Party.act(
