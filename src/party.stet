@@ -36,12 +36,10 @@ fn Member.new(take name: Name, take key: Text, presence: Presence, now: Monotoni
 
 fn Member.is_person(self) -> Bool { @presence is :here(_) | :away }
 
-fn Member.is_robot(self) -> Bool { @presence is :robot }
-
 fn Member.answers_to(self, key: Str) -> Bool { @is_person() and sha256.constant_time_eq(@key, key) }
 
 fn Member.label(self) -> Text {
-  if @is_robot() { show.robot_label(@name) } else { @name }
+  if @presence is :robot { show.robot_label(@name) } else { @name }
 }
 
 pub type Party {
@@ -61,7 +59,7 @@ pub type Party {
   }
   // Only a deal or a move changes the game or restarts the two minutes. Coming and going can't,
   // except that a stand-in moves at once.
-  claim every method except [leave, act, start, play, pass, skip, announce_turn, running_game] {
+  claim every method except [leave, act, start, play, pass, skip, advance_game, running_game] {
     identical(@game, old @game) and @turn_began == old @turn_began
   }
   // Nor can coming and going change who has moved.
@@ -157,7 +155,7 @@ pub fn Party.join(
   claim if succeeds { @has_welcomed(old self, old mail, mail) }
 
   @check_between_games()
-  newest_robot = @members.find_last_where(member => member.is_robot())
+  newest_robot = @members.find_last_where(member => member.presence is :robot)
   if @members.size >= max_players and newest_robot is none { fail refusals.table_is_full() }
   if @has_member_called(name) { fail refusals.name_is_taken(name) }
   @joins = allowance.after_arrival(@joins, join_limit, now)
@@ -204,7 +202,7 @@ pub fn Party.dismiss(edit self, edit mail: List<Letter>, name: Name) {
 
   @check_between_games()
   position = @members.find_where(
-    member => member.is_robot() and member.name.equals_no_case_ascii(name)
+    member => member.presence is :robot and member.name.equals_no_case_ascii(name)
   ) else fail refusals.no_such_robot(name)
   @free_seat(edit mail, position)
 }
@@ -300,7 +298,7 @@ pub fn Party.rejoin(
         } else {
           []
         })
-        + ["\n{show.catch_up(game, name, @missing_from(game))}"]
+        + ["\n{show.catch_up(game, name, @players_away(game))}"]
   }
 
   edit member = @members.first_where(each => each.answers_to(key)) else fail refusals.wrong_key()
@@ -315,7 +313,7 @@ pub fn Party.rejoin(
   }
 
   if @game is some(game) {
-    @tell(edit mail, name, "\n{show.catch_up(game, name, @missing_from(game))}")
+    @tell(edit mail, name, "\n{show.catch_up(game, name, @players_away(game))}")
   }
 
   if previous is :here(ousted) { ousted } else { none }
@@ -378,7 +376,7 @@ pub fn Party.leave(
   // If this was the last person, nobody hears what follows, and the park clears the table.
   @members[position].presence = :stand_in
   if @game is some(game) and game.whose_turn() == game.seat_of(name) {
-    @announce_turn(edit mail, show.replaced(name), now)
+    @advance_game(edit mail, show.replaced(name), now)
   } else {
     @tell_all(edit mail, show.replaced(name))
   }
@@ -518,7 +516,7 @@ fn Party.start(edit self, edit mail: List<Letter>, dealer: Str, now: MonotonicTi
   game = Game.deal(names, shuffled(deck.scenes), shuffled(endings.all))
   @game = game
   @movers.clear()
-  @announce_turn(edit mail, show.dealt(dealer, game.names), now, is_deal: true)
+  @advance_game(edit mail, show.dealt(dealer, game.names), now, is_deal: true)
 }
 
 fn Party.reason_not_to_start(self) -> Refused? {
@@ -544,11 +542,7 @@ fn Party.play(edit self, edit mail: List<Letter>, name: Str, move: Move, now: Mo
   edit game = @running_game()
   game.play(seat, move.card, move.position)
   @movers.push_unique(name)
-  @announce_turn(
-    edit mail,
-    show.inserted(name, game.ride.scenes[move.position], move.position),
-    now,
-  )
+  @advance_game(edit mail, show.inserted(name, game.ride.scenes[move.position], move.position), now)
 }
 
 fn Party.pass(edit self, edit mail: List<Letter>, name: Str, now: MonotonicTime) {
@@ -560,7 +554,7 @@ fn Party.pass(edit self, edit mail: List<Letter>, name: Str, now: MonotonicTime)
   seat = @seat_of(name)
   @running_game().pass(seat)
   @movers.push_unique(name)
-  @announce_turn(edit mail, show.passed(name), now)
+  @advance_game(edit mail, show.passed(name), now)
 }
 
 fn Party.skip(edit self, edit mail: List<Letter>, name: Str, now: MonotonicTime) {
@@ -575,14 +569,18 @@ fn Party.skip(edit self, edit mail: List<Letter>, name: Str, now: MonotonicTime)
   slow = @running_game().names[seat]
   if slow == name { fail refusals.own_turn() }
   time_left = thinking_time - (now - @turn_began)
-  if @is_here(slow) and time_left > 0s { fail refusals.still_thinking(slow, time_left) }
+  if @presence_of(slow) is some(:here(_)) and time_left > 0s {
+    fail refusals.still_thinking(slow, time_left)
+  }
+
   @running_game().pass(seat)
-  @announce_turn(edit mail, show.skipped(name, slow), now)
+  @advance_game(edit mail, show.skipped(name, slow), now)
 }
 
-// Tells the table what was done, and moves for the robots. Then it prompts the next person, or runs
-// the ride if the game is over.
-fn Party.announce_turn(
+// Does all that follows a deal or a move. It tells the table the headline, moves for the robots and
+// restarts the two minutes. Then it prompts the next person, or, if the game is over, frees the
+// seats of those who are away or have left, and tells the story.
+fn Party.advance_game(
   edit self,
   edit mail: List<Letter>,
   headline: Text,
@@ -602,7 +600,7 @@ fn Party.announce_turn(
 
   @tell_all(edit mail, headline)
   edit game = @game else panic("a game was dealt")
-  @robot_turns = robot.take_turns(edit game, robot_names(@members))
+  @robot_turns = robot.take_turns(edit game, robots_and_stand_ins(@members))
   @turn_began = now
   if not @is_playing() {
     @members.retain(member => member.presence is :here(_) | :robot)
@@ -618,7 +616,7 @@ fn Party.turn_news(self, is_deal: Bool) -> List<Letter> {
   @tell_all(edit mail, "\n{show.overview(game)}")
   if game.whose_turn() is some(seat) {
     name = game.names[seat]
-    if not @is_here(name) { @tell_all(edit mail, show.skip_hint(name)) }
+    if @presence_of(name) is not some(:here(_)) { @tell_all(edit mail, show.skip_hint(name)) }
     @tell(edit mail, name, "\n{show.private_view(game, seat)}")
     if is_deal { mail.append(@first_hands(game)) }
   } else {
@@ -654,21 +652,16 @@ fn Party.position_of(self, guest: GuestId) -> Int {
     else panic("the guest is at this table")
 }
 
-fn Party.is_here(self, name: Str) -> Bool {
-  @members.any(member => member.name == name and member.presence is :here(_))
+fn Party.presence_of(self, name: Str) -> Presence? {
+  @members.first_where(member => member.name == name)?.presence
 }
 
-// The players who are away, in the order of play.
-fn Party.missing_from(self, game: Game) -> List<Text> {
-  game.names.filter(name => @is_missing(name))
+// They're in the order of play.
+fn Party.players_away(self, game: Game) -> List<Text> {
+  game.names.filter(name => @presence_of(name) == :away)
 }
 
-fn Party.is_missing(self, name: Str) -> Bool {
-  @members.any(member => member.name == name and member.presence is :away)
-}
-
-// The robots, with those that stand in.
-fn robot_names(members: [Member]) -> List<Text> {
+fn robots_and_stand_ins(members: [Member]) -> List<Text> {
   claim every name: Text {
     result.has(name) == any member in members {
       member.name == name and member.presence is :robot | :stand_in
@@ -780,7 +773,7 @@ spec fn Party.waits_for_robot(self) -> Bool {
 
 // The game is what the robots among these members made of `moved`, by their own turns.
 spec fn Party.has_let_robots_play(self, moved: Game, members: [Member]) -> Bool {
-  @game is some(game) and robot.led_to(moved, robot_names(members), @robot_turns, game)
+  @game is some(game) and robot.led_to(moved, robots_and_stand_ins(members), @robot_turns, game)
 }
 
 spec fn with_presence(members: [Member], at: Int, presence: Presence) -> [Member] {

@@ -364,7 +364,7 @@ proof fn views_agree(one: Party, other: Party, viewer: GuestId) {
     one.members.map(member => member.label()) == other.members.map(member => member.label())
       and one.has_guest(viewer) == other.has_guest(viewer)
       and every name: Text {
-        one.is_here(name) == other.is_here(name)
+        one.presence_of(name) == other.presence_of(name)
           and one.is_seated_as(viewer, name) == other.is_seated_as(viewer, name)
       }
   }
@@ -443,8 +443,8 @@ proof fn catch_ups_agree(one: Party, other: Party, viewer: GuestId) {
   claim if one.looks_like(other, viewer) and one.game is some(ours) and other.game is some(theirs) {
     every name: Text {
       if one.is_seated_as(viewer, name)
-          and show.catch_up(ours, name, one.missing_from(ours)) returns first
-          and show.catch_up(theirs, name, other.missing_from(theirs)) returns second {
+          and show.catch_up(ours, name, one.players_away(ours)) returns first
+          and show.catch_up(theirs, name, other.players_away(theirs)) returns second {
         first == second
       }
     }
@@ -452,8 +452,12 @@ proof fn catch_ups_agree(one: Party, other: Party, viewer: GuestId) {
 
   views_agree(one, other, viewer)
   if one.looks_like(other, viewer) and one.game is some(ours) and other.game is some(theirs) {
-    filter_same(ours.names, name => one.is_missing(name), name => other.is_missing(name))
-    prove one.missing_from(ours) == other.missing_from(theirs)
+    filter_same(
+      ours.names,
+      name => one.presence_of(name) == :away,
+      name => other.presence_of(name) == :away,
+    )
+    prove one.players_away(ours) == other.players_away(theirs)
   }
 }
 
@@ -475,7 +479,7 @@ proof fn news_agree(one: Party, other: Party, viewer: GuestId, is_deal: Bool) {
     prove ours.whose_turn() == theirs.whose_turn()
     if ours.whose_turn() is some(seat) {
       name = ours.names[seat]
-      prove one.is_here(name) == other.is_here(name)
+      prove one.presence_of(name) == other.presence_of(name)
       prove one.is_seated_as(viewer, name) == other.is_seated_as(viewer, name)
       prove if one.is_seated_as(viewer, name)
           and show.private_view(ours, seat) returns a

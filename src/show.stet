@@ -79,11 +79,11 @@ pub fn private_view(game: Game, seat: Int) -> Text {
 }
 
 // What a returning player is shown.
-pub fn catch_up(game: Game, name: Str, missing: [Text]) -> Text {
+pub fn catch_up(game: Game, name: Str, absent: [Text]) -> Text {
   var text = overview(game)
   turn = game.whose_turn() else return text
-  if not missing.is_empty() { text.add("\nNot here: {missing.join(", ")}.") }
-  if missing.has(game.names[turn]) { text.add("\n{skip_hint(game.names[turn])}") }
+  if not absent.is_empty() { text.add("\nNot here: {absent.join(", ")}.") }
+  if absent.has(game.names[turn]) { text.add("\n{skip_hint(game.names[turn])}") }
   "{text}\n\n{private_view(game, game.seat_of(name))}"
 }
 
