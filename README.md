@@ -138,7 +138,8 @@ Only tested:
 | show, refusals, story | the wording: news and screens, refusals, and the narrator |
 | party, mail | one table's players, and who is told what |
 | allowance | how often players may join, rejoin and talk |
-| secrecy | the proofs that a table tells nobody another's secrets |
+| party/rules | a table's rules, as the claims state them |
+| party/secrecy | the proofs that a table tells nobody another's secrets |
 | park | the state that all connections share |
 | outbox | one connection's unsent output, and the limits on it |
 | archive | the stories that are kept for players who missed the end |

@@ -10,7 +10,7 @@ import ./game { Game }
 import ./park { Shared }
 import ./party { Party }
 
-// secrecy.stet has a proof for each of these. Any other way to reach a player, or to read a
+// party/secrecy.stet has a proof for each of these. Any other way to reach a player, or to read a
 // player's secrets, needs one too. The stories that the park keeps have theirs.
 claim never uses Party.tell except [
   Party.join,

@@ -241,12 +241,6 @@ fn skip_keeps_secrets(trial: Trial) -> ProofOnly<Bool> fails nothing {
 
 // The rest are steps toward those proofs.
 
-spec fn Party.has_told_all(self, old_mail: [Letter], mail: [Letter], text: Text) -> Bool {
-  every viewer: GuestId {
-    inbox(mail, viewer) == inbox(old_mail, viewer) + if @has_guest(viewer) { [text] } else { [] }
-  }
-}
-
 // Everyone was told of any robot that made room, and then of the arrival, and nothing else.
 spec fn Party.has_welcomed(self, before: Party, old_mail: [Letter], mail: [Letter]) -> Bool {
   opaque
@@ -326,11 +320,6 @@ spec fn Party.insertion_line(self, name: Text, position: Int) -> Text {
   game = @game else return ""
   scene = robot.row_before(game.ride.scenes, @robot_turns).get(position) else return ""
   show.inserted(name, scene, position)
-}
-
-spec fn Party.name_of(self, guest: GuestId) -> Text {
-  at = @members.find_where(member => member.presence == :here(guest)) else return ""
-  @members[at].name
 }
 
 // Those after the turn, up to `end`, were each sent their own hand, and nobody was sent anything
