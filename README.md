@@ -139,6 +139,7 @@ Only tested:
 | party, mail | one table's players, and who is told what |
 | allowance | how often players may join, rejoin and talk |
 | party/seating | sitting down, coming back and leaving |
+| party/turns | dealing, looking and moving |
 | party/rules | a table's rules, as the claims state them |
 | party/secrecy | the proofs that a table tells nobody another's secrets |
 | park | the state that all connections share |
