@@ -4,20 +4,15 @@ import codec
 import random
 import tasks
 import server/scenarios { checkpoint, close, send_sigterm, wait, write_bytes }
+import ./scenarios/helpers {
+  between, connect, finish_game, first_move, game_over, gather_guests, held_for, join, may_start,
+  no_command, no_game, not_seated, prompt, receive, rejoin_line, seat_moved, send, send_bytes,
+  table_is_full, table_is_playing, take_turn, too_few, too_long, wrong_key,
+}
 
 fn with_server(scenario: fn()) {
   scenarios.run(main, settings: ["--listen", "127.0.0.1:8090"], scenario)
 }
-
-// Sends a line on the named connection, which stays open, and returns what arrives.
-fn send(player: Str, line: Str) -> Text { write_bytes(player, "{line}\n", 1s).bytes().utf8_lossy() }
-
-fn receive(player: Str) -> Text { write_bytes(player, "", 1s).bytes().utf8_lossy() }
-
-// Opens a connection, and reads its welcome.
-fn connect(player: Str) { expect receive(player).starts_with("Welcome") }
-
-fn join(player: Str) -> Text { send(player, "join castle {player}") }
 
 // Seats Ann, Bob and Cy and starts a game. Returns their names in the order of play.
 fn start_game() -> List<Text> {
@@ -25,26 +20,6 @@ fn start_game() -> List<Text> {
   order = between(send("Ann", "start"), "The order of play is ", ".")
   for player in ["Bob", "Cy"] { _ = receive(player) }
   order.split(',').map(name => "{name.trim()}")
-}
-
-// Returns the first move that a hand says will fit, or "pass".
-fn first_move(hand: Str) -> Text {
-  for row in hand.lines() {
-    if row.starts_with(" ") and row[1] != ' ' and row[70..] != "none" {
-      return "play {row[1..2]} {row[70..].cut(',').0.cut('-').0}"
-    }
-  }
-
-  "pass"
-}
-
-fn take_turn(player: Str) -> Text {
-  _ = receive(player)
-  send(player, first_move(send(player, "hand")))
-}
-
-fn between(text: Str, before: Str, after: Str) -> Text {
-  (text.cut_text(before).1 else panic("no {before} in {text}")).cut_text(after).0
 }
 
 test "players see who comes and goes at their own table" with scenarios {
@@ -67,7 +42,7 @@ test "players see who comes and goes at their own table" with scenarios {
 
 test "a guest has one seat, and a name has one owner" with scenarios {
   with_server(() => {
-    expect send("Ann", "leave").ends_with("Refused: You aren't at a table. Type join TABLE NAME.\n")
+    expect send("Ann", "leave").ends_with(not_seated)
     _ = join("Ann")
     expect send("Ann", "join tower Ann")
       == "Refused: You're already at a table. Type leave first.\n"
@@ -79,13 +54,8 @@ test "of seven who join at once, six get a seat" with scenarios {
   with_server(() => {
     replies = simulate(only: [], () => tasks.map_index(7, i => join("p{i}")))
     expect replies.count(reply => reply.contains("sits down")) == 6
-    expect replies.count(reply => reply.ends_with("Refused: That table is full.\n")) == 1
+    expect replies.count(reply => reply.ends_with(table_is_full)) == 1
   })
-}
-
-fn too_few(seated: Str) -> Text {
-  hint = "Type robot to add a computer player."
-  "Refused: A game needs 3 to 6 players. At table castle: {seated}. {hint}\n"
 }
 
 test "a game needs three players, and closes the table to others" with scenarios {
@@ -93,11 +63,11 @@ test "a game needs three players, and closes the table to others" with scenarios
     _ = join("Ann")
     _ = join("Bob")
     expect send("Bob", "start") == too_few("Ann, Bob")
-    expect send("Bob", "hand") == "Refused: No game is being played. Type start to deal one.\n"
-    expect join("Cy").ends_with("Type start when everyone is here.\n")
+    expect send("Bob", "hand") == no_game
+    expect join("Cy").ends_with(may_start)
     expect send("Cy", "start").contains("Cy deals.")
     expect send("Cy", "start") == "Refused: The game has already started.\n"
-    expect join("Di").ends_with("Refused: That table is in the middle of a game.\n")
+    expect join("Di").ends_with(table_is_playing)
   })
 }
 
@@ -140,7 +110,7 @@ test "a game runs to its story, and the table can play again" with scenarios {
     story = between(last, "Hold tight!", "Type start to play again.")
     for seat, player in players { expect story.contains("{player} wanted {titles[seat]} (") }
     expect receive(players[0]).contains(story) and receive(players[1]).contains(story)
-    expect send("Ann", "pass") == "Refused: No game is being played. Type start to deal one.\n"
+    expect send("Ann", "pass") == no_game
 
     _ = join("Di")
     expect send("Di", "ride").contains(story.trim())
@@ -198,10 +168,6 @@ test "two who skip an absent player at once skip only that turn" with scenarios 
   })
 }
 
-fn rejoin_line(greeting: Str) -> Text {
-  "rejoin castle {between(greeting, "rejoin castle ", "\n")}"
-}
-
 // Starts a game for Ann, Bob and Cy, and returns the line that brings Ann back.
 fn start_game_with_key() -> Text {
   rejoin = rejoin_line(join("Ann"))
@@ -251,9 +217,9 @@ test "only a seat's key brings back its cards" with scenarios {
     rejoin = start_game_with_key()
     hand = send("Ann", "hand")
     close("Ann")
-    expect join("Ann").ends_with("Refused: That table is in the middle of a game.\n")
+    expect join("Ann").ends_with(table_is_playing)
     for wrong in [rejoin[..rejoin.size - 1], rejoin + "0", rejoin.replace("castle", "tower")] {
-      expect send("Ann", wrong) == "Refused: No seat at that table has that key.\n"
+      expect send("Ann", wrong) == wrong_key
     }
 
     expect send("Ann", rejoin).ends_with(hand)
@@ -262,7 +228,7 @@ test "only a seat's key brings back its cards" with scenarios {
     expect not seen.contains(rejoin)
 
     _ = send("Ann", "leave")
-    expect send("Ann", rejoin) == "Refused: No seat at that table has that key.\n"
+    expect send("Ann", rejoin) == wrong_key
   })
 }
 
@@ -286,7 +252,7 @@ test "of several connections with one key, just one ends up in the seat" with sc
   with_server(() => {
     rejoin = start_game_with_key()
     _ = simulate(only: [], () => tasks.map(["phone", "laptop"], device => send(device, rejoin)))
-    expect receive("Ann") == "Your seat has moved to another connection.\n"
+    expect receive("Ann") == seat_moved
     hands = ["Ann", "phone", "laptop"].map(device => {
       _ = receive(device)
       send(device, "hand")
@@ -300,24 +266,19 @@ test "of several connections with one key, just one ends up in the seat" with sc
   })
 }
 
-fn held_for(time_left: Str) -> Text {
-  why = "That table is holding a game for players who were cut off."
-  "Refused: {why} Type rejoin TABLE KEY, choose another table, or try again in {time_left}.\n"
-}
-
 test "friends who are kept out by a deserted game are told what to do, and for how long"
     with scenarios {
   with_server(() => {
     (rejoins, _) = deal_in_order(["Ann", "Bea"], "Ann, Bea, Cog")
     close("Ann")
     for player in ["Ann", "Di"] { connect(player) }
-    expect join("Di") == "Refused: That table is in the middle of a game.\n"
+    expect join("Di") == table_is_playing
 
     _ = send("Bea", "leave")
     expect join("Bea") == held_for("30 minutes")
     if each(false, true) {
       expect send("Ann", rejoins[0]).starts_with("Ann is back.\n")
-      expect join("Bea") == "Refused: That table is in the middle of a game.\n"
+      expect join("Bea") == table_is_playing
     } else {
       wait(28m + 30s, jumps: 5)
       expect join("Ed").ends_with(held_for("2 minutes"))
@@ -338,7 +299,7 @@ test "a game outlasts the loss of every connection, and then gives up its table"
     expect send("Ann", rejoin).contains("Your hand")
 
     wait(2m, jumps: 5)
-    expect join("Di") == "Refused: That table is in the middle of a game.\n"
+    expect join("Di") == table_is_playing
     close("Ann")
     wait(31m, jumps: 5)
     expect join("Ed").contains("At table castle: Ed.\n")
@@ -356,25 +317,6 @@ test "a deserted game that nobody else wants is still there after two hours" wit
   })
 }
 
-const game_over = "That game is over. Type join TABLE NAME to play again.\n"
-const no_seat = "Refused: No seat at that table has that key.\n"
-
-// These players take their turns, and skip anyone else, until the game ends. Returns the story and
-// the verdicts that the first of them read.
-fn finish_game(players: [Str]) -> Text {
-  loop {
-    for player in players {
-      _ = receive(player)
-      hand = send(player, "hand")
-      reply = send(player, if hand.contains("Your turn") { first_move(hand) } else { "skip" })
-      if reply.contains("The secret endings:") {
-        for other in players { _ = receive(other) }
-        return "Hold tight!" + between(reply, "Hold tight!", "\nType start to play again.")
-      }
-    }
-  }
-}
-
 test "a player who was cut off gets the story for 30 minutes, after the rest have gone"
     with scenarios {
   with_server(() => {
@@ -385,9 +327,9 @@ test "a player who was cut off gets the story for 30 minutes, after the rest hav
     wait(29m, jumps: 5)
     connect("Ann")
     for _ in 0..10 { expect send("Ann", rejoin) == "{story}\n{game_over}" }
-    expect send("Ann", "hand") == "Refused: You aren't at a table. Type join TABLE NAME.\n"
+    expect send("Ann", "hand") == not_seated
     wait(1m)
-    expect send("Ann", rejoin) == no_seat
+    expect send("Ann", rejoin) == wrong_key
   })
 }
 
@@ -415,7 +357,7 @@ test "a player who takes their seat back after the end is shown the story" with 
     story = finish_game(["Ann", "Bob", "Cy"])
     connect("phone")
     expect send("phone", rejoin) == "Ann is back.\n\n{story}"
-    expect receive("Ann") == "Your seat has moved to another connection.\n"
+    expect receive("Ann") == seat_moved
     for player in ["Bob", "Cy"] { expect receive(player) == "Ann is back.\n" }
   })
 }
@@ -516,7 +458,7 @@ test "a player who left before the end doesn't get the story" with scenarios {
     rejoin = start_game_with_key()
     _ = send("Ann", "leave")
     _ = finish_game(["Bob", "Cy"])
-    expect send("Ann", rejoin) == no_seat
+    expect send("Ann", rejoin) == wrong_key
   })
 }
 
@@ -527,11 +469,9 @@ test "a table is free as soon as everyone has left its game for good" with scena
   })
 }
 
-const may_start = "Type start when everyone is here.\n"
-
 test "a robot takes the first free name, and sits down as a person does" with scenarios {
   with_server(() => {
-    expect send("Ann", "robot").ends_with("Refused: You aren't at a table. Type join TABLE NAME.\n")
+    expect send("Ann", "robot").ends_with(not_seated)
     _ = join("Ann")
     expect send("Ann", "start") == too_few("Ann")
     _ = join("cog")
@@ -543,9 +483,9 @@ test "a robot takes the first free name, and sits down as a person does" with sc
       expect send("Ann", "robot").starts_with("{name} (robot) sits down.")
     }
 
-    expect send("Ann", "robot") == "Refused: That table is full.\n"
+    expect send("Ann", "robot") == table_is_full
     expect not send("Ann", "start").contains("(robot)")
-    expect send("Ann", "robot") == "Refused: That table is in the middle of a game.\n"
+    expect send("Ann", "robot") == table_is_playing
   })
 }
 
@@ -562,9 +502,7 @@ test "only a robot can be dismissed, and only between games" with scenarios {
     expect send("Ann", "dismiss DYNAMO") == news and receive("cog") == news
 
     _ = send("Ann", "robot\nstart")
-    for name in ["Dynamo", "Gizmo"] {
-      expect send("Ann", "dismiss {name}") == "Refused: That table is in the middle of a game.\n"
-    }
+    for name in ["Dynamo", "Gizmo"] { expect send("Ann", "dismiss {name}") == table_is_playing }
   })
 }
 
@@ -572,7 +510,7 @@ test "a robot gives up its seat to a person, unless the join is refused" with sc
   with_server(() => {
     _ = join("Ann")
     expect send("Ann", "robot\n".repeat(5)).count("(robot) sits down.") == 5
-    expect send("Ann", "robot") == "Refused: That table is full.\n"
+    expect send("Ann", "robot") == table_is_full
     for name in ["gizmo", "Sprocket"] {
       expect join(name).ends_with("Refused: Someone at that table is already called {name}.\n")
     }
@@ -606,7 +544,7 @@ test "of six who join at once, five get a seat, however many robots are asked fo
     }))
 
     expect replies[..6].count(reply => reply.contains("rejoin castle")) == 5
-    expect replies[..6].count(reply => reply.ends_with("Refused: That table is full.\n")) == 1
+    expect replies[..6].count(reply => reply.ends_with(table_is_full)) == 1
     order = between(send("Ann", "start"), "The order of play is ", ".").split_text(", ").list()
     expect order.count(name => name.starts_with("p")) == 5 and order.has("Ann")
   })
@@ -659,9 +597,6 @@ fn after_moves(reply: Str, movers: [Str]) -> Text {
 
   rest
 }
-
-// What a person is shown when their turn comes.
-fn prompt(player: Str) -> Text { "\n{send(player, "ride")}\n{send(player, "hand")}" }
 
 test "one person plays a whole game with two robots, and then another" with scenarios {
   with_server(() => {
@@ -722,7 +657,7 @@ test "a robot plays on for a player who leaves, until the game ends" with scenar
     ending = between(send("Bea", "hand"), "Your secret ending: ", "\n")
     expect send("Bea", "leave") == "You leave table castle.\n"
     for player in ["Ann", "Cy"] { expect receive(player) == "Bea {stands_in}" }
-    expect send("Bea", rejoins[1]) == no_seat
+    expect send("Bea", rejoins[1]) == wrong_key
 
     close("Cy")
     connect("Cy")
@@ -737,7 +672,7 @@ test "a robot plays on for a player who leaves, until the game ends" with scenar
 
     expect last.contains("\nBea wanted {ending}\n")
     expect send("Cy", "start") == too_few("Ann, Cy")
-    expect send("Bea", rejoins[1]) == no_seat
+    expect send("Bea", rejoins[1]) == wrong_key
   })
 }
 
@@ -774,7 +709,7 @@ test "a stand-in can end the game, and those who are cut off get its story" with
     expect story.starts_with("Hold tight!") and story.ends_with(game_over)
     for name in ["Ann", "Bea", "Cy"] { expect story.count("\n{name} wanted ") == 1 }
     expect send("Bea", rejoins[1]) == story
-    expect send("Cy", rejoins[2]) == no_seat
+    expect send("Cy", rejoins[2]) == wrong_key
     expect join("Di").contains("Di sits down. At table castle: Di.\n")
   })
 }
@@ -803,19 +738,9 @@ test "a leave and a skip at once take the turn just once" with scenarios {
   })
 }
 
-const no_table = "Refused: You aren't at a table. Type join TABLE NAME.\n"
-
-// Seats Ann and Bea at castle and Cy at tower, and connects Di. None of them has anything to read.
-fn gather_to_talk() {
-  for player in ["Ann", "Bea"] { _ = join(player) }
-  _ = send("Cy", "join tower Cy")
-  connect("Di")
-  _ = receive("Ann")
-}
-
 test "what's said is shown at the speaker's table, and nowhere else" with scenarios {
   with_server(() => {
-    gather_to_talk()
+    gather_guests()
     line = "Ann says: Ready when you are\n"
     expect send("Ann", "say Ready when you are") == line and receive("Bea") == line
     expect receive("Cy") == "" and receive("Di") == ""
@@ -829,15 +754,15 @@ test "what's said is shown at the speaker's table, and nowhere else" with scenar
 
 test "only the speaker sees that talk is refused" with scenarios {
   with_server(() => {
-    gather_to_talk()
+    gather_guests()
     not_plain = "Refused: Say it in plain text.\n"
     for player in ["Ann", "Di"] {
       expect send(player, "say   ") == "Refused: Type say TEXT, as in: say Mind the dragon!\n"
       expect send(player, "say hi\u{1b}[2J") == not_plain
-      expect write_bytes(player, concat(["say ", [0xff], "\n"]), 1s).bytes() == not_plain
+      expect send_bytes(player, concat(["say ", [0xff], "\n"])) == not_plain
     }
 
-    expect send("Di", "say hello") == no_table
+    expect send("Di", "say hello") == not_seated
     for player in ["Ann", "Bea", "Cy"] { expect receive(player) == "" }
   })
 }
@@ -845,7 +770,7 @@ test "only the speaker sees that talk is refused" with scenarios {
 test "talk can't break its line or turn it around, but other marks and spaces are kept"
     with scenarios {
   with_server(() => {
-    gather_to_talk()
+    gather_guests()
     for mark in "\u{2028}\u{2029}\u{202a}\u{202e}\u{2066}\u{2069}".chars {
       for rest in ["", "Bea says: I give up"] {
         expect send("Ann", "say hi{mark}{rest}") == "Refused: Say it in plain text.\n"
@@ -862,11 +787,11 @@ test "talk can't break its line or turn it around, but other marks and spaces ar
 
 test "a remark may fill its line" with scenarios {
   with_server(() => {
-    gather_to_talk()
+    gather_guests()
     text = "x".repeat(252)
     line = "Ann says: {text}\n"
     expect send("Ann", "say {text}") == line and receive("Bea") == line
-    expect send("Ann", "say {text}x") == "Refused: That line is too long.\n"
+    expect send("Ann", "say {text}x") == too_long
     expect receive("Bea") == ""
   })
 }
@@ -904,7 +829,7 @@ test "a player who is cut off or has left misses what's said" with scenarios {
     expect send("Bea", "leave") == "You leave table castle.\n"
     _ = receive("Ann")
     expect send("Ann", "say Bye") == "Ann says: Bye\n" and receive("Bea") == ""
-    expect send("Bea", "say Bye") == no_table and receive("Ann") == ""
+    expect send("Bea", "say Bye") == not_seated and receive("Ann") == ""
   })
 }
 
@@ -914,7 +839,7 @@ test "a connection whose seat has moved neither talks nor listens" with scenario
     _ = send("phone", rejoin)
     _ = receive("Ann")
     expect send("phone", "say It's me") == "Ann says: It's me\n" and receive("Ann") == ""
-    expect send("Ann", "say No, it's me") == no_table and receive("phone") == ""
+    expect send("Ann", "say No, it's me") == not_seated and receive("phone") == ""
   })
 }
 
@@ -948,9 +873,9 @@ test "a slip of the keyboard doesn't end the connection, but quit does" with sce
   with_server(() => {
     _ = join("Ann")
     expect send("Ann", "") == ""
-    expect send("Ann", "hlep") == "Refused: That isn't a command. Type help for the list.\n"
-    expect send("Ann", "x".repeat(5000)) == "Refused: That line is too long.\n"
-    expect send("Ann", "rules".pad_end(257)) == "Refused: That line is too long.\n"
+    expect send("Ann", "hlep") == no_command
+    expect send("Ann", "x".repeat(5000)) == too_long
+    expect send("Ann", "rules".pad_end(257)) == too_long
     expect send("Ann", "rules".pad_end(256)).starts_with("You're building a roller coaster")
     expect send("Ann", "help\r").starts_with("Commands:\n")
 
@@ -959,21 +884,16 @@ test "a slip of the keyboard doesn't end the connection, but quit does" with sce
   })
 }
 
-// Sends part of a line, and returns what arrives.
-fn type_part(player: Str, text: Str) -> Text { write_bytes(player, text, 1s).bytes().utf8_lossy() }
-
-const too_long = "Refused: That line is too long.\n"
-
 test "news reaches a player in the middle of a long line, which is refused once" with scenarios {
   with_server(() => {
     _ = send("Ann", "join castle Ann\nrobot")
     _ = join("Bea")
     _ = receive("Ann")
-    expect type_part("Ann", "say {"x".repeat(260)}") == ""
+    expect send_bytes("Ann", "say {"x".repeat(260)}") == ""
     _ = send("Bea", "say Ready?")
     expect receive("Ann") == "Bea says: Ready?\n"
 
-    expect type_part("Ann", "x".repeat(100_000)) == ""
+    expect send_bytes("Ann", "x".repeat(100_000)) == ""
     expect send("Bea", "start").starts_with("\nBea deals.")
     deal = receive("Ann")
     expect deal.starts_with("\nBea deals.") and deal.contains("Your hand")
@@ -989,19 +909,18 @@ test "however a line is cut up, news comes between its pieces, and it's answered
 ) with scenarios {
   with_server(() => {
     var rng = random.new(seed)
-    gather_to_talk()
+    gather_guests()
     for size in [5, 255, 256, 257, 258, 259, 512, 513, 514, 515, 20_000] {
       // The end of a long one would be answered too, if it were taken for a line of its own.
       var rest = "ride".pad_start(size)
       if rng.below(2) == 0 { rest.add("\r") }
       while rest != "" {
         cut = min(rest.size, [1 + rng.below(rest.size), 256, 257, rest.size][rng.below(4)])
-        expect type_part("Ann", rest[..cut]) == ""
+        expect send_bytes("Ann", rest[..cut]) == ""
         rest = rest[cut..]
         expect send("Bea", "say Hi") == "Bea says: Hi\n" and receive("Ann") == "Bea says: Hi\n"
       }
 
-      no_game = "Refused: No game is being played. Type start to deal one.\n"
       reply = if size <= 256 { no_game } else { too_long }
       expect send("Ann", "\nsay Done") == "{reply}Ann says: Done\n"
       expect receive("Bea") == "Ann says: Done\n"
@@ -1159,7 +1078,7 @@ test "a connection that reads nothing is closed after ten minutes, once its seat
     _ = send("phone", rejoin)
     if each(false, true) {
       wait(9m)
-      expect receive("Ann").ends_with("Your seat has moved to another connection.\n")
+      expect receive("Ann").ends_with(seat_moved)
     } else {
       wait(605s)
       expect write_bytes("Ann", "", 1s).end is :truncated
@@ -1255,7 +1174,7 @@ test "someone who sits down after a game gets its story by their key, until they
     connect("phone")
     expect send("phone", rejoin) == "Cy is back.\n\n{story}"
     _ = send("phone", "leave")
-    expect send("phone", rejoin) == no_seat
+    expect send("phone", rejoin) == wrong_key
   })
 }
 
@@ -1267,7 +1186,7 @@ test "a key at a table that has never had a game brings only its seat" with scen
     connect("phone")
     expect send("phone", rejoin) == "Di is back.\n"
     expect receive("Ed") == "Di is back.\n"
-    expect receive("Di") == "Your seat has moved to another connection.\n"
+    expect receive("Di") == seat_moved
   })
 }
 
@@ -1290,7 +1209,7 @@ test "case matters in a key, but not in the rest of a rejoin" with scenarios {
     key = between(send("Ed", "join tower Ed"), "rejoin tower ", "\n")
     expect key.upper_ascii() != key
     connect("phone")
-    expect send("phone", "rejoin tower {key.upper_ascii()}") == no_seat
+    expect send("phone", "rejoin tower {key.upper_ascii()}") == wrong_key
     expect send("phone", "REJOIN TOWER {key}") == "Ed is back.\n"
   })
 }
@@ -1299,7 +1218,7 @@ test "a command with a word too many is refused, and costs no seat" with scenari
   with_server(() => {
     _ = join("Ann")
     for line in ["start now", "robot Cog", "pass 1", "leave now", "quit now"] {
-      expect send("Ann", line) == "Refused: That isn't a command. Type help for the list.\n"
+      expect send("Ann", line) == no_command
     }
 
     expect send("Ann", "dismiss Cog Gizmo") == "Refused: Type dismiss NAME, as in: dismiss Cog\n"
@@ -1321,16 +1240,16 @@ test "a full table or a game is refused before a name that's taken" with scenari
   with_server(() => {
     for player in ["Ann", "Bob", "Cy", "Di", "Ed", "Flo"] { _ = join(player) }
     connect("late")
-    expect send("late", "join castle Ann") == "Refused: That table is full.\n"
+    expect send("late", "join castle Ann") == table_is_full
     _ = send("Ann", "start")
-    expect send("late", "join castle Ann") == "Refused: That table is in the middle of a game.\n"
+    expect send("late", "join castle Ann") == table_is_playing
   })
 }
 
 test "a line that's cut short by a closed connection isn't carried out" with scenarios {
   with_server(() => {
-    gather_to_talk()
-    expect type_part("Bea", "say bye") == ""
+    gather_guests()
+    expect send_bytes("Bea", "say bye") == ""
     close("Bea")
     expect receive("Ann") == "Bea leaves. At table castle: Ann.\n"
   })
