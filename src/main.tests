@@ -5,21 +5,14 @@ import random
 import tasks
 import server/scenarios { checkpoint, close, send_sigterm, wait, write_bytes }
 import ./scenarios/helpers {
-  between, connect, finish_game, first_move, game_over, gather_guests, held_for, join, may_start,
-  no_command, no_game, not_seated, prompt, receive, rejoin_line, seat_moved, send, send_bytes,
-  table_is_full, table_is_playing, take_turn, too_few, too_long, wrong_key,
+  Deal, between, connect, deal, finish_game, first_move, game_over, gather_guests, held_for, join,
+  may_start, no_command, no_game, not_seated, order_of_play, prompt, receive, rejoin_line,
+  seat_moved, send, send_bytes, table_is_full, table_is_playing, take_turn, too_few, too_long,
+  wrong_key,
 }
 
 fn with_server(scenario: fn()) {
   scenarios.run(main, settings: ["--listen", "127.0.0.1:8090"], scenario)
-}
-
-// Seats Ann, Bob and Cy and starts a game. Returns their names in the order of play.
-fn start_game() -> List<Text> {
-  for player in ["Ann", "Bob", "Cy"] { _ = join(player) }
-  order = between(send("Ann", "start"), "The order of play is ", ".")
-  for player in ["Bob", "Cy"] { _ = receive(player) }
-  order.split(',').map(name => "{name.trim()}")
 }
 
 test "players see who comes and goes at their own table" with scenarios {
@@ -73,7 +66,7 @@ test "a game needs three players, and closes the table to others" with scenarios
 
 test "everyone sees the same ride, and has a different ending" with scenarios {
   with_server(() => {
-    players = start_game()
+    players = deal().order
     expect players.sorted() == ["Ann", "Bob", "Cy"]
     for player in players {
       expect send(player, "ride").ends_with("Round 1 of 4: {players[0]} to play.\n")
@@ -99,7 +92,7 @@ test "when everyone starts at once, one game is dealt" with scenarios {
 
 test "a game runs to its story, and the table can play again" with scenarios {
   with_server(() => {
-    players = start_game()
+    players = deal().order
     titles = players.map(player => between(send(player, "hand"), "Your secret ending: ", " ("))
     var last = ""
     for turn in 0..12 {
@@ -120,7 +113,7 @@ test "a game runs to its story, and the table can play again" with scenarios {
 
 test "a turn that's sent twice, while others push in, is taken once" with scenarios {
   with_server(() => {
-    players = start_game()
+    players = deal().order
     lines = ["pass\npass", "play a 9", "pass"]
     replies = simulate(only: [], () => tasks.map_index(3, seat => send(players[seat], lines[seat])))
     expect replies[0].count("passes") == 1
@@ -131,7 +124,7 @@ test "a turn that's sent twice, while others push in, is taken once" with scenar
 
 test "a slow player can be skipped after two minutes of their own turn" with scenarios {
   with_server(() => {
-    [first, second, third] = start_game() else panic("three play")
+    [first, second, third] = deal().order else panic("three play")
     wait(110s)
     expect send(third, "skip").starts_with("Refused: {first} may think for another ")
     expect send(first, "skip") == "Refused: It's your own turn. Type pass to give it up.\n"
@@ -143,7 +136,7 @@ test "a slow player can be skipped after two minutes of their own turn" with sce
 
 test "one player can finish a game whose others are cut off or have quit" with scenarios {
   with_server(() => {
-    [first, second, third] = start_game() else panic("three play")
+    [first, second, third] = deal().order else panic("three play")
     close(first)
     _ = send(third, "quit")
     var last = ""
@@ -160,7 +153,7 @@ test "one player can finish a game whose others are cut off or have quit" with s
 
 test "two who skip an absent player at once skip only that turn" with scenarios {
   with_server(() => {
-    [first, second, third] = start_game() else panic("three play")
+    [first, second, third] = deal().order else panic("three play")
     close(first)
     wait(1s)
     _ = simulate(only: [], () => tasks.map([second, third], player => send(player, "skip")))
@@ -168,18 +161,10 @@ test "two who skip an absent player at once skip only that turn" with scenarios 
   })
 }
 
-// Starts a game for Ann, Bob and Cy, and returns the line that brings Ann back.
-fn start_game_with_key() -> Text {
-  rejoin = rejoin_line(join("Ann"))
-  for player in ["Bob", "Cy"] { _ = join(player) }
-  _ = send("Ann", "start")
-  rejoin
-}
-
 test "nothing that a slow player types wins more time" with scenarios {
   with_server(() => {
-    rejoins = Map.of(["Ann", "Bob", "Cy"], player => (player, rejoin_line(join(player))))
-    slow = between(send("Ann", "start"), "The order of play is ", ",")
+    Deal { order, rejoins, .. } = deal()
+    slow = order[0]
     other = if slow == "Ann" { "Bob" } else { "Ann" }
     wait(100s)
     for line in [
@@ -214,7 +199,8 @@ test "a key is new at each sitting, and is sent only to its owner" with scenario
 
 test "only a seat's key brings back its cards" with scenarios {
   with_server(() => {
-    rejoin = start_game_with_key()
+    Deal { rejoins, heard, .. } = deal()
+    rejoin = rejoins["Ann"]
     hand = send("Ann", "hand")
     close("Ann")
     expect join("Ann").ends_with(table_is_playing)
@@ -223,7 +209,7 @@ test "only a seat's key brings back its cards" with scenarios {
     }
 
     expect send("Ann", rejoin).ends_with(hand)
-    seen = receive("Bob")
+    seen = heard["Bob"] + receive("Bob")
     expect seen.contains("Ann is away.") and seen.ends_with("Ann is back.\n")
     expect not seen.contains(rejoin)
 
@@ -234,7 +220,7 @@ test "only a seat's key brings back its cards" with scenarios {
 
 test "a player who comes back is shown the ride, and then their hand" with scenarios {
   with_server(() => {
-    rejoin = start_game_with_key()
+    rejoin = deal().rejoins["Ann"]
     while not send("Ann", "ride").contains("\n 2  ") {
       _ = receive("Bob")
       _ = take_turn(between(send("Bob", "ride"), " of 4: ", " to play."))
@@ -250,7 +236,7 @@ test "a player who comes back is shown the ride, and then their hand" with scena
 
 test "of several connections with one key, just one ends up in the seat" with scenarios {
   with_server(() => {
-    rejoin = start_game_with_key()
+    rejoin = deal().rejoins["Ann"]
     _ = simulate(only: [], () => tasks.map(["phone", "laptop"], device => send(device, rejoin)))
     expect receive("Ann") == seat_moved
     hands = ["Ann", "phone", "laptop"].map(device => {
@@ -269,7 +255,7 @@ test "of several connections with one key, just one ends up in the seat" with sc
 test "friends who are kept out by a deserted game are told what to do, and for how long"
     with scenarios {
   with_server(() => {
-    (rejoins, _) = deal_in_order(["Ann", "Bea"], "Ann, Bea, Cog")
+    rejoins = deal(["Ann", "Bea"], order: ["Ann", "Bea", "Cog"]).rejoins
     close("Ann")
     for player in ["Ann", "Di"] { connect(player) }
     expect join("Di") == table_is_playing
@@ -277,7 +263,7 @@ test "friends who are kept out by a deserted game are told what to do, and for h
     _ = send("Bea", "leave")
     expect join("Bea") == held_for("30 minutes")
     if each(false, true) {
-      expect send("Ann", rejoins[0]).starts_with("Ann is back.\n")
+      expect send("Ann", rejoins["Ann"]).starts_with("Ann is back.\n")
       expect join("Bea") == table_is_playing
     } else {
       wait(28m + 30s, jumps: 5)
@@ -292,7 +278,7 @@ test "friends who are kept out by a deserted game are told what to do, and for h
 
 test "a game outlasts the loss of every connection, and then gives up its table" with scenarios {
   with_server(() => {
-    rejoin = start_game_with_key()
+    rejoin = deal().rejoins["Ann"]
     for player in ["Ann", "Bob", "Cy"] { close(player) }
     wait(29m, jumps: 5)
     expect join("Di").ends_with(held_for("1 minute"))
@@ -308,7 +294,7 @@ test "a game outlasts the loss of every connection, and then gives up its table"
 
 test "a deserted game that nobody else wants is still there after two hours" with scenarios {
   with_server(() => {
-    rejoin = start_game_with_key()
+    rejoin = deal().rejoins["Ann"]
     hand = send("Ann", "hand")
     for player in ["Ann", "Bob", "Cy"] { close(player) }
     wait(2h, jumps: 5)
@@ -320,7 +306,7 @@ test "a deserted game that nobody else wants is still there after two hours" wit
 test "a player who was cut off gets the story for 30 minutes, after the rest have gone"
     with scenarios {
   with_server(() => {
-    rejoin = start_game_with_key()
+    rejoin = deal().rejoins["Ann"]
     close("Ann")
     story = finish_game(["Bob", "Cy"])
     for player in ["Bob", "Cy"] { _ = send(player, "quit") }
@@ -335,8 +321,7 @@ test "a player who was cut off gets the story for 30 minutes, after the rest hav
 
 test "an old key gets its own game's story, and nothing of the next" with scenarios {
   with_server(() => {
-    _ = join("Di")
-    rejoin = start_game_with_key()
+    rejoin = deal(["Di", "Ann", "Bob", "Cy"]).rejoins["Ann"]
     close("Ann")
     others = ["Bob", "Cy", "Di"]
     story = finish_game(others)
@@ -353,7 +338,7 @@ test "an old key gets its own game's story, and nothing of the next" with scenar
 
 test "a player who takes their seat back after the end is shown the story" with scenarios {
   with_server(() => {
-    rejoin = start_game_with_key()
+    rejoin = deal().rejoins["Ann"]
     story = finish_game(["Ann", "Bob", "Cy"])
     connect("phone")
     expect send("phone", rejoin) == "Ann is back.\n\n{story}"
@@ -370,11 +355,11 @@ fn recap(story: Str) -> Text {
 test "a key that was dealt into a new game brings the last story, until its player moves"
     with scenarios {
   with_server(() => {
-    (rejoins, _) = deal_in_order(["Ann", "Bea"], "Ann, Bea, Cog")
+    rejoins = deal(["Ann", "Bea"], order: ["Ann", "Bea", "Cog"]).rejoins
     story = finish_game(["Bea", "Ann"])
     if send("Bea", "start").contains("Your turn, Bea.") { _ = send("Bea", "pass") }
     connect("phone")
-    shown = send("phone", rejoins[0])
+    shown = send("phone", rejoins["Ann"])
     expect shown == "Ann is back.\n{recap(story)}{prompt("phone")}"
     expect receive("Bea") == "Ann is back.\n"
 
@@ -385,13 +370,13 @@ test "a key that was dealt into a new game brings the last story, until its play
     expect send("Bea", "skip").contains("Bea skips Ann's turn.")
     _ = send("Bea", "pass")
     connect("phone")
-    again = send("phone", rejoins[0])
+    again = send("phone", rejoins["Ann"])
     expect again == "Ann is back.\n{recap(story)}{prompt("phone")}"
 
     move = each("pass", first_move(send("phone", "hand")))
     expect not send("phone", move).contains("Refused")
     connect("laptop")
-    moved = send("laptop", rejoins[0])
+    moved = send("laptop", rejoins["Ann"])
     expect moved == "Ann is back.\n{prompt("laptop")}"
   })
 }
@@ -399,7 +384,7 @@ test "a key that was dealt into a new game brings the last story, until its play
 test "a key in a new game brings no story that it wasn't in, or that's 30 minutes old"
     with scenarios {
   with_server(() => {
-    (rejoins, _) = deal_in_order(["Ann", "Bea"], "Ann, Bea, Cog")
+    rejoins = deal(["Ann", "Bea"], order: ["Ann", "Bea", "Cog"]).rejoins
     story = finish_game(["Ann", "Bea"])
     newcomer = rejoin_line(join("Cy"))
     _ = send("Bea", "start")
@@ -408,17 +393,17 @@ test "a key in a new game brings no story that it wasn't in, or that's 30 minute
     expect shown == "Cy is back.\n{prompt("tablet")}"
 
     wait(29m, jumps: 5)
-    expect send("phone", rejoins[0]).contains(recap(story))
+    expect send("phone", rejoins["Ann"]).contains(recap(story))
     wait(1m)
     connect("laptop")
-    late = send("laptop", rejoins[0])
+    late = send("laptop", rejoins["Ann"])
     expect late == "Ann is back.\n{prompt("laptop")}"
   })
 }
 
 test "a key whose seat is in a new game gets that game, until it gives the seat up" with scenarios {
   with_server(() => {
-    rejoin = start_game_with_key()
+    rejoin = deal().rejoins["Ann"]
     story = finish_game(["Ann", "Bob", "Cy"])
     _ = send("Bob", "start")
     connect("phone")
@@ -436,8 +421,7 @@ test "a key whose seat is in a new game gets that game, until it gives the seat 
 
 test "a key that's typed as the last turn is taken gets the story once" with scenarios {
   with_server(() => {
-    rejoins = Map.of(["Ann", "Bob", "Cy"], player => (player, rejoin_line(join(player))))
-    order = between(send("Ann", "start"), "The order of play is ", ".").split_text(", ").list()
+    Deal { order, rejoins, .. } = deal()
     for turn in 0..11 { _ = take_turn(order[turn % 3]) }
     close(order[0])
     wait(1s)
@@ -455,7 +439,7 @@ test "a key that's typed as the last turn is taken gets the story once" with sce
 
 test "a player who left before the end doesn't get the story" with scenarios {
   with_server(() => {
-    rejoin = start_game_with_key()
+    rejoin = deal().rejoins["Ann"]
     _ = send("Ann", "leave")
     _ = finish_game(["Bob", "Cy"])
     expect send("Ann", rejoin) == wrong_key
@@ -464,7 +448,7 @@ test "a player who left before the end doesn't get the story" with scenarios {
 
 test "a table is free as soon as everyone has left its game for good" with scenarios {
   with_server(() => {
-    for player in start_game() { _ = send(player, "leave") }
+    for player in deal().order { _ = send(player, "leave") }
     expect join("Di").contains("At table castle: Di.\n")
   })
 }
@@ -545,7 +529,7 @@ test "of six who join at once, five get a seat, however many robots are asked fo
 
     expect replies[..6].count(reply => reply.contains("rejoin castle")) == 5
     expect replies[..6].count(reply => reply.ends_with(table_is_full)) == 1
-    order = between(send("Ann", "start"), "The order of play is ", ".").split_text(", ").list()
+    order = order_of_play(send("Ann", "start"))
     expect order.count(name => name.starts_with("p")) == 5 and order.has("Ann")
   })
 }
@@ -570,22 +554,6 @@ test "robots keep no table open" with scenarios {
   })
 }
 
-// Sets up the table and deals, again and again until the order of play is this one. Returns each
-// person's rejoin line, and what Ann read of the deal.
-fn deal_in_order(people: [Str], order: Str) -> (List<Text>, Text) {
-  for _ in 0..200 {
-    rejoins = people.map(person => rejoin_line(join(person)))
-    for _ in people.size..3 { _ = send("Ann", "robot") }
-    _ = receive("Ann")
-    deal = send("Ann", "start")
-    for person in people { _ = receive(person) }
-    if deal.contains("The order of play is {order}.") { return (rejoins, deal) }
-    for person in people { _ = send(person, "leave") }
-  }
-
-  panic("the order was never {order}")
-}
-
 // The reply has to begin with one move for each of these players. Returns what follows those.
 fn after_moves(reply: Str, movers: [Str]) -> Text {
   var rest: Text = reply
@@ -600,10 +568,12 @@ fn after_moves(reply: Str, movers: [Str]) -> Text {
 
 test "one person plays a whole game with two robots, and then another" with scenarios {
   with_server(() => {
-    (rejoins, deal) = deal_in_order(["Ann"], "Cog, Ann, Dynamo")
-    moves = deal.trim_prefix("\nAnn deals. The order of play is Cog, Ann, Dynamo.\n")
+    Deal { rejoins, heard, .. } = deal(["Ann"], order: ["Cog", "Ann", "Dynamo"])
+    moves = heard["Ann"].cut_text(
+      "{may_start}\nAnn deals. The order of play is Cog, Ann, Dynamo.\n"
+    ).1 else panic("the deal is announced")
     expect after_moves(moves, ["Cog"]) == prompt("Ann")
-    expect deal.contains("Round 1 of 4: Ann to play.")
+    expect moves.contains("Round 1 of 4: Ann to play.")
 
     shown = after_moves(send("Ann", "pass"), ["Ann", "Dynamo", "Cog"])
     expect shown == prompt("Ann") and shown.contains("Round 2 of 4: Ann to play.")
@@ -612,7 +582,7 @@ test "one person plays a whole game with two robots, and then another" with scen
     wait(10m)
     expect join("Di").ends_with(held_for("20 minutes"))
     connect("Ann")
-    expect send("Ann", rejoins[0]) == "Ann is back.\n{shown}"
+    expect send("Ann", rejoins["Ann"]) == "Ann is back.\n{shown}"
 
     for _ in 0..2 {
       expect after_moves(take_turn("Ann"), ["Ann", "Dynamo", "Cog"]) == prompt("Ann")
@@ -622,14 +592,13 @@ test "one person plays a whole game with two robots, and then another" with scen
     expect story == "\n{send("Ann", "ride")}\nType start to play again.\n"
     for name in ["Cog", "Ann", "Dynamo"] { expect story.count("\n{name} wanted ") == 1 }
 
-    order = between(send("Ann", "start"), "The order of play is ", ".")
-    expect order.split_text(", ").list().sorted() == ["Ann", "Cog", "Dynamo"]
+    expect order_of_play(send("Ann", "start")).sorted() == ["Ann", "Cog", "Dynamo"]
   })
 }
 
 test "a robot never skips someone who's cut off" with scenarios {
   with_server(() => {
-    _ = deal_in_order(["Ann", "Bea"], "Ann, Cog, Bea")
+    _ = deal(["Ann", "Bea"], order: ["Ann", "Cog", "Bea"])
     close("Bea")
     wait(1s)
     _ = receive("Ann")
@@ -642,7 +611,7 @@ test "a robot never skips someone who's cut off" with scenarios {
 
 test "a robot moves after a skip" with scenarios {
   with_server(() => {
-    _ = deal_in_order(["Ann", "Cy"], "Cy, Cog, Ann")
+    _ = deal(["Ann", "Cy"], order: ["Cy", "Cog", "Ann"])
     wait(2m)
     reply = send("Ann", "skip").trim_prefix("\nAnn skips Cy's turn.\n")
     expect after_moves(reply, ["Cog"]) == prompt("Ann")
@@ -653,15 +622,15 @@ const stands_in = "leaves the game. A robot plays on for them.\n"
 
 test "a robot plays on for a player who leaves, until the game ends" with scenarios {
   with_server(() => {
-    (rejoins, _) = deal_in_order(["Ann", "Bea", "Cy"], "Ann, Bea, Cy")
+    rejoins = deal(["Ann", "Bea", "Cy"], order: ["Ann", "Bea", "Cy"]).rejoins
     ending = between(send("Bea", "hand"), "Your secret ending: ", "\n")
     expect send("Bea", "leave") == "You leave table castle.\n"
     for player in ["Ann", "Cy"] { expect receive(player) == "Bea {stands_in}" }
-    expect send("Bea", rejoins[1]) == wrong_key
+    expect send("Bea", rejoins["Bea"]) == wrong_key
 
     close("Cy")
     connect("Cy")
-    expect send("Cy", rejoins[2]) == "Cy is back.\n{prompt("Cy")}"
+    expect send("Cy", rejoins["Cy"]) == "Cy is back.\n{prompt("Cy")}"
 
     var last = ""
     for _ in 0..4 {
@@ -672,14 +641,13 @@ test "a robot plays on for a player who leaves, until the game ends" with scenar
 
     expect last.contains("\nBea wanted {ending}\n")
     expect send("Cy", "start") == too_few("Ann, Cy")
-    expect send("Bea", rejoins[1]) == wrong_key
+    expect send("Bea", rejoins["Bea"]) == wrong_key
   })
 }
 
 test "a stand-in moves at once, and only its move restarts the two minutes" with scenarios {
   with_server(() => {
-    _ = join("Di")
-    [first, second, third, fourth] = start_game() else panic("four play")
+    [first, second, third, fourth] = deal(["Ann", "Bob", "Cy", "Di"]).order else panic("four play")
     wait(100s)
     _ = receive(fourth)
     _ = send(first, "leave")
@@ -697,7 +665,7 @@ test "a stand-in moves at once, and only its move restarts the two minutes" with
 
 test "a stand-in can end the game, and those who are cut off get its story" with scenarios {
   with_server(() => {
-    (rejoins, _) = deal_in_order(["Ann", "Bea", "Cy"], "Ann, Bea, Cy")
+    rejoins = deal(["Ann", "Bea", "Cy"], order: ["Ann", "Bea", "Cy"]).rejoins
     for turn in 0..11 { _ = take_turn(["Ann", "Bea", "Cy"][turn % 3]) }
     for player in ["Ann", "Bea"] { close(player) }
     wait(1s)
@@ -705,31 +673,31 @@ test "a stand-in can end the game, and those who are cut off get its story" with
     expect send("Cy", "leave") == "You leave table castle.\n"
 
     for player in ["Ann", "Bea"] { connect(player) }
-    story = send("Ann", rejoins[0])
+    story = send("Ann", rejoins["Ann"])
     expect story.starts_with("Hold tight!") and story.ends_with(game_over)
     for name in ["Ann", "Bea", "Cy"] { expect story.count("\n{name} wanted ") == 1 }
-    expect send("Bea", rejoins[1]) == story
-    expect send("Cy", rejoins[2]) == wrong_key
+    expect send("Bea", rejoins["Bea"]) == story
+    expect send("Cy", rejoins["Cy"]) == wrong_key
     expect join("Di").contains("Di sits down. At table castle: Di.\n")
   })
 }
 
 test "a stand-in plays on for a table whose other people are all cut off" with scenarios {
   with_server(() => {
-    (rejoins, _) = deal_in_order(["Ann", "Bea"], "Bea, Cog, Ann")
+    rejoins = deal(["Ann", "Bea"], order: ["Bea", "Cog", "Ann"]).rejoins
     close("Ann")
     wait(1s)
     _ = send("Bea", "leave")
     expect join("Di").ends_with(held_for("30 minutes"))
     connect("Ann")
-    shown = send("Ann", rejoins[0])
+    shown = send("Ann", rejoins["Ann"])
     expect shown == "Ann is back.\n{prompt("Ann")}" and shown.contains("Round 1 of 4: Ann to play.")
   })
 }
 
 test "a leave and a skip at once take the turn just once" with scenarios {
   with_server(() => {
-    _ = deal_in_order(["Ann", "Bea", "Cy"], "Bea, Ann, Cy")
+    _ = deal(["Ann", "Bea", "Cy"], order: ["Bea", "Ann", "Cy"])
     wait(2m)
     lines = [("Bea", "leave"), ("Cy", "skip")]
     _ = simulate(only: [], () => tasks.map(lines, ((player, line)) => send(player, line)))
@@ -798,7 +766,7 @@ test "a remark may fill its line" with scenarios {
 
 test "talk takes no turn and wins no time" with scenarios {
   with_server(() => {
-    _ = deal_in_order(["Ann", "Bea"], "Ann, Bea, Cog")
+    _ = deal(["Ann", "Bea"], order: ["Ann", "Bea", "Cog"])
     shown = prompt("Ann")
     wait(110s)
     expect send("Ann", "say pass") == "Ann says: pass\n" and receive("Bea") == "Ann says: pass\n"
@@ -814,14 +782,14 @@ test "talk takes no turn and wins no time" with scenarios {
 
 test "a player who is cut off or has left misses what's said" with scenarios {
   with_server(() => {
-    (rejoins, _) = deal_in_order(["Ann", "Bea"], "Ann, Bea, Cog")
+    rejoins = deal(["Ann", "Bea"], order: ["Ann", "Bea", "Cog"]).rejoins
     shown = prompt("Bea")
     close("Bea")
     wait(1s)
     _ = receive("Ann")
     expect send("Ann", "say Where did you go?") == "Ann says: Where did you go?\n"
     connect("Bea")
-    expect send("Bea", rejoins[1]) == "Bea is back.\n{shown}"
+    expect send("Bea", rejoins["Bea"]) == "Bea is back.\n{shown}"
 
     _ = send("Ann", "say There you are")
     expect receive("Bea") == "Ann says: There you are\n"
@@ -835,7 +803,7 @@ test "a player who is cut off or has left misses what's said" with scenarios {
 
 test "a connection whose seat has moved neither talks nor listens" with scenarios {
   with_server(() => {
-    rejoin = start_game_with_key()
+    rejoin = deal().rejoins["Ann"]
     _ = send("phone", rejoin)
     _ = receive("Ann")
     expect send("phone", "say It's me") == "Ann says: It's me\n" and receive("Ann") == ""
@@ -845,7 +813,7 @@ test "a connection whose seat has moved neither talks nor listens" with scenario
 
 test "talk after a game is no part of its story, and a newcomer misses it" with scenarios {
   with_server(() => {
-    _ = send("Ann", "join castle Ann\nrobot\nrobot\nstart")
+    _ = deal(["Ann"])
     story = finish_game(["Ann"])
     expect send("Ann", "say So close") == "Ann says: So close\n"
     expect send("Ann", "ride") == story
@@ -855,7 +823,7 @@ test "talk after a game is no part of its story, and a newcomer misses it" with 
 
 test "when everyone talks at once, they all read the same lines in the same order" with scenarios {
   with_server(() => {
-    players = start_game()
+    players = deal().order
     heard = simulate(
       only: [],
       () => tasks.map(players, player => send(player, "say one\nsay two") + receive(player)),
@@ -895,8 +863,8 @@ test "news reaches a player in the middle of a long line, which is refused once"
 
     expect send_bytes("Ann", "x".repeat(100_000)) == ""
     expect send("Bea", "start").starts_with("\nBea deals.")
-    deal = receive("Ann")
-    expect deal.starts_with("\nBea deals.") and deal.contains("Your hand")
+    news = receive("Ann")
+    expect news.starts_with("\nBea deals.") and news.contains("Your hand")
 
     expect send("Ann", " quit") == too_long
     expect send("Ann", "hand").starts_with("Your hand")
@@ -1123,7 +1091,7 @@ test "whatever is said, and however long she doesn't read, a player gets all the
 
 test "someone who talks without pause can't bury the game, or drown out the others" with scenarios {
   with_server(() => {
-    _ = deal_in_order(["Ann", "Eve"], "Ann, Eve, Cog")
+    _ = deal(["Ann", "Eve"], order: ["Ann", "Eve", "Cog"])
     flood = "say {"x".repeat(252)}\n".repeat(100)
     for _ in 0..2 { _ = send("Eve", flood) }
     _ = receive("Ann")
@@ -1167,7 +1135,7 @@ test "a shutdown says goodbye, and doesn't wait for players" with scenarios {
 test "someone who sits down after a game gets its story by their key, until they leave"
     with scenarios {
   with_server(() => {
-    _ = send("Ann", "join castle Ann\nrobot\nrobot\nstart")
+    _ = deal(["Ann"])
     story = finish_game(["Ann"])
     rejoin = rejoin_line(join("Cy"))
     expect send("Cy", "ride") == story
@@ -1192,14 +1160,14 @@ test "a key at a table that has never had a game brings only its seat" with scen
 
 test "a key in a third game brings the second's story, and not the first's" with scenarios {
   with_server(() => {
-    (rejoins, _) = deal_in_order(["Ann", "Bea"], "Ann, Bea, Cog")
+    rejoins = deal(["Ann", "Bea"], order: ["Ann", "Bea", "Cog"]).rejoins
     first = finish_game(["Ann", "Bea"])
     _ = send("Bea", "start")
     second = finish_game(["Ann", "Bea"])
     expect second != first
     _ = send("Bea", "start")
     connect("phone")
-    shown = send("phone", rejoins[0])
+    shown = send("phone", rejoins["Ann"])
     expect shown == "Ann is back.\n{recap(second)}{prompt("phone")}"
   })
 }
@@ -1228,7 +1196,7 @@ test "a command with a word too many is refused, and costs no seat" with scenari
 
 test "out of turn, a bad card is refused first, and only try looks at the place" with scenarios {
   with_server(() => {
-    _ = deal_in_order(["Ann", "Bea"], "Ann, Bea, Cog")
+    _ = deal(["Ann", "Bea"], order: ["Ann", "Bea", "Cog"])
     expect send("Bea", "play f 1")
       == "Refused: Give a card from a to e and a place in the ride, as in: play b 1\n"
     expect send("Bea", "play a 99") == "Refused: It isn't your turn.\n"

@@ -60,6 +60,39 @@ pub fn gather_guests() {
   _ = receive("Ann")
 }
 
+// Dealing.
+
+pub data Deal {
+  order: List<Text>,         // the order of play
+  rejoins: Map<Text, Text>,  // the line that brings each person back
+  heard: Map<Text, Text>,    // all that each person has read, from their join to the deal
+}
+
+// Seats the people at castle, with robots if they're fewer than three, and has the first one deal.
+// Given an order of play, it starts afresh until that one comes up. Nobody is left anything to
+// read.
+pub fn deal(people: [Str] = ["Ann", "Bob", "Cy"], order: [Str] = []) -> Deal {
+  for _ in 0..200 {
+    var heard = Map.of(people, person => ("{person}", join(person)))
+    heard[people[0]] += send(people[0], "{"robot\n".repeat(max(3 - people.size, 0))}start")
+    for person in people[1..] { heard[person] += receive(person) }
+
+    drawn = order_of_play(heard[people[0]])
+    if order.is_empty() or drawn.join(" ") == order.join(" ") {
+      rejoins = Map.of(people, person => ("{person}", rejoin_line(heard[person])))
+      return Deal { order: drawn, rejoins, heard }
+    }
+
+    for person in people { _ = send(person, "leave") }
+  }
+
+  panic("the order was never {order}")
+}
+
+pub fn order_of_play(news: Str) -> List<Text> {
+  between(news, "The order of play is ", ".").split_text(", ").map(name => "{name}")
+}
+
 // Playing.
 
 // What a person is shown when their turn comes.
