@@ -955,42 +955,52 @@ test "someone who joins and leaves over and over can't cut off a slow reader" wi
 test "someone who talks without pause can't cut off a slow reader" with scenarios {
   with_server(() => {
     _ = join("Bob")
-    for _ in 0..10 {
-      _ = send("Eve", "join castle Eve\n{"say {"x".repeat(252)}\n".repeat(100)}leave")
-    }
-
+    for _ in 0..10 { _ = flood(remarks(100)) }
     news = receive("Bob")
     expect news.contains("Eve says: x") and news.ends_with("Eve leaves. At table castle: Bob.\n")
     expect send("Bob", "leave") == "You leave table castle.\n"
   })
 }
 
-// Eve sits down, says all that a seat may, and leaves. Returns what she read.
-fn flood_once() -> Text {
-  send("Eve", "join castle Eve\n{"say {"x".repeat(252)}\n".repeat(125)}leave")
+// Lines of talk, each with this many letters. 252 fill a line, and a seat may say 125 of those.
+fn remarks(count: Int, size: Int = 252) -> Text { "say {"x".repeat(size)}\n".repeat(count) }
+
+// Eve sits down, talks and leaves. Returns what she read.
+fn flood(talk: Str) -> Text { send("Eve", "join castle Eve\n{talk}leave") }
+
+fn flood_ann() {
+  expect flood(remarks(125)).contains("Eve sits down. At table castle: Ann, ")
 }
 
-// Eve floods the table 15 times at once, and then every six seconds. Returns how often she did.
-fn flood_for(time: Duration) -> Int {
-  rounds = 15 + time.seconds() / 6
-  for round in 0..rounds {
-    if round >= 15 { wait(6s) }
-    expect flood_once().contains("Eve sits down. At table castle: Ann, ")
+const floods_to_stall = 15
+
+// Fills Ann's socket with talk, and leaves her 32 KB behind.
+fn stall_ann() {
+  for _ in 0..floods_to_stall { flood_ann() }
+}
+
+// Floods Ann every six seconds, which is as often as a table takes a join. Returns how many times.
+fn flood_ann_for(time: Duration) -> Int {
+  floods = time.seconds() / 6
+  for _ in 0..floods {
+    wait(6s)
+    flood_ann()
   }
 
-  rounds
+  floods
 }
 
 test "a player who reads nothing through a long flood misses only talk" with scenarios {
   set_time_limit(120s)
   with_server(() => {
     _ = join("Ann")
-    rounds = flood_for(3m)
+    stall_ann()
+    floods = floods_to_stall + flood_ann_for(3m)
 
     // She may type before she has caught up.
     var news = if each(false, true) { receive("Ann") } else { "" }
     news += send("Ann", "say Back")
-    expect news.count("Eve sits down.") == rounds and news.count("Eve leaves.") == rounds
+    expect news.count("Eve sits down.") == floods and news.count("Eve leaves.") == floods
     expect news.ends_with("Ann says: Back\n")
   })
 }
@@ -999,7 +1009,8 @@ test "a flood of talk doesn't cost a player who reads nothing her two minutes" w
   set_time_limit(120s)
   with_server(() => {
     _ = send("Ann", "join castle Ann\nrobot")
-    _ = flood_for(1m)
+    stall_ann()
+    _ = flood_ann_for(1m)
     var news = send("Eve", "join castle Eve\nstart")
     if news.contains("Your turn, Eve.") { news += send("Eve", "pass") }
     wait(115s)
@@ -1014,7 +1025,7 @@ test "a player who never reads is cut off a minute after other news passes 64 KB
   set_time_limit(120s)
   with_server(() => {
     rejoin = rejoin_line(join("Ann"))
-    _ = flood_for(0s)  // This leaves her 32 KB behind.
+    stall_ann()
     others = ["Bea", "Cy"].map(player => rejoin_line(join(player)))
     var news = receive("Bea") + send("Bea", "start")
     while news.size < 31 << 10 {
@@ -1042,7 +1053,7 @@ test "a connection that reads nothing is closed after ten minutes, once its seat
   set_time_limit(120s)
   with_server(() => {
     rejoin = rejoin_line(join("Ann"))
-    _ = flood_for(0s)
+    stall_ann()
     _ = send("phone", rejoin)
     if each(false, true) {
       wait(9m)
@@ -1075,10 +1086,7 @@ test "whatever is said, and however long she doesn't read, a player gets all the
         0 => ann_read += receive("Ann")
         1 => bea_read += send("Bea", "robot\ndismiss Cog")
         2..=3 => wait(Duration.from_seconds(1 << rng.below(13)), jumps: 5)
-        else => {
-          remark = "say {"x".repeat(252 - rng.below(100))}\n"
-          _ = send("Eve", "join castle Eve\n{remark.repeat(125 - rng.below(25))}leave")
-        }
+        else => _ = flood(remarks(125 - rng.below(25), size: 252 - rng.below(100)))
       }
 
       bea_read += receive("Bea")
@@ -1092,11 +1100,10 @@ test "whatever is said, and however long she doesn't read, a player gets all the
 test "someone who talks without pause can't bury the game, or drown out the others" with scenarios {
   with_server(() => {
     _ = deal(["Ann", "Eve"], order: ["Ann", "Eve", "Cog"])
-    flood = "say {"x".repeat(252)}\n".repeat(100)
-    for _ in 0..2 { _ = send("Eve", flood) }
+    for _ in 0..2 { _ = send("Eve", remarks(100)) }
     _ = receive("Ann")
 
-    expect send("Eve", flood).count("Refused: That's too much talk. Try again in ") == 100
+    expect send("Eve", remarks(100)).count("Refused: That's too much talk. Try again in ") == 100
     expect send("Ann", "say Thank you") == "Ann says: Thank you\n"
     expect finish_game(["Ann", "Eve"]).contains("The secret endings:")
   })
