@@ -11,174 +11,8 @@ import ./scenarios/helpers {
   wrong_key,
 }
 
-fn with_server(scenario: fn()) {
+pub fn with_server(scenario: fn()) {
   scenarios.run(main, settings: ["--listen", "127.0.0.1:8090"], scenario)
-}
-
-test "players see who comes and goes at their own table" with scenarios {
-  with_server(() => {
-    expect receive("Ann").starts_with("Welcome to There and Back Story!\n")
-    expect join("Ann").starts_with("Ann sits down. At table castle: Ann.\n")
-    _ = join("Bob")
-    _ = join("Cy")
-    _ = send("Di", "join tower Di")
-    expect receive("Ann").contains("Bob sits down. At table castle: Ann, Bob.\n")
-
-    expect send("Bob", "leave").ends_with("You leave table castle.\n")
-    close("Cy")
-    wait(1s)
-    expect receive("Ann")
-      == "Bob leaves. At table castle: Ann, Cy.\nCy leaves. At table castle: Ann.\n"
-    expect receive("Di") == ""
-  })
-}
-
-test "a guest has one seat, and a name has one owner" with scenarios {
-  with_server(() => {
-    expect send("Ann", "leave").ends_with(not_seated)
-    _ = join("Ann")
-    expect send("Ann", "join tower Ann")
-      == "Refused: You're already at a table. Type leave first.\n"
-    expect join("ANN").ends_with("Refused: Someone at that table is already called ANN.\n")
-  })
-}
-
-test "of seven who join at once, six get a seat" with scenarios {
-  with_server(() => {
-    replies = simulate(only: [], () => tasks.map_index(7, i => join("p{i}")))
-    expect replies.count(reply => reply.contains("sits down")) == 6
-    expect replies.count(reply => reply.ends_with(table_is_full)) == 1
-  })
-}
-
-test "a game needs three players, and closes the table to others" with scenarios {
-  with_server(() => {
-    _ = join("Ann")
-    _ = join("Bob")
-    expect send("Bob", "start") == too_few("Ann, Bob")
-    expect send("Bob", "hand") == no_game
-    expect join("Cy").ends_with(may_start)
-    expect send("Cy", "start").contains("Cy deals.")
-    expect send("Cy", "start") == "Refused: The game has already started.\n"
-    expect join("Di").ends_with(table_is_playing)
-  })
-}
-
-test "everyone sees the same ride, and has a different ending" with scenarios {
-  with_server(() => {
-    players = deal().order
-    expect players.sorted() == ["Ann", "Bob", "Cy"]
-    for player in players {
-      expect send(player, "ride").ends_with("Round 1 of 4: {players[0]} to play.\n")
-    }
-
-    titles = players.map(player => between(send(player, "hand"), "Your secret ending: ", " ("))
-    expect Set.of(titles).size == 3
-  })
-}
-
-test "when everyone starts at once, one game is dealt" with scenarios {
-  with_server(() => {
-    players = ["Ann", "Bob", "Cy"]
-    for player in players { _ = join(player) }
-    replies = simulate(
-      only: [],
-      () => tasks.map(players, player => send(player, "start") + receive(player)),
-    )
-    expect replies.all(reply => reply.count(" deals.") == 1 and reply.count("Your hand") == 1)
-    expect replies.count(reply => reply.contains("The game has already started.")) == 2
-  })
-}
-
-test "a game runs to its story, and the table can play again" with scenarios {
-  with_server(() => {
-    players = deal().order
-    titles = players.map(player => between(send(player, "hand"), "Your secret ending: ", " ("))
-    var last = ""
-    for turn in 0..12 {
-      last = take_turn(players[turn % 3])
-      expect not last.contains("Refused")
-    }
-
-    story = between(last, "Hold tight!", "Type start to play again.")
-    for seat, player in players { expect story.contains("{player} wanted {titles[seat]} (") }
-    expect receive(players[0]).contains(story) and receive(players[1]).contains(story)
-    expect send("Ann", "pass") == no_game
-
-    _ = join("Di")
-    expect send("Di", "ride").contains(story.trim())
-    expect send("Di", "start").contains("Round 1 of 3:")
-  })
-}
-
-test "a turn that's sent twice, while others push in, is taken once" with scenarios {
-  with_server(() => {
-    players = deal().order
-    lines = ["pass\npass", "play a 9", "pass"]
-    replies = simulate(only: [], () => tasks.map_index(3, seat => send(players[seat], lines[seat])))
-    expect replies[0].count("passes") == 1
-    expect replies[0].ends_with("Refused: It isn't your turn.\n")
-    expect send(players[0], "ride").ends_with("Round 1 of 4: {players[1]} to play.\n")
-  })
-}
-
-test "a slow player can be skipped after two minutes of their own turn" with scenarios {
-  with_server(() => {
-    [first, second, third] = deal().order else panic("three play")
-    wait(110s)
-    expect send(third, "skip").starts_with("Refused: {first} may think for another ")
-    expect send(first, "skip") == "Refused: It's your own turn. Type pass to give it up.\n"
-    wait(10s)
-    expect send(third, "skip").contains("{third} skips {first}'s turn.")
-    expect send(third, "skip") == "Refused: {second} may think for another 120 seconds.\n"
-  })
-}
-
-test "one player can finish a game whose others are cut off or have quit" with scenarios {
-  with_server(() => {
-    [first, second, third] = deal().order else panic("three play")
-    close(first)
-    _ = send(third, "quit")
-    var last = ""
-    for _ in 0..4 {
-      expect send(second, "skip").contains("Your turn, {second}.")
-      expect take_turn(second).ends_with("{third} isn't here. Type skip to move on.\n")
-      last = send(second, "skip")
-    }
-
-    expect last.count(" wanted ") == 3
-    expect join(first).contains("At table castle: {second}, {first}.\n")
-  })
-}
-
-test "two who skip an absent player at once skip only that turn" with scenarios {
-  with_server(() => {
-    [first, second, third] = deal().order else panic("three play")
-    close(first)
-    wait(1s)
-    _ = simulate(only: [], () => tasks.map([second, third], player => send(player, "skip")))
-    expect send(third, "ride").ends_with("Round 1 of 4: {second} to play.\n")
-  })
-}
-
-test "nothing that a slow player types wins more time" with scenarios {
-  with_server(() => {
-    Deal { order, rejoins, .. } = deal()
-    slow = order[0]
-    other = if slow == "Ann" { "Bob" } else { "Ann" }
-    wait(100s)
-    for line in [
-      "hand", "ride", "try a 1", "play a 9", "skip", "start", "help", "say Wait", "quit",
-    ] {
-      _ = send(slow, line)
-    }
-
-    for device in ["phone", "laptop"] { expect send(device, rejoins[slow]).contains("Your turn") }
-    _ = receive(other)
-    expect send(other, "skip").starts_with("Refused: {slow} may think for another ")
-    wait(20s)
-    expect send(other, "skip").contains("{other} skips {slow}'s turn.")
-  })
 }
 
 test "a key is new at each sitting, and is sent only to its owner" with scenarios {
@@ -249,57 +83,6 @@ test "of several connections with one key, just one ends up in the seat" with sc
     _ = receive("Bob")
     close("Ann")
     expect receive("Bob") == ""
-  })
-}
-
-test "friends who are kept out by a deserted game are told what to do, and for how long"
-    with scenarios {
-  with_server(() => {
-    rejoins = deal(["Ann", "Bea"], order: ["Ann", "Bea", "Cog"]).rejoins
-    close("Ann")
-    for player in ["Ann", "Di"] { connect(player) }
-    expect join("Di") == table_is_playing
-
-    _ = send("Bea", "leave")
-    expect join("Bea") == held_for("30 minutes")
-    if each(false, true) {
-      expect send("Ann", rejoins["Ann"]).starts_with("Ann is back.\n")
-      expect join("Bea") == table_is_playing
-    } else {
-      wait(28m + 30s, jumps: 5)
-      expect join("Ed").ends_with(held_for("2 minutes"))
-      wait(30s)
-      expect join("Ed") == held_for("1 minute")
-      wait(1m)
-      expect join("Ed").starts_with("Ed sits down. At table castle: Ed.\n")
-    }
-  })
-}
-
-test "a game outlasts the loss of every connection, and then gives up its table" with scenarios {
-  with_server(() => {
-    rejoin = deal().rejoins["Ann"]
-    for player in ["Ann", "Bob", "Cy"] { close(player) }
-    wait(29m, jumps: 5)
-    expect join("Di").ends_with(held_for("1 minute"))
-    expect send("Ann", rejoin).contains("Your hand")
-
-    wait(2m, jumps: 5)
-    expect join("Di") == table_is_playing
-    close("Ann")
-    wait(31m, jumps: 5)
-    expect join("Ed").contains("At table castle: Ed.\n")
-  })
-}
-
-test "a deserted game that nobody else wants is still there after two hours" with scenarios {
-  with_server(() => {
-    rejoin = deal().rejoins["Ann"]
-    hand = send("Ann", "hand")
-    for player in ["Ann", "Bob", "Cy"] { close(player) }
-    wait(2h, jumps: 5)
-    expect send("Ann", rejoin).contains("Ann is back.\n")
-    expect send("Ann", "hand") == hand
   })
 }
 
@@ -443,13 +226,6 @@ test "a player who left before the end doesn't get the story" with scenarios {
     _ = send("Ann", "leave")
     _ = finish_game(["Bob", "Cy"])
     expect send("Ann", rejoin) == wrong_key
-  })
-}
-
-test "a table is free as soon as everyone has left its game for good" with scenarios {
-  with_server(() => {
-    for player in deal().order { _ = send(player, "leave") }
-    expect join("Di").contains("At table castle: Di.\n")
   })
 }
 
@@ -1198,26 +974,6 @@ test "a command with a word too many is refused, and costs no seat" with scenari
 
     expect send("Ann", "dismiss Cog Gizmo") == "Refused: Type dismiss NAME, as in: dismiss Cog\n"
     expect send("Ann", "leave") == "You leave table castle.\n"
-  })
-}
-
-test "out of turn, a bad card is refused first, and only try looks at the place" with scenarios {
-  with_server(() => {
-    _ = deal(["Ann", "Bea"], order: ["Ann", "Bea", "Cog"])
-    expect send("Bea", "play f 1")
-      == "Refused: Give a card from a to e and a place in the ride, as in: play b 1\n"
-    expect send("Bea", "play a 99") == "Refused: It isn't your turn.\n"
-    expect send("Bea", "try a 99") == "Refused: That place is past the end of the ride.\n"
-  })
-}
-
-test "a full table or a game is refused before a name that's taken" with scenarios {
-  with_server(() => {
-    for player in ["Ann", "Bob", "Cy", "Di", "Ed", "Flo"] { _ = join(player) }
-    connect("late")
-    expect send("late", "join castle Ann") == table_is_full
-    _ = send("Ann", "start")
-    expect send("late", "join castle Ann") == table_is_playing
   })
 }
 
