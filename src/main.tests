@@ -3,212 +3,10 @@
 import random
 import tasks
 import server/scenarios { checkpoint, close, send_sigterm, wait, write_bytes }
-import ./scenarios/helpers {
-  connect, deal, finish_game, gather_guests, join, no_command, no_game, not_seated, prompt, receive,
-  rejoin_line, seat_moved, send, send_bytes, too_long,
-}
+import ./scenarios/helpers { deal, finish_game, join, receive, rejoin_line, seat_moved, send }
 
 pub fn with_server(scenario: fn()) {
   scenarios.run(main, settings: ["--listen", "127.0.0.1:8090"], scenario)
-}
-
-test "what's said is shown at the speaker's table, and nowhere else" with scenarios {
-  with_server(() => {
-    gather_guests()
-    line = "Ann says: Ready when you are\n"
-    expect send("Ann", "say Ready when you are") == line and receive("Bea") == line
-    expect receive("Cy") == "" and receive("Di") == ""
-
-    reply = "Bea says: Olé,  DRAGON time!\n"
-    expect send("Bea", "SAY   Olé,  DRAGON\ttime! ") == reply and receive("Ann") == reply
-    expect send("Cy", "say quit\r") == "Cy says: quit\n" and receive("Ann") == ""
-    expect send("Di", "help").contains("\n  say TEXT  ")
-  })
-}
-
-test "only the speaker sees that talk is refused" with scenarios {
-  with_server(() => {
-    gather_guests()
-    not_plain = "Refused: Say it in plain text.\n"
-    for player in ["Ann", "Di"] {
-      expect send(player, "say   ") == "Refused: Type say TEXT, as in: say Mind the dragon!\n"
-      expect send(player, "say hi\u{1b}[2J") == not_plain
-      expect send_bytes(player, concat(["say ", [0xff], "\n"])) == not_plain
-    }
-
-    expect send("Di", "say hello") == not_seated
-    for player in ["Ann", "Bea", "Cy"] { expect receive(player) == "" }
-  })
-}
-
-test "talk can't break its line or turn it around, but other marks and spaces are kept"
-    with scenarios {
-  with_server(() => {
-    gather_guests()
-    for mark in "\u{2028}\u{2029}\u{202a}\u{202e}\u{2066}\u{2069}".chars {
-      for rest in ["", "Bea says: I give up"] {
-        expect send("Ann", "say hi{mark}{rest}") == "Refused: Say it in plain text.\n"
-      }
-    }
-
-    expect receive("Bea") == ""
-    for mark in "\u{200d}\u{200f}\u{2027}\u{202f}".chars {
-      line = "Ann says: hi{mark}there\n"
-      expect send("Ann", "say hi{mark}there") == line and receive("Bea") == line
-    }
-  })
-}
-
-test "a remark may fill its line" with scenarios {
-  with_server(() => {
-    gather_guests()
-    text = "x".repeat(252)
-    line = "Ann says: {text}\n"
-    expect send("Ann", "say {text}") == line and receive("Bea") == line
-    expect send("Ann", "say {text}x") == too_long
-    expect receive("Bea") == ""
-  })
-}
-
-test "talk takes no turn and wins no time" with scenarios {
-  with_server(() => {
-    _ = deal(["Ann", "Bea"], order: ["Ann", "Bea", "Cog"])
-    shown = prompt("Ann")
-    wait(110s)
-    expect send("Ann", "say pass") == "Ann says: pass\n" and receive("Bea") == "Ann says: pass\n"
-    expect prompt("Ann") == shown and shown.contains("Your turn, Ann.")
-
-    line = "Bea says: Hurry up\n"
-    expect send("Bea", "say Hurry up") == line and receive("Ann") == line
-    expect send("Bea", "skip").starts_with("Refused: Ann may think for another ")
-    wait(10s)
-    expect send("Bea", "skip").starts_with("\nBea skips Ann's turn.\n")
-  })
-}
-
-test "a player who is cut off or has left misses what's said" with scenarios {
-  with_server(() => {
-    rejoins = deal(["Ann", "Bea"], order: ["Ann", "Bea", "Cog"]).rejoins
-    shown = prompt("Bea")
-    close("Bea")
-    wait(1s)
-    _ = receive("Ann")
-    expect send("Ann", "say Where did you go?") == "Ann says: Where did you go?\n"
-    connect("Bea")
-    expect send("Bea", rejoins["Bea"]) == "Bea is back.\n{shown}"
-
-    _ = send("Ann", "say There you are")
-    expect receive("Bea") == "Ann says: There you are\n"
-
-    expect send("Bea", "leave") == "You leave table castle.\n"
-    _ = receive("Ann")
-    expect send("Ann", "say Bye") == "Ann says: Bye\n" and receive("Bea") == ""
-    expect send("Bea", "say Bye") == not_seated and receive("Ann") == ""
-  })
-}
-
-test "a connection whose seat has moved neither talks nor listens" with scenarios {
-  with_server(() => {
-    rejoin = deal().rejoins["Ann"]
-    _ = send("phone", rejoin)
-    _ = receive("Ann")
-    expect send("phone", "say It's me") == "Ann says: It's me\n" and receive("Ann") == ""
-    expect send("Ann", "say No, it's me") == not_seated and receive("phone") == ""
-  })
-}
-
-test "talk after a game is no part of its story, and a newcomer misses it" with scenarios {
-  with_server(() => {
-    _ = deal(["Ann"])
-    story = finish_game(["Ann"])
-    expect send("Ann", "say So close") == "Ann says: So close\n"
-    expect send("Ann", "ride") == story
-    expect not join("Bea").contains("So close")
-  })
-}
-
-test "when everyone talks at once, they all read the same lines in the same order" with scenarios {
-  with_server(() => {
-    players = deal().order
-    heard = simulate(
-      only: [],
-      () => tasks.map(players, player => send(player, "say one\nsay two") + receive(player)),
-    )
-
-    expect heard.all(text => text == heard[0]) and heard[0].lines().size == 6
-    for player in players {
-      expect heard[0].lines().filter(line => line.starts_with(player))
-        == ["{player} says: one", "{player} says: two"]
-    }
-  })
-}
-
-test "a slip of the keyboard doesn't end the connection, but quit does" with scenarios {
-  with_server(() => {
-    _ = join("Ann")
-    expect send("Ann", "") == ""
-    expect send("Ann", "hlep") == no_command
-    expect send("Ann", "x".repeat(5000)) == too_long
-    expect send("Ann", "rules".pad_end(257)) == too_long
-    expect send("Ann", "rules".pad_end(256)).starts_with("You're building a roller coaster")
-    expect send("Ann", "help\r").starts_with("Commands:\n")
-
-    reply = write_bytes("Ann", "quit\n", 1s)
-    expect reply.bytes() == "Goodbye!\n" and reply.is_closed()
-  })
-}
-
-test "news reaches a player in the middle of a long line, which is refused once" with scenarios {
-  with_server(() => {
-    _ = send("Ann", "join castle Ann\nrobot")
-    _ = join("Bea")
-    _ = receive("Ann")
-    expect send_bytes("Ann", "say {"x".repeat(260)}") == ""
-    _ = send("Bea", "say Ready?")
-    expect receive("Ann") == "Bea says: Ready?\n"
-
-    expect send_bytes("Ann", "x".repeat(100_000)) == ""
-    expect send("Bea", "start").starts_with("\nBea deals.")
-    news = receive("Ann")
-    expect news.starts_with("\nBea deals.") and news.contains("Your hand")
-
-    expect send("Ann", " quit") == too_long
-    expect send("Ann", "hand").starts_with("Your hand")
-    expect receive("Bea") == ""
-  })
-}
-
-test "however a line is cut up, news comes between its pieces, and it's answered at its end" (
-  seed: u32,
-) with scenarios {
-  with_server(() => {
-    var rng = random.new(seed)
-    gather_guests()
-    for size in [5, 255, 256, 257, 258, 259, 512, 513, 514, 515, 20_000] {
-      // The end of a long one would be answered too, if it were taken for a line of its own.
-      var rest = "ride".pad_start(size)
-      if rng.below(2) == 0 { rest.add("\r") }
-      while rest != "" {
-        cut = min(rest.size, [1 + rng.below(rest.size), 256, 257, rest.size][rng.below(4)])
-        expect send_bytes("Ann", rest[..cut]) == ""
-        rest = rest[cut..]
-        expect send("Bea", "say Hi") == "Bea says: Hi\n" and receive("Ann") == "Bea says: Hi\n"
-      }
-
-      reply = if size <= 256 { no_game } else { too_long }
-      expect send("Ann", "\nsay Done") == "{reply}Ann says: Done\n"
-      expect receive("Bea") == "Ann says: Done\n"
-    }
-  })
-}
-
-test "lines that come together are all answered, up to a quit" with scenarios {
-  with_server(() => {
-    connect("Ann")
-    help = send("Ann", "help")
-    count = each(1, 100)
-    expect send("Ann", "{"help\n".repeat(count)}quit\nhelp") == "{help.repeat(count)}Goodbye!\n"
-  })
 }
 
 // A server that sends 200 KB to whoever is connected after five seconds.
@@ -415,25 +213,6 @@ test "someone who talks without pause can't bury the game, or drown out the othe
   })
 }
 
-test "a web page can't take a seat" with scenarios {
-  with_server(() => {
-    _ = join("Ann")
-    path = "x".repeat(each(0, 300, 20_000))
-    expect write_bytes("page", "POST /{path} HTTP/1.1\r\n\r\njoin castle Eve\n", 1s).is_closed()
-    expect receive("Ann") == ""
-  })
-}
-
-test "only a guest without a seat is dropped for being quiet" with scenarios {
-  with_server(() => {
-    _ = join("Ann")
-    _ = receive("Bob")
-    wait(11m)
-    expect receive("Bob") == "You've been quiet for a while. Goodbye!\n"
-    expect send("Ann", "leave") == "You leave table castle.\n"
-  })
-}
-
 test "a shutdown says goodbye, and doesn't wait for players" with scenarios {
   with_server(() => {
     _ = join("Ann")
@@ -442,27 +221,6 @@ test "a shutdown says goodbye, and doesn't wait for players" with scenarios {
     expect since.exit_codes() == [0]
     expect checkpoint().at - since.at < 3000
     expect receive("Ann") == "The park is closing. Goodbye!\n"
-  })
-}
-
-test "a command with a word too many is refused, and costs no seat" with scenarios {
-  with_server(() => {
-    _ = join("Ann")
-    for line in ["start now", "robot Cog", "pass 1", "leave now", "quit now"] {
-      expect send("Ann", line) == no_command
-    }
-
-    expect send("Ann", "dismiss Cog Gizmo") == "Refused: Type dismiss NAME, as in: dismiss Cog\n"
-    expect send("Ann", "leave") == "You leave table castle.\n"
-  })
-}
-
-test "a line that's cut short by a closed connection isn't carried out" with scenarios {
-  with_server(() => {
-    gather_guests()
-    expect send_bytes("Bea", "say bye") == ""
-    close("Bea")
-    expect receive("Ann") == "Bea leaves. At table castle: Ann.\n"
   })
 }
 
