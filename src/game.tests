@@ -1,7 +1,7 @@
 import random
 import ./deck
 
-type Players = Int where min_players <= it <= max_players
+pub type Players = Int where min_players <= it <= max_players
 
 fn shuffled_game(players: Players, edit rng: random.Rng) -> Game {
   Game.deal(

@@ -1,4 +1,4 @@
-// Starting and stopping the server. The tests of what players see are in scenarios/.
+// The servers that the tests in scenarios/ run, and the tests of starting and stopping one.
 import tasks
 import server/scenarios { checkpoint, run_command, send_sigterm }
 import ./scenarios/helpers { join, receive }

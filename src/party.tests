@@ -2,14 +2,32 @@ import random
 import ./command
 import ./dice { Dice }
 import ./endings { Ending }
-import ./game { Secrets }
+import ./game { Players, Secrets }
 import ./ride { Scene }
 
-// Ann, Bob and Cy are guests 0, 1 and 2, and play in that order. Ann holds the thief, Bob the
-// battering ram, and Cy the shadow puppets, each as card a.
+// Ways to build a table. The parts' tests use these helpers too.
+
+// The first person is guest 0, and so on.
+fn party_of(people: [Str]) -> Party {
+  var party = Party("castle", Clock.monotonic()), mail = List<Letter>()
+  for guest, name in people { party.join(edit mail, guest, name, Clock.monotonic()) }
+  party
+}
+
+type Robots = Int where 0 <= it < max_players
+
+// Guest 0 is player0, and so on. However many robots are asked for, one player is a person.
+fn seated_party(players: Players, robots: Robots = 0) -> Party {
+  names = List.filled_by(max(players - robots, 1), guest => "player{guest}")
+  var party = party_of(names.map(name => name[..])), mail = List<Letter>()
+  while party.members.size < players { party.seat_robot(edit mail, Clock.monotonic()) }
+  party
+}
+
+// Ann, Bob and Cy play in that order. Ann holds the thief, Bob the battering ram, and Cy the shadow
+// puppets, each as card a.
 fn rigged_party() -> Party {
-  var party = Party("castle", Clock.monotonic()), mail = List<Letter>(), cards = deck.scenes
-  for guest, name in ["Ann", "Bob", "Cy"] { party.join(edit mail, guest, name, Clock.monotonic()) }
+  var party = party_of(["Ann", "Bob", "Cy"]), cards = deck.scenes
   for seat, title in ["The Tiptoeing Thief", "The Battering Ram", "Shadow Puppets"] {
     cards.swap(seat * 5, cards.find_where(card => card.title == title) else panic("no {title}"))
   }
@@ -18,15 +36,21 @@ fn rigged_party() -> Party {
   party
 }
 
-// Guest 0 is player0, and so on.
-fn seated_party(players: Int) -> Party {
-  var party = Party("castle", Clock.monotonic()), mail = List<Letter>()
-  for guest in 0..players {
-    party.join(edit mail, guest, "player{guest}", Clock.monotonic())
+// A game at some point before its last two turns. Some have many plays, and so a short pile.
+fn party_in_mid_game(players: Players, edit rng: random.Rng) -> Party {
+  var party = seated_party(players)
+  _ = party.send(0, "start")
+  for turn in 0..rng.below(party.running_game().rounds() * players - 1) {
+    seat = turn % players
+    if rng.below(5) == 0 or not party.play_any_card(seat) {
+      _ = party.send(party.guest_in(seat), "pass")
+    }
   }
 
   party
 }
+
+// Ways to play at one.
 
 fn action_of(line: Str) -> Action {
   :act(action) = command.parse(line) else panic("{line} isn't an action")
@@ -44,8 +68,35 @@ fn Party.refusal(edit self, guest: GuestId, line: Str) -> Text {
   "not refused"
 }
 
+// Returns false if none of the seat's cards can open the ride.
+fn Party.play_any_card(edit self, seat: Int) -> Bool {
+  for letter in show.card_letters.chars {
+    _ = @send(@guest_in(seat), "play {letter} 1") catch Refused(_) { continue }
+    return true
+  }
+
+  false
+}
+
+// Ways to look at one.
+
+// All that the mail says to one guest, as they'd read it.
+fn read_by(mail: [Letter], guest: GuestId) -> Text {
+  mail.filter(letter => letter.to == guest).map(letter => letter.text).join("\n")
+}
+
 fn Party.seats(self) -> List<(Name, Text, Presence)> {
   @members.map(member => (member.name, member.key, member.presence))
+}
+
+// The guest who has this seat, in a game at a `seated_party`.
+fn Party.guest_in(self, seat: Int) -> GuestId {
+  name = @running_game().names[seat]
+  name.trim_prefix("player").to_int() else panic("{name} has a number")
+}
+
+fn Party.cards_in(self, seat: Int) -> List<Text> {
+  (@game else panic("a game was dealt")).secrets_of(seat).hand.map(card => card.title)
 }
 
 test "a refusal names the scene, the direction and the fact, and keeps the turn" {
@@ -103,7 +154,7 @@ const too_often = "That's too much coming and going. Try again in 6 seconds."
 
 test "six players can each sit down five times at once, and then one more every six seconds" {
   now = Clock.monotonic()
-  var party = Party("castle", now), mail = List<Letter>()
+  var party = party_of([]), mail = List<Letter>()
   for _ in 0..5 {
     for guest in 0..6 { party.join(edit mail, guest, "player{guest}", now) }
     expect party.join(edit mail, 6, "Eve", now) fails Refused { why: "That table is full." }
@@ -118,8 +169,7 @@ test "six players can each sit down five times at once, and then one more every 
 
 test "a robot uses one of the table's joins, and dismissing it uses none" {
   now = Clock.monotonic()
-  var party = Party("castle", now), mail = List<Letter>()
-  party.join(edit mail, 0, "Ann", now)
+  var party = party_of(["Ann"]), mail = List<Letter>()
   for _ in 0..29 {
     party.seat_robot(edit mail, now)
     party.dismiss(edit mail, "Cog")
@@ -131,8 +181,7 @@ test "a robot uses one of the table's joins, and dismissing it uses none" {
 
 test "a join that comes too soon unseats no robot, and one that unseats a robot counts once" {
   now = Clock.monotonic()
-  var party = Party("castle", now), mail = List<Letter>()
-  party.join(edit mail, 0, "Ann", now)
+  var party = party_of(["Ann"]), mail = List<Letter>()
   for count in 0..29 {
     if count >= 5 { party.dismiss(edit mail, "Cog") }
     party.seat_robot(edit mail, now)
@@ -187,9 +236,8 @@ test "a seat can say 32 KB at once and then 1 KB a minute, and that costs nobody
 }
 
 test "someone who types 120 words a minute all day is never refused" {
-  var party = Party("castle", Clock.monotonic()), mail = List<Letter>()
+  var party = party_of(["sixteen-letters_"]), mail = List<Letter>()
   start = Clock.monotonic()
-  party.join(edit mail, 0, "sixteen-letters_", start)
   for line in 0..24 * 60 * 12 {
     mail.clear()
     party.say(edit mail, 0, "word ".repeat(10), start + 5s * line)
@@ -197,15 +245,9 @@ test "someone who types 120 words a minute all day is never refused" {
   }
 }
 
-// All that the mail says to one guest, as they'd read it.
-fn read_by(mail: [Letter], guest: GuestId) -> Text {
-  mail.filter(letter => letter.to == guest).map(letter => letter.text).join("\n")
-}
-
 test "a player who comes back is told who isn't here, and that they can skip" {
   now = Clock.monotonic()
-  var party = Party("castle", now), mail = List<Letter>()
-  for guest, name in ["Ann", "Cy", "Bea", "Di"] { party.join(edit mail, guest, name, now) }
+  var party = party_of(["Ann", "Cy", "Bea", "Di"]), mail = List<Letter>()
   party.game = Game.deal(["Bea", "Ann", "Di", "Cy"], deck.scenes, endings.all)
   has_cy_left = each(false, true)
   party.leave(edit mail, 1, is_for_good: has_cy_left, now)
@@ -245,26 +287,6 @@ test "a seat, a name, a card or another's ending says nothing of a player's endi
   expect cards_and_endings.size == 42 * 12 and neighbors_endings.size == 12 * 11
 }
 
-// The guest who has this seat, in a game at a `seated_party`.
-fn Party.guest_in(self, seat: Int) -> GuestId {
-  name = @running_game().names[seat]
-  name.trim_prefix("player").to_int() else panic("{name} has a number")
-}
-
-fn Party.cards_in(self, seat: Int) -> List<Text> {
-  (@game else panic("a game was dealt")).secrets_of(seat).hand.map(card => card.title)
-}
-
-// Returns false if none of the seat's cards can open the ride.
-fn Party.play_any_card(edit self, seat: Int) -> Bool {
-  for letter in show.card_letters.chars {
-    _ = @send(@guest_in(seat), "play {letter} 1") catch Refused(_) { continue }
-    return true
-  }
-
-  false
-}
-
 test "after pass, play, play, pass, pass, the fifth player hasn't got the first one's old hand" {
   var games = 0, followed = 0
   while games < 100 {
@@ -281,22 +303,6 @@ test "after pass, play, play, pass, pass, the fifth player hasn't got the first 
   }
 
   expect followed <= 1
-}
-
-type Players = Int where min_players <= it <= max_players
-
-// A game at some point before its last two turns. Some have many plays, and so a short pile.
-fn party_in_mid_game(players: Players, edit rng: random.Rng) -> Party {
-  var party = seated_party(players)
-  _ = party.send(0, "start")
-  for turn in 0..rng.below(party.running_game().rounds() * players - 1) {
-    seat = turn % players
-    if rng.below(5) == 0 or not party.play_any_card(seat) {
-      _ = party.send(party.guest_in(seat), "pass")
-    }
-  }
-
-  party
 }
 
 // The cards that aren't in a hand or in the ride.
@@ -395,7 +401,7 @@ test "nobody is sent another's cards or ending before the ride runs" (
   robots: Robots,
   seed: u32,
 ) {
-  var party = mixed_party(players, robots), rng = random.new(seed)
+  var party = seated_party(players, robots), rng = random.new(seed)
   var mail = party.send(0, "start")
   while party.is_playing() {
     game = party.running_game()
@@ -424,7 +430,7 @@ type Step = move(Text) | say | drop | leave | rejoin | guess_key
 // A table whose game was dealt from known cards. Player p is guest p, even after rejoining.
 type World { party: Party, now: MonotonicTime, heard: List<Text> = [] }
 
-fn World.new(players: Int, cards: [Scene], dealt: [Ending]) -> World {
+fn World.new(players: Players, cards: [Scene], dealt: [Ending]) -> World {
   var party = seated_party(players)
   party.game = Game.deal(party.members.map(member => member.name), cards, dealt)
   World { party, now: party.turn_began }
@@ -536,21 +542,12 @@ test "at the deal, each player is sent the order, the ride and their own cards" 
   }
 }
 
-type Robots = Int where 0 <= it < max_players
-
-// Guest 0 is always a person.
-fn mixed_party(players: Players, robots: Robots) -> Party {
-  var party = seated_party(max(players - robots, 1)), mail = List<Letter>()
-  while party.members.size < players { party.seat_robot(edit mail, Clock.monotonic()) }
-  party
-}
-
 test "at a deal with robots, each person is sent their moves, one ride and one hand" (
   players: Players,
   robots: Robots,
   seed: u32,
 ) {
-  var party = mixed_party(players, robots)
+  var party = seated_party(players, robots)
   mail = with Random = Dice { rng: random.new(seed) } { party.send(0, "start") }
   order = party.running_game().names
   first = order.find_where(name => name.starts_with("player")) else panic("a person plays")
@@ -565,7 +562,7 @@ test "at a deal with robots, each person is sent their moves, one ride and one h
 }
 
 test "no key opens a robot's seat, or is kept for its story" {
-  var party = mixed_party(3, 2), mail = List<Letter>()
+  var party = seated_party(3, robots: 2), mail = List<Letter>()
   _ = party.send(0, "start")
   expect party.keys_in_play() == [party.members[0].key]
   expect party.rejoin(edit mail, 9, party.members[1].key, Clock.monotonic()) fails Refused { .. }

@@ -2,6 +2,7 @@ import random
 import ./deck
 import ./dice { Dice }
 import ./endings
+import ./game { Players }
 
 fn card(title: Str) -> Scene {
   deck.scenes.first_where(scene => scene.title == title) else panic("no {title}")
@@ -49,7 +50,7 @@ test "a robot with nothing to lose plays any card that fits, and passes if none 
   expect choice([], "Frogs' Legs for Supper", []) == "pass"
 }
 
-// The rule in the ticket's words, by way of what `try` would show a person in that seat.
+// The rule as NOTES.md words it, by way of what `try` would show a person in that seat.
 fn plain_choice(game: Game, seat: Int) -> Move? {
   wishes = game.secrets_of(seat).ending.facts
   var moves = List<(Int, Int, Int)>()
@@ -64,8 +65,6 @@ fn plain_choice(game: Game, seat: Int) -> Move? {
   if -lost < wishes.count(fact => game.ride.castle_at_end().facts.has(fact)) { return none }
   Move { card, position }
 }
-
-type Players = Int where 3 <= it <= 6
 
 // Any of the seats may be robots, even all of them. The others always pass.
 test "robots take all their own turns as the rule says, and nobody else's" (
