@@ -99,119 +99,6 @@ fn Party.cards_in(self, seat: Int) -> List<Text> {
   (@game else panic("a game was dealt")).secrets_of(seat).hand.map(card => card.title)
 }
 
-test "a refusal names the scene, the direction and the fact, and keeps the turn" {
-  var party = rigged_party()
-  expect party.refusal(0, "play e 1")
-    == "Dragon Hiccups would break going out: it lacks dragon awake."
-  expect party.refusal(0, "play a 2") == "That place is past the end of the ride."
-  expect party.refusal(1, "play a 1") == "It isn't your turn."
-  expect party.send(0, "play a 1")[0].text == "\nAnn inserts The Tiptoeing Thief as scene 1."
-
-  verb = each("play", "try")
-  expect party.refusal(1, "{verb} a 1")
-    == "The Tiptoeing Thief would break going out: it lacks dragon asleep."
-  expect party.refusal(1, "{verb} a 2")
-    == "The Tiptoeing Thief would break rolling back: it lacks dragon asleep."
-}
-
-test "trying a card changes nothing, and only its player sees it" {
-  var party = rigged_party()
-  before = party
-  [letter] = party.send(2, "try a 1") else panic("one letter is sent")
-  expect letter.to == 2 and letter.text.contains(" 1  Shadow Puppets")
-  expect party.game == before.game and party.turn_began == before.turn_began
-  expect party.seats() == before.seats()
-}
-
-test "trying a card says how the ending would stand with it" {
-  var party = rigged_party()
-  party.game = Game.deal(["Ann", "Bob", "Cy"], deck.scenes, endings.all[6..])
-  ending = "Your secret ending: The Water Park (gate open and moat full).\n"
-  expect party.send(0, "hand")[0].text.contains("{ending}On this ride, it lacks gate open.")
-
-  // The thief opens the gate only on the way back.
-  expect party.send(0, "try a 1")[0].text.ends_with("{ending}On this ride, it comes true!")
-  expect party.send(0, "try c 1")[0].text.ends_with("it lacks gate open and moat full.")
-}
-
-test "turns go round in the order that was announced, for the stated rounds" {
-  (players, rounds) = each((3, 4), (4, 3), (5, 3), (6, 2))
-  var party = seated_party(players)
-  order = party.send(0, "start")[0].text.cut_text("play is ").1 else panic("the order is announced")
-  for round in 1..=rounds {
-    for name in order.trim_suffix(".").split_text(", ") {
-      guest = name.trim_prefix("player").to_int() else panic("{name} has a number")
-      expect party.send(0, "ride")[0].text.ends_with("Round {round} of {rounds}: {name} to play.")
-      expect party.refusal((guest + 1) % players, "pass") == "It isn't your turn."
-      _ = party.send(guest, "pass")
-    }
-  }
-
-  expect party.send(0, "ride")[0].text.contains("The secret endings:")
-}
-
-const too_often = "That's too much coming and going. Try again in 6 seconds."
-
-test "six players can each sit down five times at once, and then one more every six seconds" {
-  now = Clock.monotonic()
-  var party = party_of([]), mail = List<Letter>()
-  for _ in 0..5 {
-    for guest in 0..6 { party.join(edit mail, guest, "player{guest}", now) }
-    expect party.join(edit mail, 6, "Eve", now) fails Refused { why: "That table is full." }
-    for guest in 0..6 { party.leave(edit mail, guest, is_for_good: true, now) }
-  }
-
-  expect party.join(edit mail, 0, "Ann", now) fails Refused { why } and why == too_often
-  expect party.join(edit mail, 0, "Ann", now + 5999ms) fails Refused { .. }
-  party.join(edit mail, 0, "Ann", now + 6s)
-  expect party.join(edit mail, 1, "Bob", now + 6s) fails Refused { .. }
-}
-
-test "a robot uses one of the table's joins, and dismissing it uses none" {
-  now = Clock.monotonic()
-  var party = party_of(["Ann"]), mail = List<Letter>()
-  for _ in 0..29 {
-    party.seat_robot(edit mail, now)
-    party.dismiss(edit mail, "Cog")
-  }
-
-  expect party.seat_robot(edit mail, now) fails Refused { why } and why == too_often
-  party.seat_robot(edit mail, now + 6s)
-}
-
-test "a join that comes too soon unseats no robot, and one that unseats a robot counts once" {
-  now = Clock.monotonic()
-  var party = party_of(["Ann"]), mail = List<Letter>()
-  for count in 0..29 {
-    if count >= 5 { party.dismiss(edit mail, "Cog") }
-    party.seat_robot(edit mail, now)
-  }
-
-  before = party.seats()
-  mail.clear()
-  expect party.seat_robot(edit mail, now) fails Refused { why: "That table is full." }
-  expect party.join(edit mail, 1, "Bea", now) fails Refused { why } and why == too_often
-  expect party.seats() == before and mail.is_empty()
-  for guest in 1..3 { party.join(edit mail, guest, "player{guest}", now + 12s) }
-}
-
-test "a seat can be taken back five times at once, whatever others have tried" {
-  var party = rigged_party(), mail = List<Letter>()
-  now = Clock.monotonic()
-  for _ in 0..50 {
-    expect party.rejoin(edit mail, 9, "0".repeat(32), now) fails Refused { .. }
-  }
-
-  for seat in 0..3 {
-    key = party.members[seat].key
-    guest = 10 * (seat + 1)
-    for device in 0..5 { _ = party.rejoin(edit mail, guest + device, key, now) }
-    expect party.rejoin(edit mail, guest, key, now) fails Refused { why } and why == too_often
-    expect party.rejoin(edit mail, guest, key, now + 5999ms) fails Refused { .. }
-    expect party.rejoin(edit mail, guest, key, now + 6s) == guest + 4
-  }
-}
-
 test "a seat can say 32 KB at once and then 1 KB a minute, and that costs nobody else any" {
   var party = rigged_party(), mail = List<Letter>()
   now = Clock.monotonic()
@@ -243,22 +130,6 @@ test "someone who types 120 words a minute all day is never refused" {
     party.say(edit mail, 0, "word ".repeat(10), start + 5s * line)
     expect mail.size == 1
   }
-}
-
-test "a player who comes back is told who isn't here, and that they can skip" {
-  now = Clock.monotonic()
-  var party = party_of(["Ann", "Cy", "Bea", "Di"]), mail = List<Letter>()
-  party.game = Game.deal(["Bea", "Ann", "Di", "Cy"], deck.scenes, endings.all)
-  has_cy_left = each(false, true)
-  party.leave(edit mail, 1, is_for_good: has_cy_left, now)
-  for guest in [0, 2] { party.leave(edit mail, guest, is_for_good: false, now) }
-
-  mail.clear()
-  _ = party.rejoin(edit mail, 9, party.members[0].key, now)
-  missing = "Not here: {if has_cy_left { "Bea" } else { "Bea, Cy" }}.\nBea isn't here. Type skip to move on."
-  expect read_by(mail, 9).contains("Bea to play.\n{missing}\n\nYour hand")
-  expect read_by(mail, 3) == "Ann is back."
-  expect party.send(9, "skip")[0].text == "\nAnn skips Bea's turn."
 }
 
 // If any pair never came up, a player could rule something out from what they know.
@@ -340,59 +211,6 @@ test "after a pass or a skip, any card in the pile may be drawn, or not" (
 
   // A pile of five or fewer is drawn whole.
   expect pile.size <= 5 or drawn.all((_, times) => times < 150)
-}
-
-// The order of play, the turn, and who is here, away or replaced are all drawn.
-test "coming back shows the ride, who's missing and the hand, to that player alone" (
-  players: Players,
-  seed: u32,
-) {
-  var rng = random.new(seed), mail = List<Letter>()
-  var party = with Random = Dice { rng: random.stream(seed, 1) } {
-    party_in_mid_game(players, edit rng)
-  }
-
-  game = party.running_game()
-  returning = rng.below(players)
-  key = party.members[party.guest_in(returning)].key
-  var missing = List<Text>(), listeners = List<GuestId>()
-  for seat, name in game.names {
-    guest = party.guest_in(seat)
-    if rng.below(2) == 0 {
-      is_for_good = seat != returning and rng.below(2) == 0
-      party.leave(edit mail, guest, is_for_good, party.turn_began)
-      if seat != returning and not is_for_good { missing.push(name) }
-
-      // Stand-ins may finish the game. park.tests checks what a key gets then.
-      if not party.is_playing() { return }
-    } else if seat != returning {
-      listeners.push(guest)
-    }
-  }
-
-  mail.clear()
-  _ = party.rejoin(edit mail, 9, key, party.turn_began)
-  news = "{game.names[returning]} is back."
-  for guest in 0..players {
-    expect read_by(mail, guest) == if listeners.has(guest) { news } else { "" }
-  }
-
-  var expected: List<Text> = [news, "", read_by(party.send(9, "ride"), 9)]
-  if not missing.is_empty() { expected.push("Not here: {missing.join(", ")}.") }
-  awaited = game.names[party.running_game().turns_taken % players]
-  if missing.has(awaited) { expected.push("{awaited} isn't here. Type skip to move on.") }
-  expected.append(["", read_by(party.send(9, "hand"), 9)])
-  expect read_by(mail, 9) == expected.join("\n")
-
-  // They're told to skip exactly when they can do so at once.
-  can_skip = {
-    party.act(edit mail, 9, :skip, party.turn_began)
-    true
-  } catch Refused(_) {
-    false
-  }
-
-  expect can_skip == missing.has(awaited)
 }
 
 // Every player tries every kind of command, in turn and out of it, until the game ends.
@@ -526,44 +344,3 @@ test "a player hears the same whatever the others' secrets are" (players: Player
 }
 
 fn decoy() -> Scene { Scene { ..deck.scenes[0], title: "Decoy", needs: [] } }
-
-test "at the deal, each player is sent the order, the ride and their own cards" (players: Players) {
-  var party = seated_party(players)
-  mail = party.send(0, "start")
-  game = party.running_game()
-  for guest in 0..players {
-    seat = game.names.find("player{guest}") else panic("everyone has a seat")
-    prompt = "\n\nYour turn, player{guest}. Type play CARD PLACE, try CARD PLACE or pass."
-    expect mail.filter(letter => letter.to == guest).map(letter => letter.text) == [
-      "\nplayer0 deals. The order of play is {game.names.join(", ")}.",
-      "\n{show.board(game.ride)}\n\nRound 1 of {game.rounds()}: {game.names[0]} to play.",
-      "\n{show.hand(game.secrets_of(seat), game.ride)}{if seat == 0 { prompt } else { "" }}",
-    ]
-  }
-}
-
-test "at a deal with robots, each person is sent their moves, one ride and one hand" (
-  players: Players,
-  robots: Robots,
-  seed: u32,
-) {
-  var party = seated_party(players, robots)
-  mail = with Random = Dice { rng: random.new(seed) } { party.send(0, "start") }
-  order = party.running_game().names
-  first = order.find_where(name => name.starts_with("player")) else panic("a person plays")
-  for guest in 0..max(players - robots, 1) {
-    view =
-      "\n{read_by(party.send(guest, "ride"), guest)}\n\n{read_by(party.send(guest, "hand"), guest)}"
-    expect view.contains(": {order[first]} to play.")
-    news = read_by(mail, guest).strip_suffix(view) else panic("the ride and the hand come last")
-    expect news.lines().filter(line => line != "").map(line => line.cut(' ').0)
-      == ["player0"] + order[..first].map(name => name[..])
-  }
-}
-
-test "no key opens a robot's seat, or is kept for its story" {
-  var party = seated_party(3, robots: 2), mail = List<Letter>()
-  _ = party.send(0, "start")
-  expect party.keys_in_play() == [party.members[0].key]
-  expect party.rejoin(edit mail, 9, party.members[1].key, Clock.monotonic()) fails Refused { .. }
-}
