@@ -10,6 +10,12 @@ fn Park.read_mail(edit self, guest: GuestId) -> Text {
   text
 }
 
+// The key that a join's reply gives.
+fn key_in(greeting: Str, table_name: Str) -> Text {
+  rest = greeting.cut_text("rejoin {table_name} ").1 else panic("join gives a key")
+  rest[..32]
+}
+
 test "a table goes when its last player does" {
   var park = Park {}, tx = Tx.for_test()
   ann = park.admit()
@@ -69,7 +75,7 @@ fn Park.finish_a_game(edit self, table_name: Name) -> Text {
   var tx = Tx.for_test()
   guests = List.filled_by(3, _ => @admit())
   for guest in guests { @join(edit tx, guest, table_name, "p{guest}") }
-  key = @read_mail(guests[0]).cut_text("rejoin {table_name} ").1 else panic("join gives a key")
+  key = key_in(@read_mail(guests[0]), table_name)
   @act(edit tx, guests[0], :start)
   for _ in 0..12 {
     for guest in @guests.keys_where((_, each) => each.table_name == table_name) {
@@ -78,7 +84,7 @@ fn Park.finish_a_game(edit self, table_name: Name) -> Text {
   }
 
   for guest in guests { @see_out(edit tx, guest) }
-  key[..32]
+  key
 }
 
 test "a kept story holds no table's name, and outlasts a flood of deserted games" {
@@ -148,11 +154,11 @@ test "a player who rejoins over and over can't cut off a slow reader" {
   var park = Park {}, tx = Tx.for_test()
   guests = List.filled_by(4, _ => park.admit())
   for at, name in ["Eve-the-Terrible", "Ann", "Bob"] { park.join(edit tx, guests[at], "t", name) }
-  key = park.read_mail(guests[0]).cut_text("rejoin t ").1 else panic("join gives a key")
+  key = key_in(park.read_mail(guests[0]), "t")
   park.act(edit tx, guests[1], :start)
   for _ in 0..1500 {
     for device in [guests[3], guests[0]] {
-      park.rejoin(edit tx, device, "t", key[..32]) catch _ {}
+      park.rejoin(edit tx, device, "t", key) catch _ {}
     }
   }
 
@@ -196,15 +202,23 @@ test "output that's being sent counts toward the limits on talk and on unsent ou
   expect (park.outbox_of(ann).fell_behind is none) == is_sent
 }
 
+data Seat { table_name: Name, key: Text }
+
 // Guests who come and go at random between two tables, and what they ought to know.
 type Crowd {
   park: Park = Park {},
   guests: List<GuestId> = [],
-  keys: List<(Name, Text)> = [],  // every key that was ever given, with its table
-  sitting: Map<GuestId, (Name, Text)> = Map(),  // the key of each guest's seat
-  playing: Set<(Name, Text)> = Set(),  // the keys that were dealt in, and haven't left or finished
-  moved: Set<(Name, Text)> = Set(),  // the keys that have played or passed since their last deal
-  finished: Map<(Name, Text), (Text, MonotonicTime)> = Map(),  // each key's last story, and when
+  seats: List<Seat> = [],  // every seat that was ever given
+  sitting: Map<GuestId, Seat> = Map(),
+  playing: Set<Seat> = Set(),  // those that were dealt in, and haven't left or finished
+  moved: Set<Seat> = Set(),  // those that have played or passed since their last deal
+  finished: Map<Seat, (Text, MonotonicTime)> = Map(),  // each one's last story, and when it ended
+}
+
+fn Crowd.new(size: Int) -> Crowd {
+  var crowd = Crowd {}
+  crowd.guests = List.filled_by(size, _ => crowd.park.admit())
+  crowd
 }
 
 // As in the server, a change that's refused is dropped. Returns what each guest was sent.
@@ -225,10 +239,10 @@ fn Crowd.try_change(
 
 fn Crowd.act(edit self, guest: GuestId, action: Action) -> Map<GuestId, Text>? {
   sent = try @try_change((edit park, edit tx) => park.act(edit tx, guest, action))
-  table_name = @sitting[guest].0
+  table_name = @sitting[guest].table_name
   if action is :start {
-    @playing.extend(@sitting.values().filter(seat => seat.0 == table_name))
-    @moved.retain(seat => seat.0 != table_name)
+    @playing.extend(@sitting.values().filter(seat => seat.table_name == table_name))
+    @moved.retain(seat => seat.table_name != table_name)
   }
 
   if action is :play(_) | :pass { @moved.add(@sitting[guest]) }
@@ -242,28 +256,29 @@ fn Crowd.act(edit self, guest: GuestId, action: Action) -> Map<GuestId, Text>? {
 
 fn Crowd.note_end(edit self, table_name: Name, story: Text) {
   for seat in @playing {
-    if seat.0 == table_name { @finished[seat] = (story, Clock.monotonic()) }
+    if seat.table_name == table_name { @finished[seat] = (story, Clock.monotonic()) }
   }
 
-  @playing.retain(seat => seat.0 != table_name)
+  @playing.retain(seat => seat.table_name != table_name)
 }
 
 fn Crowd.join(edit self, guest: GuestId, table_name: Name) -> Map<GuestId, Text>? {
-  name: Name = "p{@keys.size}".pad_end(16, '-')  // The longest names make the most news.
+  name: Name = "p{@seats.size}".pad_end(16, '-')  // The longest names make the most news.
   sent = try @try_change((edit park, edit tx) => park.join(edit tx, guest, table_name, name))
-  key = sent[guest].cut_text("rejoin {table_name} ").1 else panic("join gives a key")
-  @keys.push((table_name, key[..32]))
-  @sitting[guest] = (table_name, key[..32])
-  @playing.retain(seat => seat.0 != table_name)  // Any game that was deserted here has gone.
+  seat = Seat { table_name, key: key_in(sent[guest], table_name) }
+  @seats.push(seat)
+  @sitting[guest] = seat
+
+  // Any game that was deserted here has gone.
+  @playing.retain(held => held.table_name != table_name)
   sent
 }
 
-fn Crowd.has_seat(self, seat: (Name, Text)) -> Bool {
-  @playing.has(seat) or @sitting.values().has(seat)
-}
+fn Crowd.has_seat(self, seat: Seat) -> Bool { @playing.has(seat) or @sitting.values().has(seat) }
 
-fn Crowd.rejoin(edit self, guest: GuestId, seat: (Name, Text)) -> Map<GuestId, Text>? {
-  sent = try @try_change((edit park, edit tx) => park.rejoin(edit tx, guest, seat.0, seat.1))
+fn Crowd.rejoin(edit self, guest: GuestId, seat: Seat) -> Map<GuestId, Text>? {
+  sent =
+    try @try_change((edit park, edit tx) => park.rejoin(edit tx, guest, seat.table_name, seat.key))
   if not @has_seat(seat) { return sent }  // It only got a story.
   @sitting.retain((_, held) => held != seat)
   @sitting[guest] = seat
@@ -273,9 +288,9 @@ fn Crowd.rejoin(edit self, guest: GuestId, seat: (Name, Text)) -> Map<GuestId, T
 fn Crowd.leave(edit self, guest: GuestId) -> Map<GuestId, Text>? {
   if @sitting.swap_remove(guest) is some(seat) and @playing.swap_remove(seat) {
     // A stand-in may end the game with nobody there to read the story, so ask a copy of the table.
-    var party = copy @park.parties.at(seat.0), mail = List<Letter>()
+    var party = copy @park.parties.at(seat.table_name), mail = List<Letter>()
     party.leave(edit mail, guest, is_for_good: true, Clock.monotonic())
-    if party.finished_story() is some(story) { @note_end(seat.0, "{story}\n") }
+    if party.finished_story() is some(story) { @note_end(seat.table_name, "{story}\n") }
   }
 
   @try_change((edit park, edit tx) => park.leave(edit tx, guest))
@@ -301,7 +316,7 @@ fn Crowd.take_random_step(edit self, edit rng: random.Rng) {
   before = @sitting
   sent = match rng.below(21) {
     0..=3 => @join(guest, if rng.below(3) == 0 { "tower" } else { "castle" })
-    4..=5 => @rejoin(guest, rng.choice(@keys.last_items(8)) else return)
+    4..=5 => @rejoin(guest, rng.choice(@seats.last_items(8)) else return)
     6 => @leave(guest)
     7..=8 => @reconnect(at)
     9 => @act(guest, :start)
@@ -318,22 +333,23 @@ fn Crowd.take_random_step(edit self, edit rng: random.Rng) {
   }
 
   // News stays at the sender's table.
-  table_name = before.get(guest)?.0 else @sitting.get(guest)?.0
+  table_name = before.get(guest)?.table_name else @sitting.get(guest)?.table_name
   for hearer, _ in sent else Map() {
-    expect hearer == guest or (table_name is not none and before.get(hearer)?.0 == table_name)
+    expect hearer == guest
+      or (table_name is not none and before.get(hearer)?.table_name == table_name)
   }
 }
 
 fn Crowd.check_tables(self) {
   for guest in @guests {
-    expect @park.guests.at(guest).table_name == @sitting.get(guest)?.0
+    expect @park.guests.at(guest).table_name == @sitting.get(guest)?.table_name
   }
 
   // A table that's listed as deserted may be cleared, so it has to be one with nobody at it.
   for table_name in ["castle", "tower"] {
-    is_in_use = @sitting.any((_, seat) => seat.0 == table_name)
+    is_in_use = @sitting.any((_, seat) => seat.table_name == table_name)
     expect @park.parties.has(table_name)
-      == (is_in_use or @playing.any(seat => seat.0 == table_name))
+      == (is_in_use or @playing.any(seat => seat.table_name == table_name))
     expect @park.deserted_since.has(table_name) == (@park.parties.has(table_name) and not is_in_use)
   }
 }
@@ -346,8 +362,8 @@ fn Crowd.check_talk(edit self, speaker: GuestId) {
     return
   }
 
-  name = "p{@keys.find(seat) else panic("a seat's key was given")}".pad_end(16, '-')
-  hearers = @guests.filter(guest => @sitting.get(guest)?.0 == seat.0)
+  name = "p{@seats.find(seat) else panic("a seat's key was given")}".pad_end(16, '-')
+  hearers = @guests.filter(guest => @sitting.get(guest)?.table_name == seat.table_name)
   expect sent == Map.of(hearers, guest => (guest, "{name} says: pass\n"))
 }
 
@@ -364,8 +380,7 @@ fn Crowd.can_finish_alone(take self, player: GuestId) -> Bool {
 
 test "guests keep their seats, hear only their own table, and can always finish" (seed: u32) {
   set_time_limit(120s)
-  var rng = random.new(seed), crowd = Crowd {}
-  crowd.guests = List.filled_by(7, _ => crowd.park.admit())
+  var rng = random.new(seed), crowd = Crowd(7)
   for step in 0..200 {
     crowd.take_random_step(edit rng)
     crowd.check_tables()
@@ -384,16 +399,16 @@ fn Crowd.finish_games(edit self) {
   }
 }
 
-fn Crowd.kept_story(self, seat: (Name, Text)) -> Text? {
+fn Crowd.kept_story(self, seat: Seat) -> Text? {
   (story, ended) = try @finished.get(seat)
   if Clock.monotonic() - ended < 30m { story } else { none }
 }
 
 // Tries a key on a new connection. It has a copy of the crowd, so nothing comes of that.
-fn Crowd.check_key(take self, seat: (Name, Text)) {
+fn Crowd.check_key(take self, seat: Seat) {
   guest = @park.admit()
   before = @park
-  sent = @try_change((edit park, edit tx) => park.rejoin(edit tx, guest, seat.0, seat.1))
+  sent = @try_change((edit park, edit tx) => park.rejoin(edit tx, guest, seat.table_name, seat.key))
   if @has_seat(seat) {
     shown = (sent else panic("a seat's key is refused"))[guest].cut_text(" is back.\n").1
     ride = @try_change((edit park, edit tx) => park.act(edit tx, guest, :ride))
@@ -413,16 +428,15 @@ fn Crowd.check_key(take self, seat: (Name, Text)) {
     last_line = "That game is over. Type join TABLE NAME to play again."
     expect sent == Map.of_pairs([(guest, "{story}\n{last_line}\n")])
     expect not @park.is_seated(guest)
-    expect @park.parties.has(seat.0) == before.parties.has(seat.0)
-    expect @park.deserted_since.get(seat.0) == before.deserted_since.get(seat.0)
+    expect @park.parties.has(seat.table_name) == before.parties.has(seat.table_name)
+    expect @park.deserted_since.get(seat.table_name) == before.deserted_since.get(seat.table_name)
   } else {
     expect sent is none
   }
 }
 
 test "a key gets its seat if it has one, and just the story that it's owed" (seed: u32) {
-  var rng = random.new(seed), crowd = Crowd {}
-  crowd.guests = List.filled_by(7, _ => crowd.park.admit())
+  var rng = random.new(seed), crowd = Crowd(7)
   with Random = Dice { rng: random.stream(seed, 1) } {
     for _ in 0..20 {
       for _ in 0..6 { crowd.take_random_step(edit rng) }
@@ -432,8 +446,8 @@ test "a key gets its seat if it has one, and just the story that it's owed" (see
       }
 
       _ = tasks.sleep(5m)
-      for (_, key) in crowd.keys {
-        for typed in ["castle", "tower"] { crowd.check_key((typed, key)) }
+      for seat in crowd.seats {
+        for typed in ["castle", "tower"] { crowd.check_key(Seat { ..seat, table_name: typed }) }
       }
     }
   }
@@ -450,8 +464,7 @@ fn Crowd.join_refusal(take self, table_name: Name) -> Text? {
 }
 
 test "whoever is kept from a table that nobody is at is told how long to wait" (seed: u32) {
-  var rng = random.new(seed), crowd = Crowd {}
-  crowd.guests = List.filled_by(4, _ => crowd.park.admit())
+  var rng = random.new(seed), crowd = Crowd(4)
   for _ in 0..100 {
     crowd.take_random_step(edit rng)
     if not crowd.sitting.is_empty() and rng.below(4) == 0 {
@@ -461,7 +474,7 @@ test "whoever is kept from a table that nobody is at is told how long to wait" (
 
     _ = tasks.sleep(30s * rng.below(3))
     why = crowd.join_refusal("castle") else continue
-    if crowd.sitting.any((_, seat) => seat.0 == "castle") {
+    if crowd.sitting.any((_, seat) => seat.table_name == "castle") {
       expect not why.contains("cut off")
     } else if rng.below(2) == 0 {
       advice = why.cut_text("Type rejoin TABLE KEY, choose another table, or try again in ").1
@@ -479,8 +492,7 @@ test "whoever is kept from a table that nobody is at is told how long to wait" (
 test "apart from talk, nothing that others do in a minute fills half of a guest's outbox" (
   seed: u32,
 ) {
-  var rng = random.new(seed), crowd = Crowd {}
-  crowd.guests = List.filled_by(6, _ => crowd.park.admit())
+  var rng = random.new(seed), crowd = Crowd(6)
   for guest in 0..3 { _ = crowd.join(guest, "castle") }
   if rng.below(2) == 0 { _ = crowd.act(1, :start) }
   kinds = List.filled_by(1 + rng.below(6), _ => rng.below(9))
@@ -491,7 +503,7 @@ test "apart from talk, nothing that others do in a minute fills half of a guest'
     guest = crowd.guests[at]
     sent = match kinds[rng.below(kinds.size)] {
       0 => crowd.join(guest, "castle")
-      1 => crowd.rejoin(guest, rng.choice(crowd.keys[1..].last_items(5)) else panic("two joined"))
+      1 => crowd.rejoin(guest, rng.choice(crowd.seats[1..].last_items(5)) else panic("two joined"))
       2 => crowd.leave(guest)
       3 => crowd.reconnect(at)
       4 => crowd.act(guest, :start)
