@@ -108,7 +108,7 @@ test "coming back shows the ride, who's missing and the hand, to that player alo
       party.leave(edit mail, guest, is_for_good, party.turn_began)
       if seat != returning and not is_for_good { missing.push(name) }
 
-      // Stand-ins may finish the game. park.tests checks what a key gets then.
+      // Stand-ins may finish the game. crowd.tests checks what a key gets then.
       if not party.is_playing() { return }
     } else if seat != returning {
       listeners.push(guest)
