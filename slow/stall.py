@@ -2,37 +2,17 @@
 """Stops reading from the built server, in real time, for about ten minutes.
 
 Talk must not cost Ann her seat, but 64 KB of unsent output must end her connection.
-PROGRAM and PORT say what to start and where.
+After `stet build`, run it as: PROGRAM=tmp/main PORT=9000 slow/stall.py
 """
-import os
-import socket
-import subprocess
+import sys
 import time
 from concurrent.futures import ThreadPoolExecutor
+from pathlib import Path
 
-PORT = int(os.environ["PORT"])
+sys.path.insert(0, str(Path(__file__).resolve().parent.parent / "test"))
+from harness import Guest, running_server
+
 TALK = f"say {'x' * 252}\n" * 125
-NO_COMMAND = "Refused: That isn't a command. Type help for the list.\n"
-
-
-class Guest:
-    def __init__(self):
-        self.socket = socket.create_connection(("127.0.0.1", PORT), timeout=30)
-
-    def ask(self, lines):
-        """Sends the lines, and returns all that comes until the last has been answered."""
-        self.socket.sendall(f"{lines}\n?\n".encode())
-        reply = b""
-        while NO_COMMAND.encode() not in reply:
-            more = self.socket.recv(1 << 16)
-            assert more, reply[-200:]
-            reply += more
-        return reply.decode().replace(NO_COMMAND, "")
-
-    def join(self, table, name):
-        """Returns the line that brings the seat back."""
-        reply = self.ask(f"join {table} {name}")
-        return reply[reply.index(f"rejoin {table} ") :].splitlines()[0]
 
 
 def flood(table, rounds):
@@ -77,16 +57,7 @@ def is_cut_off_by_other_news():
     assert "Ann is back." in Guest().ask(rejoin)
 
 
-server = subprocess.Popen(
-    [os.environ["PROGRAM"], "--listen", f"127.0.0.1:{PORT}"], stdout=subprocess.PIPE
-)
-try:
-    assert server.stdout.readline().startswith(b"listening on")
+with running_server():
     with ThreadPoolExecutor() as pool:
         for run in [pool.submit(keeps_her_seat), pool.submit(is_cut_off_by_other_news)]:
             run.result()
-
-    server.terminate()
-    assert server.wait(10) == 0
-finally:
-    server.kill()

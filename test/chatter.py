@@ -1,39 +1,16 @@
 #!/usr/bin/env python3
 """Floods a table of the built server with the longest remarks, while one player reads nothing.
 
-PROGRAM and PORT say what to start and where.
+Then it checks that news reaches a player who is 100 MB into a line, and that the line is refused
+just once.
 """
-import os
-import socket
-import subprocess
+from harness import Guest, running_server
 
-PORT = int(os.environ["PORT"])
 REMARK = "é" * 126
 FLOOD = f"say {REMARK}\n" * 200
 SHOWN = f"Eve says: {REMARK}\n"
-NO_COMMAND = "Refused: That isn't a command. Type help for the list.\n"
 
-
-class Guest:
-    def __init__(self):
-        self.socket = socket.create_connection(("127.0.0.1", PORT), timeout=30)
-
-    def ask(self, lines):
-        """Sends the lines, and returns all that comes until the last has been answered."""
-        self.socket.sendall(f"{lines}\n?\n".encode())
-        reply = b""
-        while not reply.endswith(NO_COMMAND.encode()):
-            more = self.socket.recv(1 << 16)
-            assert more, reply[-200:]
-            reply += more
-        return reply.decode().removesuffix(NO_COMMAND)
-
-
-server = subprocess.Popen(
-    [os.environ["PROGRAM"], "--listen", f"127.0.0.1:{PORT}"], stdout=subprocess.PIPE
-)
-try:
-    assert server.stdout.readline().startswith(b"listening on")
+with running_server():
     ann, cy, eve = Guest(), Guest(), Guest()
     ann.ask("join castle Ann\nrobot")
     cy.ask("join tower Cy")
@@ -57,8 +34,3 @@ try:
     assert ann.ask(" quit").count("Refused: That line is too long.") == 1
     assert "The secret endings:" in ann.ask("pass\n" * 4)
     assert cy.ask("") == ""
-
-    server.terminate()
-    assert server.wait(10) == 0
-finally:
-    server.kill()

@@ -4,17 +4,16 @@
 The players know only what the server prints. They work out for themselves whether each move fits
 and whose endings come true, and compare that with what the server says.
 
-PROGRAM and PORT say what to start and where. TABLES is how many games are played with
-robots, and how many without.
+TABLES is how many games are played with robots, and how many without.
 """
 import asyncio
 import os
 import random
 import re
-import subprocess
 from dataclasses import dataclass
 
-PORT = int(os.environ["PORT"])
+from harness import HOST, PORT, running_server
+
 TABLES = int(os.environ.get("TABLES", 100))
 ROUNDS = {3: 4, 4: 3, 5: 3, 6: 2}
 OPENING = dict(
@@ -62,7 +61,7 @@ class Player:
         self.name = name
 
     async def connect(self):
-        self.reader, self.writer = await asyncio.open_connection("127.0.0.1", PORT)
+        self.reader, self.writer = await asyncio.open_connection(HOST, PORT)
 
     def send(self, line):
         self.writer.write(f"{line}\n".encode())
@@ -185,13 +184,5 @@ async def run_tables():
     assert sum(wins) > 0
 
 
-server = subprocess.Popen(
-    [os.environ["PROGRAM"], "--listen", f"127.0.0.1:{PORT}"], stdout=subprocess.PIPE
-)
-try:
-    assert server.stdout.readline().startswith(b"listening on")
+with running_server():
     asyncio.run(run_tables())
-    server.terminate()
-    assert server.wait(10) == 0
-finally:
-    server.kill()
