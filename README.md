@@ -112,12 +112,12 @@ These things are proved:
 - **Turns are fair.** They go round the seats in order, and a game ends only with a whole round. A table takes a play or a pass only from the player whose turn it is, and a refused move changes nothing. You can skip another player on their turn exactly when they're cut off or have had two minutes.
 - **Cards and verdicts are right.** No card is lost or doubled. There are no verdicts until the last round is over, and then an ending is judged true exactly when its facts hold at the end of the ride.
 - **Robots play fair.** A robot chooses its move from just the ride and its own hand and ending, and moves only on its own turn. No command leaves a game waiting for one.
-- **Your seat is yours.** A table holds it until the game ends, and a robot replaces you only if you type `leave`. A key is 16 random bytes, and opens only a seat that has that key, never a robot's. Someone without a seat can always open a table under an unused name.
-- **A table keeps secrets.** What it writes to you, refusals included, gives away nothing about the pile, or about another player's hand, ending or key. The exceptions are what the moves themselves show, the endings once a game is over, and whether a key that's typed is right. It doesn't stop anyone from counting cards (see Limits).
+- **Your seat is yours.** For as long as a game is going on and is kept (see Limits), its table holds your seat, and a robot replaces you only if you give it up for good. A seat can be taken back only with its own key, which is 16 random bytes, and no key opens a robot's. Someone without a seat can always open a table under an unused name.
+- **A table keeps secrets.** What it writes to you, refusals included, gives away nothing about the pile, or about another player's hand, ending or key. The exceptions are what players' own moves and talk show, the endings once a game is over, and whether a key that's typed is right. It doesn't stop anyone from counting cards (see Limits).
 - **Talk stays at its table.** Only someone with a seat can talk, and only the connections in that table's seats are sent it. It changes neither the game nor the two minutes, and never takes the count of anyone's unsent output past 32 KB.
 - **A kept story can be found.** Once a story is kept for some keys, each of them finds it for 30 minutes. Keeping it changes no other key's story, unless that one is 5,000 games old.
 
-These things are only tested:
+The rest is only tested, which includes these things:
 - The server reads commands correctly, and its wording and layout are right, including the story and the places where a card fits.
 - The order of play, the cards and the endings are well shuffled, and so is the pile after a pass or a skip.
 - Each command goes to the right table, and each reply or piece of news goes to the right connection, even when players act at the same moment. That a connection never takes a second seat at a table is also checked on every `join` and `rejoin`.
